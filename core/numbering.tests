@@ -1,0 +1,52 @@
+fn Numbering.in_order(self) -> List<Mark> {
+  var marks: List<Mark> = [bottom]
+  while marks[marks.size - 1] != top { marks.push(@next(marks[marks.size - 1])) }
+  marks
+}
+
+fn Numbering.rises(self) -> Bool { @in_order()[1..].all(mark => @gap(mark) >= 0) }
+
+type Step = insert(u8) | insert_nested(u8)
+type Steps = List<Step> where it.size <= 40
+
+test "marks keep their order, and are renumbered only when a gap has run out" (steps: Steps) {
+  var numbering = Numbering.new(each(11, 18, 62)), model: List<Mark> = [bottom, top]
+  for step in steps {
+    (pick, times) = match step {
+      :insert(pick) => (pick, 1)
+      :insert_nested(pick) => (pick, 20)
+    }
+
+    at = 1 + Int(pick) % (model.size - 1)
+    for _ in 0..times {
+      earlier = copy numbering
+      had_room = earlier.numbers[model[at]] - earlier.numbers[model[at - 1]] > 1
+      mark = numbering.insert_before(model[at], 2)
+      expect numbering.renumberings == earlier.renumberings + Int(not had_room)
+      if had_room {
+        expect model.all(other => numbering.numbers[other] == earlier.numbers[other])
+      }
+
+      model.insert(at, mark)
+    }
+
+    expect numbering.in_order() == model and numbering.rises()
+  }
+}
+
+test "even when each mark goes in the newest gap, few inserts renumber, and they renumber few" {
+  var numbering = Numbering.new(), newest = top, changed = 0
+  for _ in 0..2000 {
+    earlier = if numbering.gap(newest) == 0 { copy numbering.numbers } else { List<Int>() }
+    newest = numbering.insert_before(newest, 2)
+    for mark, number in earlier { changed += Int(numbering.numbers[mark] != number) }
+  }
+
+  expect numbering.rises()
+  expect 0 < numbering.renumberings < 2000 / 10
+  expect changed < 2000 * 20
+}
+
+test "the widest window has room for every mark" {
+  expect crowding_growth.powi(62 - 12) > F64(1 << 32)
+}
