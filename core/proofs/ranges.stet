@@ -1,0 +1,147 @@
+part of ranges
+
+// `out` is the answer as far as the end of the other's first `pairs` ranges, which is as far as the
+// first `done` of the base's bounds go.
+spec fn is_written(
+  base: Ranges,
+  other: Ranges,
+  numbers: [Int],
+  is_included: Bool,
+  out: [Mark],
+  done: Int,
+  pairs: Int,
+) -> Bool {
+  if pairs <= 0 { return out.size == 0 and done == 0 }
+  if 2 * pairs > other.bounds.size or other.bounds[2 * pairs - 1] >= numbers.size { return false }
+  edge = numbers[other.bounds[2 * pairs - 1]]
+  out.size % 2 == done % 2
+    and is_rising(out, numbers)
+    and splits(out, numbers, edge + 1, out.size)
+    and splits(base.bounds, numbers, edge + 1, done)
+    and every number: Int {
+      number > edge or is_right_at(base, other, numbers, is_included, out, number)
+    }
+}
+
+spec fn is_right_at(
+  base: Ranges,
+  other: Ranges,
+  numbers: [Int],
+  is_included: Bool,
+  out: [Mark],
+  number: Int,
+) -> Bool {
+  (rank(out, numbers, number) % 2 == 1)
+    == if other.covers(numbers, number) { is_included } else { base.covers(numbers, number) }
+}
+
+pub proof fn rank_splits(marks: [Mark], numbers: [Int], number: Int) {
+  require is_rising(marks, numbers)
+  claim splits(marks, numbers, number, rank(marks, numbers, number))
+  decreases marks.size
+
+  if marks.size > 0 { rank_splits(marks[..marks.size - 1], numbers, number) }
+}
+
+proof fn write_pair(
+  base: Ranges,
+  other: Ranges,
+  numbers: [Int],
+  is_included: Bool,
+  earlier: [Mark],
+  done: Int,
+  pair: Int,
+  start: Int,
+  end: Int,
+  out: [Mark],
+) {
+  require base.is_valid(numbers),
+    other.is_valid(numbers),
+    0 <= pair,
+    2 * pair + 1 < other.bounds.size
+  require 0 <= done <= start <= end <= base.bounds.size
+  require is_written(base, other, numbers, is_included, earlier, done, pair)
+  require splits(base.bounds, numbers, numbers[other.bounds[2 * pair]], start)
+  require splits(base.bounds, numbers, numbers[other.bounds[2 * pair + 1]] + 1, end)
+  require out
+    == earlier
+      + base.bounds[done..start]
+      + (if (start % 2 == 1) != is_included { [other.bounds[2 * pair]] } else { [] })
+      + (if (end % 2 == 1) != is_included { [other.bounds[2 * pair + 1]] } else { [] })
+  claim is_written(base, other, numbers, is_included, out, end, pair + 1)
+
+  (after, last) = (other.bounds[2 * pair], other.bounds[2 * pair + 1])
+  prove numbers[after] < numbers[last]
+  prove is_rising(earlier + base.bounds[done..start], numbers)
+  prove splits(
+    earlier + base.bounds[done..start],
+    numbers,
+    numbers[after],
+    earlier.size + start - done,
+  )
+  prove is_rising(out, numbers)
+  prove splits(out, numbers, numbers[last] + 1, out.size)
+  prove every number: Int {
+    if number <= numbers[last] { is_right_at(base, other, numbers, is_included, out, number) }
+  } by {
+    rank_splits(other.bounds, numbers, number)
+    rank_splits(base.bounds, numbers, number)
+    rank_splits(out, numbers, number)
+    rank_splits(earlier, numbers, number)
+    if pair > 0 and number <= numbers[other.bounds[2 * pair - 1]] {
+      prove rank(out, numbers, number) == rank(earlier, numbers, number)
+      prove is_right_at(base, other, numbers, is_included, earlier, number)
+    } else if number <= numbers[after] {
+      prove rank(other.bounds, numbers, number) == 2 * pair
+      prove done <= rank(base.bounds, numbers, number) <= start
+      prove rank(earlier, numbers, number) == earlier.size
+      prove rank(base.bounds[done..start], numbers, number)
+          == rank(base.bounds, numbers, number) - done by {
+        rank_splits(base.bounds[done..start], numbers, number)
+      }
+
+      prove rank(out, numbers, number) == earlier.size + rank(base.bounds, numbers, number) - done
+    } else {
+      prove rank(other.bounds, numbers, number) == 2 * pair + 1
+      prove rank(out, numbers, number)
+        == out.size - if (end % 2 == 1) != is_included { 1 } else { 0 }
+    }
+  }
+}
+
+proof fn write_rest(
+  base: Ranges,
+  other: Ranges,
+  numbers: [Int],
+  is_included: Bool,
+  earlier: [Mark],
+  done: Int,
+) {
+  require base.is_valid(numbers), other.is_valid(numbers), 0 <= done <= base.bounds.size
+  require is_written(base, other, numbers, is_included, earlier, done, other.bounds.size / 2)
+  claim is_rising(earlier + base.bounds[done..], numbers)
+  claim (earlier + base.bounds[done..]).size % 2 == 0
+  claim every number: Int {
+    is_right_at(base, other, numbers, is_included, earlier + base.bounds[done..], number)
+  } by {
+    rank_splits(other.bounds, numbers, number)
+    rank_splits(base.bounds, numbers, number)
+    rank_splits(earlier + base.bounds[done..], numbers, number)
+    rank_splits(earlier, numbers, number)
+  }
+}
+
+proof fn pairs_cover(set: Ranges, numbers: [Int], ranges: [Range]) {
+  require set.is_valid(numbers), ranges.size == set.bounds.size / 2
+  require every at, range in ranges {
+    range.first == numbers[set.bounds[2 * at]] + 1 and range.last == numbers[set.bounds[2 * at + 1]]
+  }
+
+  claim every number: Int {
+    set.covers(numbers, number) == any range in ranges { range.first <= number <= range.last }
+  } by {
+    rank_splits(set.bounds, numbers, number)
+    at = rank(set.bounds, numbers, number) / 2
+    prove if set.covers(numbers, number) { ranges[at].first <= number <= ranges[at].last }
+  }
+}
