@@ -13,6 +13,8 @@ pub data Range { first: Int, last: Int }
 // next. So a number is in the set if an odd count of the bounds are below it.
 pub type Ranges { pub readonly bounds: List<Mark> }
 
+pub fn Ranges.empty() -> Ranges { Ranges { bounds: [] } }
+
 // The numbers that are above `after`'s, up to and including `last`'s.
 pub fn Ranges.between(after: Mark, last: Mark) -> Ranges { Ranges { bounds: [after, last] } }
 

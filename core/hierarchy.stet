@@ -1,0 +1,100 @@
+// The links between categories, and the ranges that say what's beneath each one.
+//
+// A category is a mark. It owns its number and the gap below it, which together are its block, and
+// its ranges are the blocks of itself and its descendants. A new category goes in the gap of one of
+// its parents, so the numbers are in the postorder of the tree that those parents make, and all the
+// ancestors along that tree cover the new category already. Only other links add ranges.
+import ./numbering { Bits, Mark, Numbering, top }
+import ./ranges { Ranges }
+
+type Node {
+  parents: List<Mark> = [],
+  children: Set<Mark> = Set(),
+  ranges: Ranges,
+  // How far down the spanning tree the category was put. It only guides the choice of a gap.
+  depth: Int = 0,
+}
+
+pub type Hierarchy {
+  pub readonly numbering: Numbering,
+  // There's a node for each mark. The first two, `bottom` and `top`, aren't categories.
+  nodes: List<Node>,
+  size: Size = 0,
+}
+
+pub type LinkOutcome = linked | already_linked | would_loop
+
+pub fn Hierarchy.new(bits: Bits = 62) -> Hierarchy {
+  Hierarchy {
+    numbering: Numbering.new(bits),
+    nodes: List.filled(2, Node { ranges: Ranges.empty() }),
+  }
+}
+
+pub fn Hierarchy.parents(self, category: Mark) -> [Mark] { @nodes[category].parents }
+
+pub fn Hierarchy.children(self, category: Mark) -> read Set<Mark> { @nodes[category].children }
+
+pub fn Hierarchy.ranges(self, category: Mark) -> read Ranges { @nodes[category].ranges }
+
+// Whether a category is the ancestor itself or one of its descendants.
+pub fn Hierarchy.is_under(self, category: Mark, ancestor: Mark) -> Bool {
+  @ranges(ancestor).has(@numbering.numbers, @numbering.numbers[category])
+}
+
+// Returns a category and its descendants, in the order of their numbers.
+pub fn Hierarchy.all_under(self, category: Mark) -> List<Mark> {
+  var found = List<Mark>()
+  for pair in @ranges(category).bounds.chunks(2) {
+    var mark = pair[0]
+    while mark != pair[1] {
+      mark = @numbering.next(mark)
+      found.push(mark)
+    }
+  }
+
+  found
+}
+
+pub fn Hierarchy.add(edit self, parents: [Mark]) -> Mark {
+  // The deepest parent tends to have the most ancestors, and each of those is spared a range.
+  host = parents.max_by(parent => @nodes[parent].depth) else top
+
+  // Each later child gets a smaller share of what's left, so a gap lasts for a great many. If each
+  // took half, it would run out after 62.
+  siblings = if host == top { @size } else { @children(host).size }
+  category = @numbering.insert_before(host, siblings + 2)
+  @nodes.push(Node { ranges: @block(category), depth: @nodes[host].depth + 1 })
+  @size += 1
+
+  // A new category has no descendants, so it can't be on a loop.
+  for parent in parents { _ = @link(category, parent) }
+  category
+}
+
+pub fn Hierarchy.link(edit self, child: Mark, parent: Mark) -> LinkOutcome {
+  claim (result == :would_loop) == (old self).is_under(parent, child)
+  claim result == :linked or identical(self, old self)
+  claim identical(@numbering, old @numbering)
+
+  if @is_under(parent, child) { return :would_loop }
+  if not @nodes[parent].children.add(child) { return :already_linked }
+  @nodes[child].parents.push(parent)
+  @cover(parent, child, @ranges(child))
+  :linked
+}
+
+// Adds some ranges to a category and its ancestors. It passes over one that covers `witness`, so
+// such a category has to cover all of those ranges already, as its own ancestors then do.
+fn Hierarchy.cover(edit self, category: Mark, witness: Mark, added: Ranges) {
+  var waiting: List<Mark> = [category]
+  while waiting.pop() is some(ancestor) {
+    if @is_under(witness, ancestor) { continue }
+    @nodes[ancestor].ranges = @ranges(ancestor).union(added, @numbering.numbers)
+    waiting.extend(@parents(ancestor))
+  }
+}
+
+fn Hierarchy.block(self, category: Mark) -> Ranges {
+  Ranges.between(@numbering.previous(category), category)
+}
