@@ -1,0 +1,117 @@
+import random
+import ./model { Model }
+
+fn groceries() -> Catalog<Text> {
+  var catalog = Catalog<Text>.new()
+  catalog.add_category("food")
+  catalog.add_category("fruit", ["food"])
+  catalog.add_category("salad", ["food"])
+  catalog.add_category("tomatoes", ["fruit", "salad"])
+  catalog
+}
+
+test "a category is under each of its parents, and is listed once" {
+  catalog = groceries()
+  expect catalog.is_under("tomatoes", "fruit") and catalog.is_under("tomatoes", "salad")
+  expect not catalog.is_under("fruit", "salad") and not catalog.is_under("food", "fruit")
+  expect catalog.categories_under("food") == ["tomatoes", "fruit", "salad", "food"]
+  expect catalog.parents("tomatoes") == ["fruit", "salad"]
+}
+
+test "a refusal says what was wrong" {
+  var catalog = groceries()
+  expect catalog.link("food", "tomatoes") fails :would_loop("food", "tomatoes")
+  expect catalog.add_category("fruit") fails :duplicate_category("fruit")
+  expect catalog.add_category("nuts", ["food", "seeds"]) fails :unknown_category("seeds")
+  expect not catalog.has_category("nuts")
+}
+
+fn message(problem: Problem<Text>) -> Text { "{problem}" }
+
+test message {
+  :unknown_category("nuts")    => "there's no category nuts"
+  :duplicate_category("fruit") => "there's already a category fruit"
+  :would_loop("food", "fruit") => "putting food under fruit would form a loop"
+}
+
+// The rest compares a catalog with the model, after each of a run of edits.
+
+type Edit = add_category(Int, List<Int>) | link(Int, Int)
+type Outcome = done | answered(Bool) | refused(Problem<Int>)
+
+// Names come from a small pool, so that edits often collide, and some name what isn't there.
+fn random_edit(edit rng: random.Rng, pool: Int) -> Edit {
+  (a, b) = (rng.below(pool), rng.below(pool))
+  names = List.filled_by(rng.below(4), _ => rng.below(pool))
+  match rng.below(3) {
+    0 => :link(a, b)
+    else => :add_category(a, names)
+  }
+}
+
+fn apply(edit catalog: Catalog<Int>, change: Edit) -> Outcome {
+  match change {
+    :add_category(name, parents) => catalog.add_category(name, parents)
+    :link(child, parent) => return :answered(catalog.link(child, parent))
+  }
+
+  :done
+}
+
+fn apply_to_model(edit model: Model, change: Edit) -> Outcome {
+  match change {
+    :add_category(name, parents) => model.add_category(name, parents)
+    :link(child, parent) => return :answered(model.link(child, parent))
+  }
+
+  :done
+}
+
+fn expect_same_categories(catalog: Catalog<Int>, model: Model) {
+  expect catalog.categories().sorted() == model.categories.sorted()
+  for name in model.categories {
+    under = model.under(name)
+    expect catalog.categories_under(name).sorted() == under
+    expect catalog.categories_under(name).map(each => catalog.number(each)).is_sorted()
+    expect catalog.parents(name) == model.parents(name)
+    expect catalog.children(name).sorted() == model.children(name).sorted()
+
+    ranges = catalog.ranges(name)
+    expect ranges.all(range => range.first <= range.last)
+    for at in 1..ranges.size { expect ranges[at - 1].last + 1 < ranges[at].first }
+    for other in model.categories {
+      number = catalog.number(other)
+      expect ranges.any(range => range.first <= number <= range.last) == under.has(other)
+      expect catalog.is_under(other, name) == under.has(other)
+    }
+  }
+}
+
+// Only a new category can renumber, and only if there was no spare number just below its place.
+fn expect_no_needless_renumbering(before: Catalog<Int>, after: Catalog<Int>, change: Edit) {
+  if after.renumberings() == before.renumberings() {
+    kept = before.categories().filter(name => after.has_category(name))
+    expect kept.all(name => after.number(name) == before.number(name))
+    return
+  }
+
+  :add_category(name, _) = change else panic("only a new category needs a number")
+  next = after.hierarchy.numbering.next(after.mark_of(name))
+  expect before.hierarchy.numbering.gap(next) == 0
+}
+
+// With 5 bits, there are so few numbers that gaps keep running out.
+test "a catalog agrees with the model after every edit" (seed: u64) {
+  var rng = random.new(seed), model = Model {}
+  var catalog = Catalog<Int> { hierarchy: Hierarchy.new(each(5, 62)) }
+  pool = 3 + rng.below(10)
+  for _ in 0..120 {
+    change = random_edit(edit rng, pool)
+    before = copy catalog
+    outcome = apply(edit catalog, change) catch problem { :refused(problem) }
+    expect outcome == (apply_to_model(edit model, change) catch problem { :refused(problem) })
+    if outcome is :refused(_) { expect catalog == before }
+    expect_same_categories(catalog, model)
+    expect_no_needless_renumbering(before, catalog, change)
+  }
+}

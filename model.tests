@@ -1,0 +1,45 @@
+// A plain catalog, written from the spec. It has no numbers, and follows the links for every
+// answer.
+import ./catalog { Problem }
+
+pub data Model { categories: List<Int> = [], links: List<(Int, Int)> = [] }
+
+pub fn Model.add_category(edit self, name: Int, parents: [Int]) {
+  if @categories.has(name) { fail Problem<Int>.duplicate_category(name) }
+  @check_known(parents)
+  @categories.push(name)
+  for parent in parents { @links.push_unique((name, parent)) }
+}
+
+pub fn Model.link(edit self, child: Int, parent: Int) -> Bool {
+  @check_known([child, parent])
+  if @under(child).has(parent) { fail Problem<Int>.would_loop(child, parent) }
+  if @links.has((child, parent)) { return false }
+  @links.push((child, parent))
+  true
+}
+
+pub fn Model.parents(self, name: Int) -> List<Int> {
+  @links.filter(link => link.0 == name).map(link => link.1)
+}
+
+pub fn Model.children(self, name: Int) -> List<Int> {
+  @links.filter(link => link.1 == name).map(link => link.0)
+}
+
+// A category and its descendants, sorted.
+pub fn Model.under(self, name: Int) -> List<Int> {
+  var found: List<Int> = [name], at = 0
+  while at < found.size {
+    for child in @children(found[at]) { found.push_unique(child) }
+    at += 1
+  }
+
+  found.sorted()
+}
+
+fn Model.check_known(self, names: [Int]) {
+  for name in names {
+    if not @categories.has(name) { fail Problem<Int>.unknown_category(name) }
+  }
+}
