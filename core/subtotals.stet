@@ -1,0 +1,154 @@
+// A tally for each mark that has one, and the sum of those in any ranges.
+//
+// It's an AVL tree in the order of the marks' numbers, where each node also keeps the sum of its
+// subtree. A renumbering keeps that order, so it doesn't have to touch the tree.
+import ./numbering { Mark }
+import ./ranges { Ranges, count_below }
+
+// Some entries and the sum of their amounts. Any Ints that fit in memory add up within an i128.
+pub data Tally { count: Int = 0, amount: i128 = 0 }
+
+pub fn Tally.plus(self, other: Tally) -> Tally {
+  Tally { count: @count + other.count, amount: @amount + other.amount }
+}
+
+type Node { mark: Mark, own: Tally, sum: Tally, height: Int, left: Subtotals, right: Subtotals }
+
+pub type Subtotals { root: Box<Node>? }
+
+pub fn Subtotals.new() -> Subtotals { Subtotals { root: none } }
+
+// Adds to a mark's tally. A mark whose tally comes to nothing is dropped.
+pub fn Subtotals.add(edit self, mark: Mark, change: Tally, numbers: [Int]) {
+  edit node = @root else {
+    (left, right) = (Subtotals.new(), Subtotals.new())
+    @root = Box.of(Node { mark, own: change, sum: change, height: 1, left, right })
+    return
+  }
+
+  if mark == node.mark {
+    node.own = node.own.plus(change)
+    if node.own == Tally {} { return @remove_root() }
+  } else if numbers[mark] < numbers[node.mark] {
+    node.left.add(mark, change, numbers)
+  } else {
+    node.right.add(mark, change, numbers)
+  }
+
+  @rebalance()
+}
+
+pub fn Subtotals.sum_in(self, ranges: Ranges, numbers: [Int]) -> Tally {
+  @sum_within(ranges.bounds, 0, ranges.bounds.size, numbers)
+}
+
+// The bounds before `low` are below all of this subtree, and those from `high` on are below none of
+// it. If that leaves no bounds, the subtree is wholly inside the ranges or wholly outside.
+fn Subtotals.sum_within(self, bounds: [Mark], low: Size, high: Size, numbers: [Int]) -> Tally {
+  if low == high {
+    return if low % 2 == 1 { @sum() } else { Tally {} }
+  }
+
+  node = @root else return Tally {}
+  middle = low + count_below(bounds[low..high], numbers, numbers[node.mark])
+  left = node.left.sum_within(bounds, low, middle, numbers)
+  right = node.right.sum_within(bounds, middle, high, numbers)
+  left.plus(right).plus(if middle % 2 == 1 { node.own } else { Tally {} })
+}
+
+// Returns the marks in these ranges that have a tally, in order.
+pub fn Subtotals.marks_in(self, ranges: Ranges, numbers: [Int]) -> List<Mark> {
+  var found = List<Mark>()
+  @find_within(ranges.bounds, 0, ranges.bounds.size, numbers, edit found)
+  found
+}
+
+// `low` and `high` are as in `sum_within`.
+fn Subtotals.find_within(
+  self,
+  bounds: [Mark],
+  low: Size,
+  high: Size,
+  numbers: [Int],
+  edit found: List<Mark>,
+) {
+  if low == high and low % 2 == 0 { return }
+  node = @root else return
+  middle = low + count_below(bounds[low..high], numbers, numbers[node.mark])
+  node.left.find_within(bounds, low, middle, numbers, edit found)
+  if middle % 2 == 1 { found.push(node.mark) }
+  node.right.find_within(bounds, middle, high, numbers, edit found)
+}
+
+fn Subtotals.sum(self) -> Tally { @root?.sum else Tally {} }
+
+fn Subtotals.height(self) -> Int { @root?.height else 0 }
+
+// How much taller the right side is than the left.
+fn Subtotals.lean(self) -> Int {
+  node = @root else return 0
+  node.right.height() - node.left.height()
+}
+
+fn Subtotals.remove_root(edit self) {
+  edit node = @root else panic("there's a root to remove")
+  if node.right.root is none {
+    @root = node.left.root.take()
+  } else {
+    (node.mark, node.own) = node.right.remove_first()
+    @rebalance()
+  }
+}
+
+fn Subtotals.remove_first(edit self) -> (Mark, Tally) {
+  edit node = @root else panic("there's a node to remove")
+  if node.left.root is none {
+    first = (node.mark, node.own)
+    @root = node.right.root.take()
+    return first
+  }
+
+  first = node.left.remove_first()
+  @rebalance()
+  first
+}
+
+// Mends the root after one of its sides has changed, in height by at most one.
+fn Subtotals.rebalance(edit self) {
+  lean = @lean()
+  edit node = @root else panic("there's a root to mend")
+  if lean > 1 {
+    if node.right.lean() < 0 { node.right.rotate_right() }
+    @rotate_left()
+  } else if lean < -1 {
+    if node.left.lean() > 0 { node.left.rotate_left() }
+    @rotate_right()
+  } else {
+    node.refresh()
+  }
+}
+
+fn Subtotals.rotate_left(edit self) {
+  var lower = @root.take() else panic("a tree that leans has a root")
+  var upper = lower.right.root.take() else panic("a tree that leans right has a right side")
+  lower.right.root = upper.left.root.take()
+  lower.refresh()
+  upper.left.root = lower
+  upper.refresh()
+  @root = upper
+}
+
+fn Subtotals.rotate_right(edit self) {
+  var lower = @root.take() else panic("a tree that leans has a root")
+  var upper = lower.left.root.take() else panic("a tree that leans left has a left side")
+  lower.left.root = upper.right.root.take()
+  lower.refresh()
+  upper.right.root = lower
+  upper.refresh()
+  @root = upper
+}
+
+fn Node.refresh(edit self) {
+  @sum = @left.sum().plus(@own).plus(@right.sum())
+  @height = 1 + max(@left.height(), @right.height())
+}
