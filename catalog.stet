@@ -3,9 +3,14 @@
 
 pub module
 
+import ./core/entries { Entries }
 import ./core/hierarchy { Hierarchy }
 import ./core/numbering { Mark }
 import ./core/ranges
+import ./core/subtotals { Tally }
+
+// An entry's `key` and `amount`.
+pub type Entry<K> = entries.Entry<K>
 
 // The numbers from `first` to `last`, including both.
 pub type Range = ranges.Range
@@ -27,19 +32,20 @@ Problem<Name: Shown> is Shown {
   }
 }
 
-// Categories are known by a Name, such as a Text or an id of your own.
-pub type Catalog<Name: Key + Copy + Owned> {
+// Categories are known by a Name, and entries by a K. Each can be a Text, or an id of your own.
+pub type Catalog<Name: Key + Copy + Owned, K: Key + Copy + Owned> {
   hierarchy: Hierarchy = Hierarchy.new(),
   marks: Map<Name, Mark> = Map(),
   // Each mark's name, if it's a category.
   names: List<Name?> = [],
+  entries: Entries<K> = Entries.new(),
 }
 
-pub fn Catalog.new() -> Catalog<Name> { Catalog {} }
+pub fn Catalog.new() -> Catalog<Name, K> { Catalog {} }
 
 // Adds a category under some that are there already, or at the top if it has no parents. Giving
 // the parents here keeps the lists of ranges shorter than linking them later does.
-pub fn Catalog.add_category(edit self, name: read Name, parents: [Name] = []) fails Problem<Name> {
+pub fn Catalog.add_category(edit self, name: Name, parents: [Name] = []) fails Problem<Name> {
   claim if fails { identical(self, old self) }
 
   if @marks.has(name) { fail Problem<Name>.duplicate_category(name) }
@@ -50,8 +56,7 @@ pub fn Catalog.add_category(edit self, name: read Name, parents: [Name] = []) fa
 }
 
 // Gives a category another parent. Returns false if it had that parent already.
-pub fn Catalog.link(edit self, child: read Name, parent: read Name) -> ignorable Bool
-    fails Problem<Name> {
+pub fn Catalog.link(edit self, child: Name, parent: Name) -> ignorable Bool fails Problem<Name> {
   claim if fails { identical(self, old self) }
 
   match @hierarchy.link(@mark_of(child), @mark_of(parent)) {
@@ -61,45 +66,91 @@ pub fn Catalog.link(edit self, child: read Name, parent: read Name) -> ignorable
   }
 }
 
-pub fn Catalog.has_category(self, name: read Name) -> Bool { @marks.has(name) }
+pub fn Catalog.has_category(self, name: Name) -> Bool { @marks.has(name) }
 
 pub fn Catalog.categories(self) -> List<Name> { @marks.keys() }
 
 // Returns a category's parents, in the order that they were linked.
-pub fn Catalog.parents(self, category: read Name) -> List<Name> fails Problem<Name> {
+pub fn Catalog.parents(self, category: Name) -> List<Name> fails Problem<Name> {
   @hierarchy.parents(@mark_of(category)).map(mark => @name_of(mark))
 }
 
-pub fn Catalog.children(self, category: read Name) -> List<Name> fails Problem<Name> {
+pub fn Catalog.children(self, category: Name) -> List<Name> fails Problem<Name> {
   @hierarchy.children(@mark_of(category)).map(mark => @name_of(mark))
 }
 
 // Whether a category is the ancestor itself, or is beneath it by any route.
-pub fn Catalog.is_under(self, category: read Name, ancestor: read Name) -> Bool
-    fails Problem<Name> {
+pub fn Catalog.is_under(self, category: Name, ancestor: Name) -> Bool fails Problem<Name> {
   @hierarchy.is_under(@mark_of(category), @mark_of(ancestor))
 }
 
 // Returns a category and all of its descendants, each once, in the order of their numbers.
-pub fn Catalog.categories_under(self, category: read Name) -> List<Name> fails Problem<Name> {
+pub fn Catalog.categories_under(self, category: Name) -> List<Name> fails Problem<Name> {
   @hierarchy.all_under(@mark_of(category)).map(mark => @name_of(mark))
 }
 
+// Adds an entry under some categories. If the key is in use, this replaces its amount and all of
+// its categories. An entry with no categories stays in the map, but is in no category's total.
+pub fn Catalog.put(edit self, key: K, amount: Int, categories: [Name]) fails Problem<Name> {
+  claim if fails { identical(self, old self) }
+
+  @entries.put(key, amount, @marks_of(categories), @hierarchy.numbering.numbers)
+}
+
+// Removes an entry from the map and from all its categories, and returns its amount.
+pub fn Catalog.remove(edit self, key: K) -> ignorable Int? {
+  @entries.remove(key, @hierarchy.numbering.numbers)
+}
+
+// Returns an entry's amount.
+pub fn Catalog.get(self, key: K) -> Int? { @entries.amount(key) }
+
+// How many entries there are.
+pub fn Catalog.size(self) -> Size { @entries.size() }
+
+pub fn Catalog.all_entries(self) -> List<Entry<K>> { @entries.all() }
+
+// Returns the categories that an entry is directly under, in the order that it was filed in them.
+pub fn Catalog.categories_of(self, key: K) -> List<Name>? {
+  (try @entries.categories(key)).map(mark => @name_of(mark))
+}
+
+// Whether there's an entry with this key in a category or any of its descendants.
+pub fn Catalog.is_entry_under(self, key: K, category: Name) -> Bool fails Problem<Name> {
+  ancestor = @mark_of(category)
+  @entries.categories(key) is some(marks) and marks.any(mark => @hierarchy.is_under(mark, ancestor))
+}
+
+// Returns the entries in a category and its descendants, each once, in no particular order.
+pub fn Catalog.entries_under(self, category: Name) -> List<Entry<K>> fails Problem<Name> {
+  @entries.list_in(@hierarchy.ranges(@mark_of(category)), @hierarchy.numbering.numbers)
+}
+
+// The sum of the amounts of `entries_under`. It's an i128, so that it can't overflow.
+pub fn Catalog.total(self, category: Name) -> i128 fails Problem<Name> { @tally(category).amount }
+
+// The size of `entries_under`.
+pub fn Catalog.count(self, category: Name) -> Int fails Problem<Name> { @tally(category).count }
+
 // A category's number, which stays the same for as long as `renumberings` does.
-pub fn Catalog.number(self, category: read Name) -> Int fails Problem<Name> {
+pub fn Catalog.number(self, category: Name) -> Int fails Problem<Name> {
   @hierarchy.numbering.numbers[@mark_of(category)]
 }
 
 // Returns the ranges that hold the numbers of a category and its descendants, and of no other
 // category. They're in ascending order and don't touch. Any edit of the categories may change them.
-pub fn Catalog.ranges(self, category: read Name) -> List<Range> fails Problem<Name> {
+pub fn Catalog.ranges(self, category: Name) -> List<Range> fails Problem<Name> {
   @hierarchy.ranges(@mark_of(category)).list(@hierarchy.numbering.numbers)
 }
 
 // How many times a new category has found its gap used up, so that others had to be renumbered.
 pub fn Catalog.renumberings(self) -> Int { @hierarchy.numbering.renumberings }
 
-fn Catalog.mark_of(self, name: read Name) -> Mark {
+fn Catalog.tally(self, category: Name) -> Tally {
+  @entries.tally_in(@hierarchy.ranges(@mark_of(category)), @hierarchy.numbering.numbers)
+}
+
+fn Catalog.mark_of(self, name: Name) -> Mark {
   @marks.get(name) else fail Problem<Name>.unknown_category(name)
 }
 

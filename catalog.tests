@@ -1,8 +1,8 @@
 import random
 import ./model { Model }
 
-fn groceries() -> Catalog<Text> {
-  var catalog = Catalog<Text>.new()
+fn groceries() -> Catalog<Text, Text> {
+  var catalog = Catalog<Text, Text>.new()
   catalog.add_category("food")
   catalog.add_category("fruit", ["food"])
   catalog.add_category("salad", ["food"])
@@ -16,6 +16,25 @@ test "a category is under each of its parents, and is listed once" {
   expect not catalog.is_under("fruit", "salad") and not catalog.is_under("food", "fruit")
   expect catalog.categories_under("food") == ["tomatoes", "fruit", "salad", "food"]
   expect catalog.parents("tomatoes") == ["fruit", "salad"]
+}
+
+test "an entry that's reached by several routes is listed and counted once" {
+  var catalog = groceries()
+  catalog.put("roma", 3, ["tomatoes"])
+  catalog.put("avocado", 20, ["fruit", "salad"])
+  catalog.put("lettuce", 100, ["salad", "food", "salad"])
+  expect catalog.total("fruit") == 23 and catalog.total("salad") == 123
+  expect catalog.total("food") == 123 and catalog.count("food") == 3
+  expect catalog.entries_under("food").map(entry => entry.key).sorted()
+    == ["avocado", "lettuce", "roma"]
+}
+
+test "a total is exact beyond the range of an Int" {
+  amount = each(Int.min_value(), Int.max_value())
+  var catalog = groceries()
+  for key in ["a", "b", "c"] { catalog.put(key, amount, ["fruit", "salad"]) }
+  expect catalog.total("fruit") == 3 * i128(amount) and catalog.total("salad") == 3 * i128(amount)
+  expect catalog.remove("a") == amount and catalog.total("food") == 2 * i128(amount)
 }
 
 test "a refusal says what was wrong" {
@@ -36,23 +55,28 @@ test message {
 
 // The rest compares a catalog with the model, after each of a run of edits.
 
-type Edit = add_category(Int, List<Int>) | link(Int, Int)
-type Outcome = done | answered(Bool) | refused(Problem<Int>)
+type Edit = add_category(Int, List<Int>) | link(Int, Int) | put(Int, Int, List<Int>) | remove(Int)
+type Outcome = done | answered(Bool) | removed(Int?) | refused(Problem<Int>)
 
 // Names come from a small pool, so that edits often collide, and some name what isn't there.
 fn random_edit(edit rng: random.Rng, pool: Int) -> Edit {
   (a, b) = (rng.below(pool), rng.below(pool))
   names = List.filled_by(rng.below(4), _ => rng.below(pool))
-  match rng.below(3) {
-    0 => :link(a, b)
+  amount = [Int.min_value(), -1, 0, 1, rng.below(1000), Int.max_value()][rng.below(6)]
+  match rng.below(8) {
+    0 | 1 => :link(a, b)
+    2 | 3 => :put(a, amount, names)
+    4 => :remove(a)
     else => :add_category(a, names)
   }
 }
 
-fn apply(edit catalog: Catalog<Int>, change: Edit) -> Outcome {
+fn apply(edit catalog: Catalog<Int, Int>, change: Edit) -> Outcome {
   match change {
     :add_category(name, parents) => catalog.add_category(name, parents)
     :link(child, parent) => return :answered(catalog.link(child, parent))
+    :put(key, amount, categories) => catalog.put(key, amount, categories)
+    :remove(key) => return :removed(catalog.remove(key))
   }
 
   :done
@@ -62,12 +86,14 @@ fn apply_to_model(edit model: Model, change: Edit) -> Outcome {
   match change {
     :add_category(name, parents) => model.add_category(name, parents)
     :link(child, parent) => return :answered(model.link(child, parent))
+    :put(key, amount, categories) => model.put(key, amount, categories)
+    :remove(key) => return :removed(model.remove(key))
   }
 
   :done
 }
 
-fn expect_same_categories(catalog: Catalog<Int>, model: Model) {
+fn expect_same_categories(catalog: Catalog<Int, Int>, model: Model) {
   expect catalog.categories().sorted() == model.categories.sorted()
   for name in model.categories {
     under = model.under(name)
@@ -87,8 +113,33 @@ fn expect_same_categories(catalog: Catalog<Int>, model: Model) {
   }
 }
 
+fn expect_same_entries(catalog: Catalog<Int, Int>, model: Model, pool: Int) {
+  expect catalog.size() == model.amounts.size
+  expect pairs(catalog.all_entries()) == model.amounts.map((key, amount) => (key, amount)).sorted()
+  for key in 0..pool {
+    expect catalog.get(key) == model.amounts.get(key)
+    expect catalog.categories_of(key) == model.amounts.get(key).map(_ => model.categories_of(key))
+  }
+
+  for name in model.categories {
+    keys = model.keys_under(name)
+    expect pairs(catalog.entries_under(name)) == keys.map(key => (key, model.amounts[key]))
+    expect catalog.count(name) == keys.size
+    expect catalog.total(name) == keys.sum(key => i128(model.amounts[key]))
+    for key in 0..pool { expect catalog.is_entry_under(key, name) == keys.has(key) }
+  }
+}
+
+fn pairs(listed: [Entry<Int>]) -> List<(Int, Int)> {
+  listed.map(entry => (entry.key, entry.amount)).sorted()
+}
+
 // Only a new category can renumber, and only if there was no spare number just below its place.
-fn expect_no_needless_renumbering(before: Catalog<Int>, after: Catalog<Int>, change: Edit) {
+fn expect_no_needless_renumbering(
+  before: Catalog<Int, Int>,
+  after: Catalog<Int, Int>,
+  change: Edit,
+) {
   if after.renumberings() == before.renumberings() {
     kept = before.categories().filter(name => after.has_category(name))
     expect kept.all(name => after.number(name) == before.number(name))
@@ -103,15 +154,16 @@ fn expect_no_needless_renumbering(before: Catalog<Int>, after: Catalog<Int>, cha
 // With 5 bits, there are so few numbers that gaps keep running out.
 test "a catalog agrees with the model after every edit" (seed: u64) {
   var rng = random.new(seed), model = Model {}
-  var catalog = Catalog<Int> { hierarchy: Hierarchy.new(each(5, 62)) }
+  var catalog = Catalog<Int, Int> { hierarchy: Hierarchy.new(each(5, 62)) }
   pool = 3 + rng.below(10)
   for _ in 0..120 {
     change = random_edit(edit rng, pool)
     before = copy catalog
     outcome = apply(edit catalog, change) catch problem { :refused(problem) }
     expect outcome == (apply_to_model(edit model, change) catch problem { :refused(problem) })
-    if outcome is :refused(_) { expect catalog == before }
+    if outcome is :refused(_) { expect catalog.hierarchy == before.hierarchy }
     expect_same_categories(catalog, model)
+    expect_same_entries(catalog, model, pool)
     expect_no_needless_renumbering(before, catalog, change)
   }
 }

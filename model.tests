@@ -2,7 +2,12 @@
 // answer.
 import ./catalog { Problem }
 
-pub data Model { categories: List<Int> = [], links: List<(Int, Int)> = [] }
+pub data Model {
+  categories: List<Int> = [],
+  links: List<(Int, Int)> = [],
+  amounts: Map<Int, Int> = Map(),
+  filings: List<(Int, Int)> = [],
+}
 
 pub fn Model.add_category(edit self, name: Int, parents: [Int]) {
   if @categories.has(name) { fail Problem<Int>.duplicate_category(name) }
@@ -17,6 +22,28 @@ pub fn Model.link(edit self, child: Int, parent: Int) -> Bool {
   if @links.has((child, parent)) { return false }
   @links.push((child, parent))
   true
+}
+
+pub fn Model.put(edit self, key: Int, amount: Int, categories: [Int]) {
+  @check_known(categories)
+  _ = @remove(key)
+  @amounts[key] = amount
+  for category in categories { @filings.push_unique((key, category)) }
+}
+
+pub fn Model.remove(edit self, key: Int) -> Int? {
+  @filings.retain(filing => filing.0 != key)
+  @amounts.swap_remove(key)
+}
+
+pub fn Model.categories_of(self, key: Int) -> List<Int> {
+  @filings.filter(filing => filing.0 == key).map(filing => filing.1)
+}
+
+// The keys of the entries in a category and its descendants, sorted.
+pub fn Model.keys_under(self, name: Int) -> List<Int> {
+  under = @under(name)
+  @amounts.keys().filter(key => @categories_of(key).any(category => under.has(category))).sorted()
 }
 
 pub fn Model.parents(self, name: Int) -> List<Int> {

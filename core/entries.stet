@@ -1,0 +1,126 @@
+// The entries, and the categories that each is filed under.
+//
+// An entry's first category is its home, and any others are extras. Each entry has just one home,
+// so the homes in some ranges add up with nothing counted twice, and without a look at any entry.
+// Only the extras in those ranges are visited, to find the entries whose homes are elsewhere.
+import idmap { Id, NamedIdMap }
+import ./numbering { Mark }
+import ./ranges { Ranges }
+import ./subtotals { Subtotals, Tally }
+
+pub data Entry<K> { key: K, amount: Int }
+
+type Filing { amount: Int, categories: List<Mark> }
+
+pub type Entries<K: Key + Copy + Owned> {
+  filings: NamedIdMap<K, Filing>,
+  homes: Shelves,
+  // These are never summed, so their amounts are all 0.
+  extras: Shelves,
+}
+
+pub fn Entries.new() -> Entries<K> {
+  Entries { filings: NamedIdMap.new(), homes: Shelves {}, extras: Shelves {} }
+}
+
+pub fn Entries.size(self) -> Size { @filings.by_id.size() }
+
+pub fn Entries.amount(self, key: K) -> Int? { @filings.at(try @filings.find(key)).amount }
+
+pub fn Entries.categories(self, key: K) -> [Mark]? {
+  from self
+
+  @filings.at(try @filings.find(key)).categories[..]
+}
+
+pub fn Entries.all(self) -> List<Entry<K>> { @filings.by_id.ids().map(id => @entry(id)) }
+
+// Adds an entry, or replaces the one that has this key.
+pub fn Entries.put(edit self, key: K, amount: Int, categories: [Mark], numbers: [Int]) {
+  id = @filings.find_or_add_by(key, _ => Filing { amount, categories: [] })
+  @unfile_everywhere(id, numbers)
+  @filings.at(id).amount = amount
+  for category in categories { _ = @file_by_id(id, category, numbers) }
+}
+
+pub fn Entries.remove(edit self, key: K, numbers: [Int]) -> Int? {
+  id = try @filings.find(key)
+  @unfile_everywhere(id, numbers)
+  @filings.remove(id)?.amount
+}
+
+pub fn Entries.tally_in(self, ranges: Ranges, numbers: [Int]) -> Tally {
+  var tally = @homes.subtotals.sum_in(ranges, numbers)
+  for id in @visitors_in(ranges, numbers) {
+    tally = tally.plus(Tally { count: 1, amount: @filings.at(id).amount })
+  }
+
+  tally
+}
+
+pub fn Entries.list_in(self, ranges: Ranges, numbers: [Int]) -> List<Entry<K>> {
+  var found = List<Entry<K>>()
+  @homes.each_in(ranges, numbers, id => found.push(@entry(id)))
+  for id in @visitors_in(ranges, numbers) { found.push(@entry(id)) }
+  found
+}
+
+// The entries that are filed in these ranges, but whose homes are outside them.
+fn Entries.visitors_in(self, ranges: Ranges, numbers: [Int]) -> Set<Id<Filing>> {
+  var visitors = Set<Id<Filing>>()
+  @extras.each_in(ranges, numbers, id => {
+    home = @filings.at(id).categories[0]
+    if not ranges.has(numbers, numbers[home]) { visitors.add(id) }
+  })
+
+  visitors
+}
+
+fn Entries.entry(self, id: Id<Filing>) -> Entry<K> {
+  Entry { key: @filings.name_of(id), amount: @filings.at(id).amount }
+}
+
+fn Entries.file_by_id(edit self, id: Id<Filing>, category: Mark, numbers: [Int]) -> Bool {
+  edit filing = @filings.at(id)
+  if filing.categories.is_empty() {
+    @homes.add(category, id, filing.amount, numbers)
+  } else {
+    if filing.categories[0] == category or @extras.has(category, id) { return false }
+    @extras.add(category, id, 0, numbers)
+  }
+
+  filing.categories.push(category)
+  true
+}
+
+fn Entries.unfile_everywhere(edit self, id: Id<Filing>, numbers: [Int]) {
+  edit filing = @filings.at(id)
+  home = filing.categories.first() else return
+  @homes.remove(home, id, filing.amount, numbers)
+  for category in filing.categories[1..] { @extras.remove(category, id, 0, numbers) }
+  filing.categories.clear()
+}
+
+// The entries that are directly in each category, with subtotals that are kept in step.
+type Shelves { ids: List<Set<Id<Filing>>> = [], subtotals: Subtotals = Subtotals.new() }
+
+fn Shelves.has(self, category: Mark, id: Id<Filing>) -> Bool {
+  @ids.get(category) is some(shelf) and shelf.has(id)
+}
+
+fn Shelves.add(edit self, category: Mark, id: Id<Filing>, amount: Int, numbers: [Int]) {
+  @ids.grow_to(Int(category) + 1, Set())
+  @ids[category].add(id)
+  @subtotals.add(category, Tally { count: 1, amount }, numbers)
+}
+
+fn Shelves.remove(edit self, category: Mark, id: Id<Filing>, amount: Int, numbers: [Int]) {
+  @ids[category].swap_remove(id)
+  @subtotals.add(category, Tally { count: -1, amount: -i128(amount) }, numbers)
+}
+
+fn Shelves.each_in(self, ranges: Ranges, numbers: [Int], visit: fn(Id<Filing>)) {
+  for category in @subtotals.marks_in(ranges, numbers) {
+    for id in @ids[category] { visit(id) }
+  }
+}
