@@ -21,6 +21,7 @@ pub type Problem<Name> =
   | duplicate_category(Name)
   // The child and the parent of a link that would make a category its own ancestor.
   | would_loop(Name, Name)
+  | unknown_entry
 
 Problem<Name: Shown> is Shown {
   fn text(self) -> Text {
@@ -28,6 +29,7 @@ Problem<Name: Shown> is Shown {
       :unknown_category(name) => "there's no category {name}"
       :duplicate_category(name) => "there's already a category {name}"
       :would_loop(child, parent) => "putting {child} under {parent} would form a loop"
+      :unknown_entry => "there's no entry with that key"
     }
   }
 }
@@ -95,6 +97,27 @@ pub fn Catalog.put(edit self, key: K, amount: Int, categories: [Name]) fails Pro
   claim if fails { identical(self, old self) }
 
   @entries.put(key, amount, @marks_of(categories), @hierarchy.numbering.numbers)
+}
+
+// Changes an entry's amount, and returns the one that it had.
+pub fn Catalog.set_amount(edit self, key: K, amount: Int) -> ignorable Int fails Problem<Name> {
+  claim if fails { identical(self, old self) }
+
+  @entries.set_amount(key, amount, @hierarchy.numbering.numbers) else fail :unknown_entry
+}
+
+// Files an entry under another category. Returns false if it was directly under that one already.
+pub fn Catalog.file(edit self, key: K, category: Name) -> ignorable Bool fails Problem<Name> {
+  claim if fails { identical(self, old self) }
+
+  @entries.file(key, @mark_of(category), @hierarchy.numbering.numbers) else fail :unknown_entry
+}
+
+// Takes an entry out of one of its categories. Returns false if it wasn't directly under that one.
+pub fn Catalog.unfile(edit self, key: K, category: Name) -> ignorable Bool fails Problem<Name> {
+  claim if fails { identical(self, old self) }
+
+  @entries.unfile(key, @mark_of(category), @hierarchy.numbering.numbers) else fail :unknown_entry
 }
 
 // Removes an entry from the map and from all its categories, and returns its amount.

@@ -29,6 +29,18 @@ test "an entry that's reached by several routes is listed and counted once" {
     == ["avocado", "lettuce", "roma"]
 }
 
+test "an entry that leaves its first category still counts under the others" {
+  var catalog = groceries()
+  catalog.put("avocado", 20, ["fruit"])
+  expect catalog.file("avocado", "salad") and catalog.unfile("avocado", "fruit")
+  expect catalog.set_amount("avocado", 25) == 20
+  expect catalog.total("fruit") == 0
+    and catalog.total("salad") == 25
+    and catalog.total("food") == 25
+  expect catalog.unfile("avocado", "salad")
+  expect catalog.count("food") == 0 and catalog.get("avocado") == 25
+}
+
 test "a total is exact beyond the range of an Int" {
   amount = each(Int.min_value(), Int.max_value())
   var catalog = groceries()
@@ -51,22 +63,34 @@ test message {
   :unknown_category("nuts")    => "there's no category nuts"
   :duplicate_category("fruit") => "there's already a category fruit"
   :would_loop("food", "fruit") => "putting food under fruit would form a loop"
+  :unknown_entry               => "there's no entry with that key"
 }
 
 // The rest compares a catalog with the model, after each of a run of edits.
 
-type Edit = add_category(Int, List<Int>) | link(Int, Int) | put(Int, Int, List<Int>) | remove(Int)
-type Outcome = done | answered(Bool) | removed(Int?) | refused(Problem<Int>)
+type Edit =
+  | add_category(Int, List<Int>)
+  | link(Int, Int)
+  | put(Int, Int, List<Int>)
+  | remove(Int)
+  | set_amount(Int, Int)
+  | file(Int, Int)
+  | unfile(Int, Int)
+
+type Outcome = done | answered(Bool) | had(Int?) | refused(Problem<Int>)
 
 // Names come from a small pool, so that edits often collide, and some name what isn't there.
 fn random_edit(edit rng: random.Rng, pool: Int) -> Edit {
   (a, b) = (rng.below(pool), rng.below(pool))
   names = List.filled_by(rng.below(4), _ => rng.below(pool))
   amount = [Int.min_value(), -1, 0, 1, rng.below(1000), Int.max_value()][rng.below(6)]
-  match rng.below(8) {
+  match rng.below(12) {
     0 | 1 => :link(a, b)
     2 | 3 => :put(a, amount, names)
     4 => :remove(a)
+    5 => :set_amount(a, amount)
+    6 => :file(a, b)
+    7 | 8 => :unfile(a, b)
     else => :add_category(a, names)
   }
 }
@@ -76,7 +100,10 @@ fn apply(edit catalog: Catalog<Int, Int>, change: Edit) -> Outcome {
     :add_category(name, parents) => catalog.add_category(name, parents)
     :link(child, parent) => return :answered(catalog.link(child, parent))
     :put(key, amount, categories) => catalog.put(key, amount, categories)
-    :remove(key) => return :removed(catalog.remove(key))
+    :remove(key) => return :had(catalog.remove(key))
+    :set_amount(key, amount) => return :had(catalog.set_amount(key, amount))
+    :file(key, category) => return :answered(catalog.file(key, category))
+    :unfile(key, category) => return :answered(catalog.unfile(key, category))
   }
 
   :done
@@ -87,7 +114,10 @@ fn apply_to_model(edit model: Model, change: Edit) -> Outcome {
     :add_category(name, parents) => model.add_category(name, parents)
     :link(child, parent) => return :answered(model.link(child, parent))
     :put(key, amount, categories) => model.put(key, amount, categories)
-    :remove(key) => return :removed(model.remove(key))
+    :remove(key) => return :had(model.remove(key))
+    :set_amount(key, amount) => return :had(model.set_amount(key, amount))
+    :file(key, category) => return :answered(model.file(key, category))
+    :unfile(key, category) => return :answered(model.unfile(key, category))
   }
 
   :done

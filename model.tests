@@ -36,6 +36,26 @@ pub fn Model.remove(edit self, key: Int) -> Int? {
   @amounts.swap_remove(key)
 }
 
+pub fn Model.set_amount(edit self, key: Int, amount: Int) -> Int {
+  @check_entry(key)
+  replace(edit @amounts[key], amount)
+}
+
+pub fn Model.file(edit self, key: Int, category: Int) -> Bool {
+  @check_known([category])
+  @check_entry(key)
+  if @filings.has((key, category)) { return false }
+  @filings.push((key, category))
+  true
+}
+
+pub fn Model.unfile(edit self, key: Int, category: Int) -> Bool {
+  @check_known([category])
+  @check_entry(key)
+  @filings.remove(@filings.find((key, category)) else return false)
+  true
+}
+
 pub fn Model.categories_of(self, key: Int) -> List<Int> {
   @filings.filter(filing => filing.0 == key).map(filing => filing.1)
 }
@@ -63,6 +83,10 @@ pub fn Model.under(self, name: Int) -> List<Int> {
   }
 
   found.sorted()
+}
+
+fn Model.check_entry(self, key: Int) {
+  if not @amounts.has(key) { fail Problem<Int>.unknown_entry }
 }
 
 fn Model.check_known(self, names: [Int]) {

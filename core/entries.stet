@@ -49,6 +49,42 @@ pub fn Entries.remove(edit self, key: K, numbers: [Int]) -> Int? {
   @filings.remove(id)?.amount
 }
 
+// Returns the amount that the entry had, or none if there's no such entry.
+pub fn Entries.set_amount(edit self, key: K, amount: Int, numbers: [Int]) -> Int? {
+  edit filing = @filings.at(try @filings.find(key))
+  earlier = replace(edit filing.amount, amount)
+  if filing.categories.first() is some(home) {
+    @homes.subtotals.add(home, Tally { amount: i128(amount) - earlier }, numbers)
+  }
+
+  earlier
+}
+
+// Returns whether the entry is new to the category, or none if there's no such entry.
+pub fn Entries.file(edit self, key: K, category: Mark, numbers: [Int]) -> Bool? {
+  @file_by_id(try @filings.find(key), category, numbers)
+}
+
+// Returns whether the entry was in the category, or none if there's no such entry.
+pub fn Entries.unfile(edit self, key: K, category: Mark, numbers: [Int]) -> Bool? {
+  id = try @filings.find(key)
+  edit filing = @filings.at(id)
+  at = filing.categories.find(category) else return false
+  filing.categories.remove(at)
+  if at > 0 {
+    @extras.remove(category, id, 0, numbers)
+    return true
+  }
+
+  @homes.remove(category, id, filing.amount, numbers)
+  if filing.categories.first() is some(new_home) {
+    @extras.remove(new_home, id, 0, numbers)
+    @homes.add(new_home, id, filing.amount, numbers)
+  }
+
+  true
+}
+
 pub fn Entries.tally_in(self, ranges: Ranges, numbers: [Int]) -> Tally {
   var tally = @homes.subtotals.sum_in(ranges, numbers)
   for id in @visitors_in(ranges, numbers) {
