@@ -68,6 +68,13 @@ pub fn Catalog.link(edit self, child: Name, parent: Name) -> ignorable Bool fail
   }
 }
 
+// Takes a category away from one of its parents. Returns false if it didn't have that parent.
+pub fn Catalog.unlink(edit self, child: Name, parent: Name) -> ignorable Bool fails Problem<Name> {
+  claim if fails { identical(self, old self) }
+
+  @hierarchy.unlink(@mark_of(child), @mark_of(parent))
+}
+
 pub fn Catalog.has_category(self, name: Name) -> Bool { @marks.has(name) }
 
 pub fn Catalog.categories(self) -> List<Name> { @marks.keys() }

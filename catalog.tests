@@ -41,6 +41,18 @@ test "an entry that leaves its first category still counts under the others" {
   expect catalog.count("food") == 0 and catalog.get("avocado") == 25
 }
 
+test "after an unlink, a category keeps just what it still reaches another way" {
+  var catalog = groceries()
+  catalog.add_category("cherry", ["tomatoes"])
+  catalog.add_category("plum", ["tomatoes", "fruit"])
+  expect catalog.unlink("tomatoes", "fruit") and not catalog.unlink("tomatoes", "fruit")
+  expect catalog.categories_under("fruit") == ["plum", "fruit"]
+  expect catalog.categories_under("food").size == 6
+  expect catalog.unlink("tomatoes", "salad")
+  expect catalog.categories_under("food") == ["plum", "fruit", "salad", "food"]
+  expect catalog.link("fruit", "cherry")
+}
+
 test "a total is exact beyond the range of an Int" {
   amount = each(Int.min_value(), Int.max_value())
   var catalog = groceries()
@@ -71,6 +83,7 @@ test message {
 type Edit =
   | add_category(Int, List<Int>)
   | link(Int, Int)
+  | unlink(Int, Int)
   | put(Int, Int, List<Int>)
   | remove(Int)
   | set_amount(Int, Int)
@@ -84,13 +97,14 @@ fn random_edit(edit rng: random.Rng, pool: Int) -> Edit {
   (a, b) = (rng.below(pool), rng.below(pool))
   names = List.filled_by(rng.below(4), _ => rng.below(pool))
   amount = [Int.min_value(), -1, 0, 1, rng.below(1000), Int.max_value()][rng.below(6)]
-  match rng.below(12) {
+  match rng.below(16) {
     0 | 1 => :link(a, b)
     2 | 3 => :put(a, amount, names)
     4 => :remove(a)
     5 => :set_amount(a, amount)
     6 => :file(a, b)
     7 | 8 => :unfile(a, b)
+    9..=12 => :unlink(a, b)
     else => :add_category(a, names)
   }
 }
@@ -99,6 +113,7 @@ fn apply(edit catalog: Catalog<Int, Int>, change: Edit) -> Outcome {
   match change {
     :add_category(name, parents) => catalog.add_category(name, parents)
     :link(child, parent) => return :answered(catalog.link(child, parent))
+    :unlink(child, parent) => return :answered(catalog.unlink(child, parent))
     :put(key, amount, categories) => catalog.put(key, amount, categories)
     :remove(key) => return :had(catalog.remove(key))
     :set_amount(key, amount) => return :had(catalog.set_amount(key, amount))
@@ -113,6 +128,7 @@ fn apply_to_model(edit model: Model, change: Edit) -> Outcome {
   match change {
     :add_category(name, parents) => model.add_category(name, parents)
     :link(child, parent) => return :answered(model.link(child, parent))
+    :unlink(child, parent) => return :answered(model.unlink(child, parent))
     :put(key, amount, categories) => model.put(key, amount, categories)
     :remove(key) => return :had(model.remove(key))
     :set_amount(key, amount) => return :had(model.set_amount(key, amount))

@@ -24,6 +24,12 @@ pub fn Model.link(edit self, child: Int, parent: Int) -> Bool {
   true
 }
 
+pub fn Model.unlink(edit self, child: Int, parent: Int) -> Bool {
+  @check_known([child, parent])
+  @links.remove(@links.find((child, parent)) else return false)
+  true
+}
+
 pub fn Model.put(edit self, key: Int, amount: Int, categories: [Int]) {
   @check_known(categories)
   _ = @remove(key)

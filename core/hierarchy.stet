@@ -22,6 +22,8 @@ pub type Hierarchy {
   size: Size = 0,
 }
 
+type Link { child: Mark, parent: Mark }
+
 pub type LinkOutcome = linked | already_linked | would_loop
 
 pub fn Hierarchy.new(bits: Bits = 62) -> Hierarchy {
@@ -84,6 +86,16 @@ pub fn Hierarchy.link(edit self, child: Mark, parent: Mark) -> LinkOutcome {
   :linked
 }
 
+// Returns false if there was no such link.
+pub fn Hierarchy.unlink(edit self, child: Mark, parent: Mark) -> Bool {
+  claim identical(@numbering, old @numbering)
+
+  if not @nodes[parent].children.swap_remove(child) { return false }
+  @nodes[child].parents.retain(each => each != parent)
+  @uncover(child, [parent])
+  true
+}
+
 // Adds some ranges to a category and its ancestors. It passes over one that covers `witness`, so
 // such a category has to cover all of those ranges already, as its own ancestors then do.
 fn Hierarchy.cover(edit self, category: Mark, witness: Mark, added: Ranges) {
@@ -93,6 +105,45 @@ fn Hierarchy.cover(edit self, category: Mark, witness: Mark, added: Ranges) {
     @nodes[ancestor].ranges = @ranges(ancestor).union(added, @numbering.numbers)
     waiting.extend(@parents(ancestor))
   }
+}
+
+// Mends the ranges above a category's former parents. Each ancestor that no longer reaches the
+// category loses all that's under it, except for what it still reaches through another link.
+fn Hierarchy.uncover(edit self, category: Mark, take former_parents: List<Mark>) {
+  // No route to the parent of one of these passes through the category, so the ranges that cover
+  // such a parent are right to, even while the rest are being mended.
+  entrances = @links_from_outside(category)
+
+  var waiting = former_parents
+  while waiting.pop() is some(ancestor) {
+    is_mended = not @is_under(category, ancestor)
+    if is_mended or @parents(category).any(parent => @is_under(parent, ancestor)) { continue }
+
+    kept = entrances.filter(link => @is_under(link.parent, ancestor)).map(link => link.child)
+    rest = @ranges(ancestor).difference(@ranges(category), @numbering.numbers)
+    @nodes[ancestor].ranges = rest.union(@ranges_of_all(kept), @numbering.numbers)
+    waiting.extend(@parents(ancestor))
+  }
+}
+
+// The links whose child is under a category, and whose parent isn't.
+fn Hierarchy.links_from_outside(self, category: Mark) -> List<Link> {
+  var links = List<Link>()
+  for child in @all_under(category) {
+    for parent in @parents(child) {
+      if not @is_under(parent, category) { links.push(Link { child, parent }) }
+    }
+  }
+
+  links
+}
+
+// This merges by halves, since adding one category at a time would copy a long list for each.
+fn Hierarchy.ranges_of_all(self, categories: [Mark]) -> Ranges {
+  if categories.is_empty() { return Ranges.empty() }
+  if categories is [only] { return @ranges(only) }
+  half = categories.size / 2
+  @ranges_of_all(categories[..half]).union(@ranges_of_all(categories[half..]), @numbering.numbers)
 }
 
 fn Hierarchy.block(self, category: Mark) -> Ranges {
