@@ -21,6 +21,8 @@ pub type Problem<Name> =
   | duplicate_category(Name)
   // The child and the parent of a link that would make a category its own ancestor.
   | would_loop(Name, Name)
+  // A category that was to be removed, but has children or entries.
+  | not_empty(Name)
   | unknown_entry
 
 Problem<Name: Shown> is Shown {
@@ -29,6 +31,7 @@ Problem<Name: Shown> is Shown {
       :unknown_category(name) => "there's no category {name}"
       :duplicate_category(name) => "there's already a category {name}"
       :would_loop(child, parent) => "putting {child} under {parent} would form a loop"
+      :not_empty(name) => "the category {name} still has children or entries"
       :unknown_entry => "there's no entry with that key"
     }
   }
@@ -55,6 +58,17 @@ pub fn Catalog.add_category(edit self, name: Name, parents: [Name] = []) fails P
   @marks[name] = mark
   @names.grow_to(Int(mark) + 1, none)
   @names[mark] = name
+}
+
+// Removes a category that has no children and no entries, along with its links to its parents.
+pub fn Catalog.remove_category(edit self, name: Name) fails Problem<Name> {
+  claim if fails { identical(self, old self) }
+
+  mark = @mark_of(name)
+  if not @hierarchy.children(mark).is_empty() or @entries.uses(mark) { fail :not_empty(name) }
+  @hierarchy.remove(mark)
+  @marks.swap_remove(name)
+  @names[mark] = none
 }
 
 // Gives a category another parent. Returns false if it had that parent already.

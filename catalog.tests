@@ -53,6 +53,28 @@ test "after an unlink, a category keeps just what it still reaches another way" 
   expect catalog.link("fruit", "cherry")
 }
 
+test "only an empty category can be removed" {
+  var catalog = groceries()
+  catalog.put("roma", 3, ["food", "tomatoes"])
+  expect catalog.remove_category("fruit") fails :not_empty("fruit")
+  expect catalog.remove_category("tomatoes") fails :not_empty("tomatoes")
+  catalog.unfile("roma", "tomatoes")
+  catalog.remove_category("tomatoes")
+  expect catalog.categories_under("salad") == ["salad"] and catalog.children("fruit").is_empty()
+}
+
+test "a steady turnover of categories uses up neither numbers nor memory" {
+  var catalog = groceries()
+  for _ in 0..1000 {
+    catalog.add_category("offers", ["fruit", "salad"])
+    catalog.remove_category("offers")
+  }
+
+  expect catalog.renumberings() == 0 and catalog.names.size == 7
+  expect catalog.ranges("fruit") == groceries().ranges("fruit")
+  expect catalog.ranges("salad") == groceries().ranges("salad")
+}
+
 test "a total is exact beyond the range of an Int" {
   amount = each(Int.min_value(), Int.max_value())
   var catalog = groceries()
@@ -75,6 +97,7 @@ test message {
   :unknown_category("nuts")    => "there's no category nuts"
   :duplicate_category("fruit") => "there's already a category fruit"
   :would_loop("food", "fruit") => "putting food under fruit would form a loop"
+  :not_empty("fruit")          => "the category fruit still has children or entries"
   :unknown_entry               => "there's no entry with that key"
 }
 
@@ -84,6 +107,7 @@ type Edit =
   | add_category(Int, List<Int>)
   | link(Int, Int)
   | unlink(Int, Int)
+  | remove_category(Int)
   | put(Int, Int, List<Int>)
   | remove(Int)
   | set_amount(Int, Int)
@@ -97,7 +121,7 @@ fn random_edit(edit rng: random.Rng, pool: Int) -> Edit {
   (a, b) = (rng.below(pool), rng.below(pool))
   names = List.filled_by(rng.below(4), _ => rng.below(pool))
   amount = [Int.min_value(), -1, 0, 1, rng.below(1000), Int.max_value()][rng.below(6)]
-  match rng.below(16) {
+  match rng.below(20) {
     0 | 1 => :link(a, b)
     2 | 3 => :put(a, amount, names)
     4 => :remove(a)
@@ -105,6 +129,7 @@ fn random_edit(edit rng: random.Rng, pool: Int) -> Edit {
     6 => :file(a, b)
     7 | 8 => :unfile(a, b)
     9..=12 => :unlink(a, b)
+    13..=15 => :remove_category(a)
     else => :add_category(a, names)
   }
 }
@@ -113,6 +138,7 @@ fn apply(edit catalog: Catalog<Int, Int>, change: Edit) -> Outcome {
   match change {
     :add_category(name, parents) => catalog.add_category(name, parents)
     :link(child, parent) => return :answered(catalog.link(child, parent))
+    :remove_category(name) => catalog.remove_category(name)
     :unlink(child, parent) => return :answered(catalog.unlink(child, parent))
     :put(key, amount, categories) => catalog.put(key, amount, categories)
     :remove(key) => return :had(catalog.remove(key))
@@ -128,6 +154,7 @@ fn apply_to_model(edit model: Model, change: Edit) -> Outcome {
   match change {
     :add_category(name, parents) => model.add_category(name, parents)
     :link(child, parent) => return :answered(model.link(child, parent))
+    :remove_category(name) => model.remove_category(name)
     :unlink(child, parent) => return :answered(model.unlink(child, parent))
     :put(key, amount, categories) => model.put(key, amount, categories)
     :remove(key) => return :had(model.remove(key))

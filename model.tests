@@ -16,6 +16,16 @@ pub fn Model.add_category(edit self, name: Int, parents: [Int]) {
   for parent in parents { @links.push_unique((name, parent)) }
 }
 
+pub fn Model.remove_category(edit self, name: Int) {
+  @check_known([name])
+  if @under(name) != [name] or not @keys_under(name).is_empty() {
+    fail Problem<Int>.not_empty(name)
+  }
+
+  @categories.retain(each => each != name)
+  @links.retain(link => link.0 != name)
+}
+
 pub fn Model.link(edit self, child: Int, parent: Int) -> Bool {
   @check_known([child, parent])
   if @under(child).has(parent) { fail Problem<Int>.would_loop(child, parent) }

@@ -33,6 +33,11 @@ pub fn Entries.categories(self, key: K) -> [Mark]? {
   @filings.at(try @filings.find(key)).categories[..]
 }
 
+// Whether any entry is directly in a category.
+pub fn Entries.uses(self, category: Mark) -> Bool {
+  @homes.uses(category) or @extras.uses(category)
+}
+
 pub fn Entries.all(self) -> List<Entry<K>> { @filings.by_id.ids().map(id => @entry(id)) }
 
 // Adds an entry, or replaces the one that has this key.
@@ -142,6 +147,10 @@ type Shelves { ids: List<Set<Id<Filing>>> = [], subtotals: Subtotals = Subtotals
 
 fn Shelves.has(self, category: Mark, id: Id<Filing>) -> Bool {
   @ids.get(category) is some(shelf) and shelf.has(id)
+}
+
+fn Shelves.uses(self, category: Mark) -> Bool {
+  @ids.get(category) is some(shelf) and not shelf.is_empty()
 }
 
 fn Shelves.add(edit self, category: Mark, id: Id<Filing>, amount: Int, numbers: [Int]) {

@@ -10,7 +10,7 @@ import ./ranges { Ranges }
 type Node {
   parents: List<Mark> = [],
   children: Set<Mark> = Set(),
-  ranges: Ranges,
+  ranges: Ranges = Ranges.empty(),
   // How far down the spanning tree the category was put. It only guides the choice of a gap.
   depth: Int = 0,
 }
@@ -27,10 +27,7 @@ type Link { child: Mark, parent: Mark }
 pub type LinkOutcome = linked | already_linked | would_loop
 
 pub fn Hierarchy.new(bits: Bits = 62) -> Hierarchy {
-  Hierarchy {
-    numbering: Numbering.new(bits),
-    nodes: List.filled(2, Node { ranges: Ranges.empty() }),
-  }
+  Hierarchy { numbering: Numbering.new(bits), nodes: List.filled(2, Node {}) }
 }
 
 pub fn Hierarchy.parents(self, category: Mark) -> [Mark] { @nodes[category].parents }
@@ -66,12 +63,31 @@ pub fn Hierarchy.add(edit self, parents: [Mark]) -> Mark {
   // took half, it would run out after 62.
   siblings = if host == top { @size } else { @children(host).size }
   category = @numbering.insert_before(host, siblings + 2)
-  @nodes.push(Node { ranges: @block(category), depth: @nodes[host].depth + 1 })
+  @nodes.grow_to(Int(category) + 1, Node {})
+  @nodes[category] = Node { ranges: @block(category), depth: @nodes[host].depth + 1 }
   @size += 1
 
   // A new category has no descendants, so it can't be on a loop.
   for parent in parents { _ = @link(category, parent) }
   category
+}
+
+// Removes a category that has no children.
+pub fn Hierarchy.remove(edit self, category: Mark) {
+  require @children(category).is_empty()
+  claim @numbering.numbers == old @numbering.numbers
+
+  parents = @nodes[category].parents.take()
+  for parent in parents { @nodes[parent].children.swap_remove(category) }
+  @uncover(category, parents)
+
+  // The next category inherits the block. After that no range ends between the two, so none names
+  // the mark, and it can go.
+  heir = @numbering.next(category)
+  if heir != top { @cover(heir, category, @block(category)) }
+  @numbering.remove(category)
+  @nodes[category] = Node {}
+  @size -= 1
 }
 
 pub fn Hierarchy.link(edit self, child: Mark, parent: Mark) -> LinkOutcome {

@@ -30,6 +30,8 @@ pub type Numbering {
   // Each mark's number. These are apart from the neighbors, since lookups read nothing else.
   pub readonly numbers: List<Int>,
   neighbors: List<Neighbors>,
+  // The marks that were removed, to be used again.
+  vacant: List<Mark> = [],
   // How many times a gap has run out.
   pub readonly renumberings: Int = 0,
 }
@@ -53,11 +55,29 @@ pub fn Numbering.insert_before(edit self, next: Mark, shares: Int) -> Mark {
   previous = @previous(next)
   if @gap(next) == 0 { @spread(@window_around(previous)) }
 
-  mark = u32.of(@numbers.size) else panic("there are 2^32 marks")
-  @numbers.push(number_between(@numbers[previous], @numbers[next], shares))
-  @neighbors.push(Neighbors { previous, next })
+  mark = @vacant.pop() else { @new_mark() }
+  @numbers[mark] = number_between(@numbers[previous], @numbers[next], shares)
+  @neighbors[mark] = Neighbors { previous, next }
   @neighbors[previous].next = mark
   @neighbors[next].previous = mark
+  mark
+}
+
+// Removes a mark. Its number and its gap join the gap of the next one.
+pub fn Numbering.remove(edit self, mark: Mark) {
+  require mark != bottom, mark != top
+  claim @numbers == old @numbers
+
+  Neighbors { previous, next } = @neighbors[mark]
+  @neighbors[previous].next = next
+  @neighbors[next].previous = previous
+  @vacant.push(mark)
+}
+
+fn Numbering.new_mark(edit self) -> Mark {
+  mark = u32.of(@numbers.size) else panic("there are 2^32 marks")
+  @numbers.push(0)
+  @neighbors.push(Neighbors { previous: bottom, next: top })
   mark
 }
 

@@ -6,7 +6,7 @@ fn Numbering.in_order(self) -> List<Mark> {
 
 fn Numbering.rises(self) -> Bool { @in_order()[1..].all(mark => @gap(mark) >= 0) }
 
-type Step = insert(u8) | insert_nested(u8)
+type Step = insert(u8) | insert_nested(u8) | remove(u8)
 type Steps = List<Step> where it.size <= 40
 
 test "marks keep their order, and are renumbered only when a gap has run out" (steps: Steps) {
@@ -15,9 +15,11 @@ test "marks keep their order, and are renumbered only when a gap has run out" (s
     (pick, times) = match step {
       :insert(pick) => (pick, 1)
       :insert_nested(pick) => (pick, 20)
+      :remove(pick) => (pick, 0)
     }
 
     at = 1 + Int(pick) % (model.size - 1)
+    if step is :remove(_) and model[at] != top { numbering.remove(model.remove(at)) }
     for _ in 0..times {
       earlier = copy numbering
       had_room = earlier.numbers[model[at]] - earlier.numbers[model[at - 1]] > 1
