@@ -3,6 +3,7 @@
 
 pub module
 
+import graph
 import ./core/entries { Entries }
 import ./core/hierarchy { Hierarchy }
 import ./core/numbering { Mark }
@@ -47,6 +48,54 @@ pub type Catalog<Name: Key + Copy + Owned, K: Key + Copy + Owned> {
 }
 
 pub fn Catalog.new() -> Catalog<Name, K> { Catalog {} }
+
+// Makes a catalog from its categories and its (child, parent) links, both in any order. It sees all
+// the links before it numbers anything, so its lists of ranges are short.
+pub fn Catalog.of(categories: [Name], links: [(Name, Name)]) -> Catalog<Name, K>
+    fails Problem<Name> {
+  var parents = Map<Name, List<Name>>()
+  for name in categories {
+    if parents.put(name, []) is not none { fail :duplicate_category(name) }
+  }
+
+  for (child, parent) in links {
+    if not parents.has(child) { fail :unknown_category(child) }
+    if not parents.has(parent) { fail :unknown_category(parent) }
+    parents[child].push(parent)
+  }
+
+  var catalog = Catalog<Name, K>.new()
+  match graph.dependency_order(categories, links) {
+    :sorted(parents_first) => for name in parents_first {
+      catalog.add_category(name, parents[name])
+    }
+    :cycle(names) => fail :would_loop(names[0], names[1 % names.size])
+  }
+
+  catalog
+}
+
+// Returns a new catalog with the same categories, links and entries, numbered along a fresh
+// spanning tree. No edit moves a category's number, so after many moves this has shorter lists of
+// ranges.
+pub fn Catalog.rebuilt(self) -> Catalog<Name, K> {
+  {
+    var links = List<(Name, Name)>()
+    for child, _ in @marks {
+      for parent in @parents(child) { links.push((child, parent)) }
+    }
+
+    var catalog = Catalog<Name, K>.of(@categories(), links)
+    for entry in @all_entries() {
+      categories = @categories_of(entry.key) else panic("a listed entry is in the map")
+      catalog.put(entry.key, entry.amount, categories)
+    }
+
+    catalog
+  } catch _ {
+    panic("a catalog's own links and entries are valid")
+  }
+}
 
 // Adds a category under some that are there already, or at the top if it has no parents. Giving
 // the parents here keeps the lists of ranges shorter than linking them later does.

@@ -75,6 +75,33 @@ test "a steady turnover of categories uses up neither numbers nor memory" {
   expect catalog.ranges("salad") == groceries().ranges("salad")
 }
 
+test "a tree that's given in any order gets one range for each category" (seed: u64) {
+  var rng = random.new(seed)
+  var names = List.filled_by(60, name => name)
+  var links = List.filled_by(59, at => (at + 1, rng.below(at + 1)))
+  rng.shuffle(edit names)
+  rng.shuffle(edit links)
+  at_once = Catalog<Int, Int>.of(names, links)
+  expect names.all(name => at_once.ranges(name).size == 1)
+
+  var linked_later = Catalog<Int, Int>.of(names, [])
+  for (child, parent) in links { linked_later.link(child, parent) }
+  rebuilt = linked_later.rebuilt()
+  expect names.all(name => rebuilt.ranges(name).size == 1)
+}
+
+test "a catalog isn't made from links that are wrong" {
+  expect Catalog<Int, Int>.of([1, 2, 1], []) fails :duplicate_category(1)
+  expect Catalog<Int, Int>.of([1, 2], [each((3, 1), (1, 3))]) fails :unknown_category(3)
+  expect Catalog<Int, Int>.of([1, 2], [(2, 2)]) fails :would_loop(2, 2)
+  expect Catalog<Int, Int>.of([1, 2, 3, 4], [(4, 1), (1, 2), (2, 3), (3, 1)]) fails :would_loop(
+    1,
+    2,
+  )
+  expect Catalog<Int, Int>.of([1, 2], [(2, 1), (2, 1)]).parents(2) == [1]
+  expect Catalog<Int, Int>.of([], []).categories().is_empty()
+}
+
 test "a total is exact beyond the range of an Int" {
   amount = each(Int.min_value(), Int.max_value())
   var catalog = groceries()
@@ -239,4 +266,7 @@ test "a catalog agrees with the model after every edit" (seed: u64) {
     expect_same_entries(catalog, model, pool)
     expect_no_needless_renumbering(before, catalog, change)
   }
+
+  expect_same_categories(catalog.rebuilt(), model)
+  expect_same_entries(catalog.rebuilt(), model, pool)
 }
