@@ -156,6 +156,8 @@ fn Hierarchy.links_from_outside(self, category: Mark) -> List<Link> {
 
 // This merges by halves, since adding one category at a time would copy a long list for each.
 fn Hierarchy.ranges_of_all(self, categories: [Mark]) -> Ranges {
+  decreases categories.size
+
   if categories.is_empty() { return Ranges.empty() }
   if categories is [only] { return @ranges(only) }
   half = categories.size / 2
