@@ -1,0 +1,125 @@
+// Builds large catalogs of several shapes, checks their answers against a search along the links,
+// and prints how long each step took. An argument sets the number of categories.
+import catalog { Catalog }
+import random
+
+type Large = Catalog<Int, Int>
+
+fn main() {
+  size = Env.args().first()?.to_int() else 200_000
+  bushy(size)
+  chain(size)
+  star(size)
+}
+
+// Each category has a random parent, and one in ten has two. So does each of three times as many
+// entries.
+fn bushy(size: Int) {
+  var rng = random.new(1), large = Large.new()
+  large.add_category(0)
+  timed("bushy: add {size} categories", () => {
+    for name in 1..size { large.add_category(name, one_or_two(edit rng, name)) }
+  })
+
+  timed("bushy: put {3 * size} entries", () => {
+    for key in 0..3 * size { large.put(key, rng.below(1000), one_or_two(edit rng, size)) }
+  })
+
+  var related = 0, sum: i128 = 0
+  timed("bushy: test {size} pairs", () => {
+    for _ in 0..size {
+      related += Int(large.is_under(rng.below(size), rng.below(size)))
+    }
+  })
+
+  timed("bushy: total every category", () => for name in 0..size { sum += large.total(name) })
+  timed("bushy: total the root", () => sum += large.total(0))
+  timed("bushy: list the root", () => sum += large.entries_under(0).size)
+  Console.print("bushy: {related} pairs are related, and the answers add up to {sum}")
+  describe("bushy", large)
+
+  timed("bushy: move {size / 100} categories", () => {
+    for _ in 0..size / 100 {
+      name = 1 + rng.below(size - 1)
+      large.unlink(name, large.parents(name)[0])
+      large.link(name, rng.below(name))
+    }
+  })
+
+  var rebuilt = Large.new()
+  timed("bushy: rebuild", () => rebuilt = large.rebuilt())
+  for name in [0, 1, 2, 10, 100, 1000] {
+    check(large, name)
+    check(rebuilt, name)
+  }
+}
+
+// The worst case for gaps, since each category goes in the newest one.
+fn chain(size: Int) {
+  var large = Large.new()
+  large.add_category(0)
+  timed("chain: add {size} categories", () => {
+    for name in 1..size { large.add_category(name, [name - 1]) }
+  })
+
+  for key in 0..size { large.put(key, key, [key]) }
+  describe("chain", large)
+  if large.renumberings() > size / 10 { panic("too many edits renumbered") }
+  timed("chain: cut and rejoin", () => {
+    large.unlink(size / 2, size / 2 - 1)
+    large.link(size / 2, size / 2 - 1)
+  })
+
+  check(large.rebuilt(), 0)
+  check(large, size / 3)
+}
+
+// One category with all the others as its children, and one entry that's in every child.
+fn star(size: Int) {
+  var large = Large.new()
+  large.add_category(0)
+  timed("star: add {size} categories", () => for name in 1..size { large.add_category(name, [0]) })
+  timed("star: put an entry in all", () => large.put(0, 7, large.children(0)))
+  describe("star", large)
+  check(large, 0)
+  large.remove(0)
+  timed("star: remove them", () => for name in 1..size { large.remove_category(name) })
+  check(large, 0)
+}
+
+fn one_or_two(edit rng: random.Rng, limit: Int) -> List<Int> {
+  List.filled_by(if rng.below(10) == 0 { 2 } else { 1 }, _ => rng.below(limit))
+}
+
+fn check(large: Large, category: Int) {
+  var under = Set.of([category]), done = 0
+  while done < under.size {
+    under.extend(large.children(under.key_at(done)))
+    done += 1
+  }
+
+  inside = large.all_entries().filter(entry => {
+    large.categories_of(entry.key) is some(names) and names.any(name => under.has(name))
+  })
+
+  is_right = large.categories().all(name => large.is_under(name, category) == under.has(name))
+    and large.categories_under(category).sorted() == under.keys().sorted()
+    and large.entries_under(category).sorted_by(entry => entry.key)
+      == inside.sorted_by(entry => entry.key)
+    and large.total(category) == inside.sum(entry => entry.amount)
+  if not is_right { panic("the answers for category {category} are wrong") }
+}
+
+fn describe(shape: Str, large: Large) {
+  counts = large.categories().map(name => large.ranges(name).size)
+  mean = (F64(counts.sum()) / F64(counts.size)).to_fixed(1)
+  Console.print(
+    "{shape}: {mean} ranges each, at most {counts.max() else 0}, {large.renumberings()} renumberings"
+  )
+}
+
+fn timed<E>(what: Str, work: fn() fails E) fails E {
+  start = Clock.monotonic()
+  work()
+  Console.print("{what}: {(Clock.monotonic() - start).ms()} ms")
+}
