@@ -18,3 +18,14 @@
 4. No category's number changes unless a gap has run out.
 5. A total is exact, however large the amounts are.
 6. An edit that's refused changes nothing.
+
+## Other rules
+- A link or a filing that's there already isn't an error, and isn't made twice. Nor is it an error to
+  remove one that isn't there. Those calls return false.
+- A link to a category's grandparent is kept as a link of its own, and outlasts the route through
+  its parent.
+- `put` on a key that's in use replaces all of the entry's categories.
+- An entry with no categories stays in the map, and counts toward no total.
+- `set_amount`, `file` and `unfile` fail for a key that isn't there. The calls that read an entry, and
+  `remove`, return none or false.
+- Categories are listed in the order of their numbers. Entries are in no promised order.
