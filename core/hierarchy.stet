@@ -4,7 +4,7 @@
 // its ranges are the blocks of itself and its descendants. A new category goes in the gap of one of
 // its parents, so the numbers are in the postorder of the tree that those parents make, and all the
 // ancestors along that tree cover the new category already. Only other links add ranges.
-import ./numbering { Bits, Mark, Numbering, top }
+import ./numbering { Bits, Mark, Numbering, keeps_others, top }
 import ./ranges { Ranges }
 
 type Node {
@@ -56,6 +56,10 @@ pub fn Hierarchy.all_under(self, category: Mark) -> List<Mark> {
 }
 
 pub fn Hierarchy.add(edit self, parents: [Mark]) -> Mark {
+  claim if @numbering.renumberings == old @numbering.renumberings {
+    keeps_others(old @numbering.numbers, @numbering.numbers, result)
+  }
+
   // The deepest parent tends to have the most ancestors, and each of those is spared a range.
   host = parents.max_by(parent => @nodes[parent].depth) else top
 

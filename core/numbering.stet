@@ -52,6 +52,10 @@ pub fn Numbering.gap(self, mark: Mark) -> Int { @numbers[mark] - @numbers[@previ
 pub fn Numbering.insert_before(edit self, next: Mark, shares: Int) -> Mark {
   require next != bottom, shares >= 2
 
+  // Nothing is renumbered unless the gap has run out.
+  claim @renumberings == old @renumberings + if (old self).gap(next) == 0 { 1 } else { 0 }
+  claim if @renumberings == old @renumberings { keeps_others(old @numbers, @numbers, result) }
+
   previous = @previous(next)
   if @gap(next) == 0 { @spread(@window_around(previous)) }
 
@@ -127,4 +131,10 @@ fn Numbering.spread(edit self, window: Window) {
   }
 
   @renumberings += 1
+}
+
+// Every mark but this one has the number that it had before.
+pub spec fn keeps_others(before: [Int], after: [Int], mark: Mark) -> Bool {
+  before.size <= after.size
+    and every other in 0..before.size { other == mark or after[other] == before[other] }
 }
