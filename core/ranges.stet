@@ -138,3 +138,7 @@ pub spec fn splits(marks: [Mark], numbers: [Int], number: Int, count: Int) -> Bo
     marks[i] < numbers.size and (i < count) == (numbers[marks[i]] < number)
   }
 }
+
+pub spec fn Ranges.covers_mark(self, numbers: [Int], mark: Mark) -> Bool {
+  mark < numbers.size and @covers(numbers, numbers[mark])
+}

@@ -3,7 +3,9 @@
 // It's an AVL tree in the order of the marks' numbers, where each node also keeps the sum of its
 // subtree. A renumbering keeps that order, so it doesn't have to touch the tree.
 import ./numbering { Mark }
-import ./ranges { Ranges, count_below }
+import ./ranges { Ranges, count_below, rank, rank_splits }
+
+part proofs/subtotals
 
 // Some entries and the sum of their amounts. Any Ints that fit in memory add up within an i128.
 pub data Tally { count: Int = 0, amount: i128 = 0 }
@@ -16,10 +18,34 @@ type Node { mark: Mark, own: Tally, sum: Tally, height: Int, left: Subtotals, ri
 
 pub type Subtotals { root: Box<Node>? }
 
-pub fn Subtotals.new() -> Subtotals { Subtotals { root: none } }
+pub fn Subtotals.new() -> Subtotals {
+  claim result.items().size == 0 and result.is_summed()
+
+  Subtotals { root: none }
+}
 
 // Adds to a mark's tally. A mark whose tally comes to nothing is dropped.
 pub fn Subtotals.add(edit self, mark: Mark, change: Tally, numbers: [Int]) {
+  claim if (old self).is_valid(numbers) and (old self).has_place_for(mark, numbers) {
+    @is_valid(numbers)
+  }
+
+  claim every ranges: Ranges {
+    @amount_in(ranges, numbers)
+      == (old self).amount_in(ranges, numbers)
+        + if ranges.covers_mark(numbers, mark) { change.amount } else { 0 }
+  }
+
+  claim every ranges: Ranges {
+    @count_in(ranges, numbers)
+      == (old self).count_in(ranges, numbers)
+        + if ranges.covers_mark(numbers, mark) { change.count } else { 0 }
+  }
+
+  claim every item in @items() {
+    item.mark == mark or any earlier in (old self).items() { earlier.mark == item.mark }
+  }
+
   edit node = @root else {
     (left, right) = (Subtotals.new(), Subtotals.new())
     @root = Box.of(Node { mark, own: change, sum: change, height: 1, left, right })
@@ -39,45 +65,72 @@ pub fn Subtotals.add(edit self, mark: Mark, change: Tally, numbers: [Int]) {
 }
 
 pub fn Subtotals.sum_in(self, ranges: Ranges, numbers: [Int]) -> Tally {
-  @sum_within(ranges.bounds, 0, ranges.bounds.size, numbers)
+  claim if @is_valid(numbers) and ranges.is_valid(numbers) {
+    result.amount == @amount_in(ranges, numbers) and result.count == @count_in(ranges, numbers)
+  }
+
+  @sum_within(ranges, 0, ranges.bounds.size, numbers)
 }
 
 // The bounds before `low` are below all of this subtree, and those from `high` on are below none of
 // it. If that leaves no bounds, the subtree is wholly inside the ranges or wholly outside.
-fn Subtotals.sum_within(self, bounds: [Mark], low: Size, high: Size, numbers: [Int]) -> Tally {
+fn Subtotals.sum_within(self, ranges: Ranges, low: Size, high: Size, numbers: [Int]) -> Tally {
+  spec is_sound =
+    @is_valid(numbers) and ranges.is_valid(numbers) and @lies_within(ranges, low, high, numbers)
+  claim if is_sound {
+    result.amount == @amount_in(ranges, numbers) and result.count == @count_in(ranges, numbers)
+  }
+
   if low == high {
+    proof if is_sound { all_or_nothing(self, ranges, low, numbers) }
     return if low % 2 == 1 { @sum() } else { Tally {} }
   }
 
   node = @root else return Tally {}
-  middle = low + count_below(bounds[low..high], numbers, numbers[node.mark])
-  left = node.left.sum_within(bounds, low, middle, numbers)
-  right = node.right.sum_within(bounds, middle, high, numbers)
+  middle = low + count_below(ranges.bounds[low..high], numbers, numbers[node.mark])
+  proof if is_sound {
+    sides_lie_within(self, node, ranges, low, middle, high, numbers)
+  }
+
+  left = node.left.sum_within(ranges, low, middle, numbers)
+  right = node.right.sum_within(ranges, middle, high, numbers)
   left.plus(right).plus(if middle % 2 == 1 { node.own } else { Tally {} })
 }
 
 // Returns the marks in these ranges that have a tally, in order.
 pub fn Subtotals.marks_in(self, ranges: Ranges, numbers: [Int]) -> List<Mark> {
+  claim if @is_valid(numbers) and ranges.is_valid(numbers) {
+    result == @marks_covered(ranges, numbers)
+  }
+
   var found = List<Mark>()
-  @find_within(ranges.bounds, 0, ranges.bounds.size, numbers, edit found)
+  @find_within(ranges, 0, ranges.bounds.size, numbers, edit found)
   found
 }
 
 // `low` and `high` are as in `sum_within`.
 fn Subtotals.find_within(
   self,
-  bounds: [Mark],
+  ranges: Ranges,
   low: Size,
   high: Size,
   numbers: [Int],
   edit found: List<Mark>,
 ) {
+  spec is_sound =
+    @is_valid(numbers) and ranges.is_valid(numbers) and @lies_within(ranges, low, high, numbers)
+  claim if is_sound { found == old found + @marks_covered(ranges, numbers) }
+
   if low == high and low % 2 == 0 { return }
   node = @root else return
-  middle = low + count_below(bounds[low..high], numbers, numbers[node.mark])
-  node.left.find_within(bounds, low, middle, numbers, edit found)
+  middle = low + count_below(ranges.bounds[low..high], numbers, numbers[node.mark])
+  proof if is_sound {
+    sides_lie_within(self, node, ranges, low, middle, high, numbers)
+  }
+
+  node.left.find_within(ranges, low, middle, numbers, edit found)
   if middle % 2 == 1 { found.push(node.mark) }
-  node.right.find_within(bounds, middle, high, numbers, edit found)
+  node.right.find_within(ranges, middle, high, numbers, edit found)
 }
 
 fn Subtotals.sum(self) -> Tally { @root?.sum else Tally {} }
@@ -91,6 +144,11 @@ fn Subtotals.lean(self) -> Int {
 }
 
 fn Subtotals.remove_root(edit self) {
+  claim if old @root is some(node) {
+    @items() == node.left.items() + node.right.items()
+      and if node.has_summed_sides() { @is_summed() }
+  }
+
   edit node = @root else panic("there's a root to remove")
   if node.right.root is none {
     @root = node.left.root.take()
@@ -101,6 +159,9 @@ fn Subtotals.remove_root(edit self) {
 }
 
 fn Subtotals.remove_first(edit self) -> (Mark, Tally) {
+  claim (old self).items() == [Item { mark: result.0, tally: result.1 }] + @items()
+  claim if (old self).is_summed() { @is_summed() }
+
   edit node = @root else panic("there's a node to remove")
   if node.left.root is none {
     first = (node.mark, node.own)
@@ -115,6 +176,9 @@ fn Subtotals.remove_first(edit self) -> (Mark, Tally) {
 
 // Mends the root after one of its sides has changed, in height by at most one.
 fn Subtotals.rebalance(edit self) {
+  claim @items() == (old self).items()
+  claim if old @root is some(node) and node.has_summed_sides() { @is_summed() }
+
   lean = @lean()
   edit node = @root else panic("there's a root to mend")
   if lean > 1 {
@@ -129,6 +193,9 @@ fn Subtotals.rebalance(edit self) {
 }
 
 fn Subtotals.rotate_left(edit self) {
+  claim @items() == (old self).items()
+  claim if old @root is some(node) and node.has_summed_sides() { @is_summed() }
+
   var lower = @root.take() else panic("a tree that leans has a root")
   var upper = lower.right.root.take() else panic("a tree that leans right has a right side")
   lower.right.root = upper.left.root.take()
@@ -139,6 +206,9 @@ fn Subtotals.rotate_left(edit self) {
 }
 
 fn Subtotals.rotate_right(edit self) {
+  claim @items() == (old self).items()
+  claim if old @root is some(node) and node.has_summed_sides() { @is_summed() }
+
   var lower = @root.take() else panic("a tree that leans has a root")
   var upper = lower.left.root.take() else panic("a tree that leans left has a left side")
   lower.left.root = upper.right.root.take()
@@ -149,6 +219,41 @@ fn Subtotals.rotate_right(edit self) {
 }
 
 fn Node.refresh(edit self) {
+  claim if @has_summed_sides() { @has_right_sum() }
+
   @sum = @left.sum().plus(@own).plus(@right.sum())
   @height = 1 + max(@left.height(), @right.height())
+}
+
+// The claims above are written in terms of these.
+
+pub data Item { mark: Mark, tally: Tally }
+
+// Each mark in the tree, with its own tally, from left to right.
+pub spec fn Subtotals.items(self) -> [Item] {
+  node = @root else return []
+  node.left.items() + [Item { mark: node.mark, tally: node.own }] + node.right.items()
+}
+
+pub spec fn Subtotals.amount_in(self, ranges: Ranges, numbers: [Int]) -> Int {
+  @items().sum(item => if ranges.covers_mark(numbers, item.mark) { item.tally.amount } else { 0 })
+}
+
+pub spec fn Subtotals.count_in(self, ranges: Ranges, numbers: [Int]) -> Int {
+  @items().sum(item => if ranges.covers_mark(numbers, item.mark) { item.tally.count } else { 0 })
+}
+
+pub spec fn Subtotals.marks_covered(self, ranges: Ranges, numbers: [Int]) -> [Mark] {
+  @items().filter(item => ranges.covers_mark(numbers, item.mark)).map(item => item.mark)
+}
+
+// The marks are in the order of their numbers, and each node has the sum of its subtree.
+pub spec fn Subtotals.is_valid(self, numbers: [Int]) -> Bool {
+  @is_summed() and is_in_order(@items(), numbers)
+}
+
+// The mark has a number, which no other mark in the tree has.
+pub spec fn Subtotals.has_place_for(self, mark: Mark, numbers: [Int]) -> Bool {
+  mark < numbers.size
+    and every item in @items() { item.mark == mark or numbers.get(item.mark) != numbers[mark] }
 }

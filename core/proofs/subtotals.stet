@@ -1,0 +1,77 @@
+part of subtotals
+
+spec fn Subtotals.is_summed(self) -> Bool {
+  node = @root else return true
+  node.left.is_summed() and node.right.is_summed() and node.has_right_sum()
+}
+
+spec fn Node.has_right_sum(self) -> Bool {
+  @sum.amount == @left.sum_of_amounts() + @own.amount + @right.sum_of_amounts()
+    and @sum.count == @left.sum_of_counts() + @own.count + @right.sum_of_counts()
+}
+
+spec fn Subtotals.sum_of_amounts(self) -> Int { @items().sum(item => item.tally.amount) }
+
+spec fn Subtotals.sum_of_counts(self) -> Int { @items().sum(item => item.tally.count) }
+
+spec fn Node.has_summed_sides(self) -> Bool { @left.is_summed() and @right.is_summed() }
+
+spec fn is_in_order(items: [Item], numbers: [Int]) -> Bool {
+  (every item in items { item.mark < numbers.size }) and every j in 0..items.size {
+    every i in 0..j { numbers[items[i].mark] < numbers[items[j].mark] }
+  }
+}
+
+// Each of the tree's marks has from `low` to `high` of the bounds below it.
+spec fn Subtotals.lies_within(self, ranges: Ranges, low: Int, high: Int, numbers: [Int]) -> Bool {
+  0 <= low <= high <= ranges.bounds.size and every item in @items() {
+    item.mark < numbers.size and low <= rank(ranges.bounds, numbers, numbers[item.mark]) <= high
+  }
+}
+
+proof fn sides_lie_within(
+  tree: Subtotals,
+  node: Node,
+  ranges: Ranges,
+  low: Int,
+  middle: Int,
+  high: Int,
+  numbers: [Int],
+) {
+  require tree.root is some(root) and identical(root.value, node)
+  require tree.is_valid(numbers),
+    ranges.is_valid(numbers),
+    tree.lies_within(ranges, low, high, numbers)
+  require node.mark < numbers.size
+  require middle == low + rank(ranges.bounds[low..high], numbers, numbers[node.mark])
+  claim middle == rank(ranges.bounds, numbers, numbers[node.mark])
+  claim node.left.is_valid(numbers) and node.right.is_valid(numbers)
+  claim node.left.lies_within(ranges, low, middle, numbers)
+  claim node.right.lies_within(ranges, middle, high, numbers)
+
+  sides_are_in_order(
+    node.left.items(),
+    Item { mark: node.mark, tally: node.own },
+    node.right.items(),
+    numbers,
+  )
+  prove tree.items()[node.left.items().size].mark == node.mark
+  rank_splits(ranges.bounds, numbers, numbers[node.mark])
+  rank_splits(ranges.bounds[low..high], numbers, numbers[node.mark])
+}
+
+proof fn sides_are_in_order(left: [Item], item: Item, right: [Item], numbers: [Int]) {
+  require is_in_order(left + [item] + right, numbers)
+  claim item.mark < numbers.size and is_in_order(left, numbers) and is_in_order(right, numbers)
+  claim every each in left { numbers[each.mark] < numbers[item.mark] }
+  claim every each in right { numbers[item.mark] < numbers[each.mark] }
+}
+
+proof fn all_or_nothing(tree: Subtotals, ranges: Ranges, below: Int, numbers: [Int]) {
+  require tree.is_summed(), tree.lies_within(ranges, below, below, numbers)
+  claim tree.sum().amount == tree.sum_of_amounts() and tree.sum().count == tree.sum_of_counts()
+  claim tree.amount_in(ranges, numbers) == if below % 2 == 1 { tree.sum_of_amounts() } else { 0 }
+  claim tree.count_in(ranges, numbers) == if below % 2 == 1 { tree.sum_of_counts() } else { 0 }
+
+  prove every item in tree.items() { ranges.covers_mark(numbers, item.mark) == (below % 2 == 1) }
+}
