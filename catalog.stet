@@ -46,6 +46,10 @@ pub type Catalog<Name: Key + Copy + Owned, K: Key + Copy + Owned> {
   names: List<Name?> = [],
   entries: Entries<K> = Entries.new(),
 }
+  // Only a new category can cause a renumbering.
+  claim every pub method except [add_category] {
+    @hierarchy.numbering.numbers == (old self).hierarchy.numbering.numbers
+  }
 
 pub fn Catalog.new() -> Catalog<Name, K> { Catalog {} }
 
