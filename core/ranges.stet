@@ -75,7 +75,6 @@ fn Ranges.overwritten(self, other: Ranges, numbers: [Int], is_included: Bool) ->
   var bounds = List<Mark>(), done = 0
   bounds.reserve(@bounds.size + other.bounds.size)
   for pair in 0..other.bounds.size / 2 {
-    invariant 0 <= done <= @bounds.size
     invariant if are_valid {
       is_written(self, other, numbers, is_included, bounds, done, pair)
     }

@@ -71,8 +71,6 @@ proof fn write_pair(
   claim is_written(base, other, numbers, is_included, out, end, pair + 1)
 
   (after, last) = (other.bounds[2 * pair], other.bounds[2 * pair + 1])
-  prove numbers[after] < numbers[last]
-  prove is_rising(earlier + base.bounds[done..start], numbers)
   prove splits(
     earlier + base.bounds[done..start],
     numbers,
@@ -80,28 +78,23 @@ proof fn write_pair(
     earlier.size + start - done,
   )
   prove is_rising(out, numbers)
-  prove splits(out, numbers, numbers[last] + 1, out.size)
   prove every number: Int {
     if number <= numbers[last] { is_right_at(base, other, numbers, is_included, out, number) }
   } by {
-    rank_splits(other.bounds, numbers, number)
-    rank_splits(base.bounds, numbers, number)
-    rank_splits(out, numbers, number)
     rank_splits(earlier, numbers, number)
+
+    // The number is in the part that was written earlier, or in the part that was just copied, or
+    // in this pair's range.
     if pair > 0 and number <= numbers[other.bounds[2 * pair - 1]] {
       prove rank(out, numbers, number) == rank(earlier, numbers, number)
-      prove is_right_at(base, other, numbers, is_included, earlier, number)
     } else if number <= numbers[after] {
       prove rank(other.bounds, numbers, number) == 2 * pair
-      prove done <= rank(base.bounds, numbers, number) <= start
-      prove rank(earlier, numbers, number) == earlier.size
       prove rank(base.bounds[done..start], numbers, number)
           == rank(base.bounds, numbers, number) - done by {
         rank_splits(base.bounds[done..start], numbers, number)
       }
-
-      prove rank(out, numbers, number) == earlier.size + rank(base.bounds, numbers, number) - done
     } else {
+      // The other set covers the number, so it takes the side that was asked for.
       prove rank(other.bounds, numbers, number) == 2 * pair + 1
       prove rank(out, numbers, number)
         == out.size - if (end % 2 == 1) != is_included { 1 } else { 0 }

@@ -55,9 +55,6 @@ proof fn sides_lie_within(
     node.right.items(),
     numbers,
   )
-  prove tree.items()[node.left.items().size].mark == node.mark
-  rank_splits(ranges.bounds, numbers, numbers[node.mark])
-  rank_splits(ranges.bounds[low..high], numbers, numbers[node.mark])
 }
 
 proof fn sides_are_in_order(left: [Item], item: Item, right: [Item], numbers: [Int]) {
