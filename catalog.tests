@@ -270,3 +270,29 @@ test "a catalog agrees with the model after every edit" (seed: u64) {
   expect_same_categories(catalog.rebuilt(), model)
   expect_same_entries(catalog.rebuilt(), model, pool)
 }
+
+// A chain uses up even 62 bits, and is then renumbered a part at a time.
+test "renumbering a part of a deep catalog leaves its cross links and totals right" {
+  var rng = random.new(7), catalog = Catalog<Int, Int>.new(), model = Model {}
+  for name in 0..120 {
+    // Every fourth category is at the top, and gains a child from the chain of all the others.
+    parents: List<Int> = match name % 4 {
+      0 => []
+      1 => if name == 1 { [] } else { [name - 2, 4 * rng.below(name / 4)] }
+      else => [name - 1]
+    }
+
+    for change in [
+      Edit.add_category(name, parents),
+      :put(name, name, [name, rng.below(name + 1)]),
+    ] {
+      before = copy catalog
+      expect apply(edit catalog, change) == apply_to_model(edit model, change)
+      expect_no_needless_renumbering(before, catalog, change)
+    }
+  }
+
+  expect catalog.renumberings() > 1
+  expect_same_categories(catalog, model)
+  expect_same_entries(catalog, model, 120)
+}
