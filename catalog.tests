@@ -296,3 +296,20 @@ test "renumbering a part of a deep catalog leaves its cross links and totals rig
   expect_same_categories(catalog, model)
   expect_same_entries(catalog, model, 120)
 }
+
+// The runs of random edits seldom leave an ancestor with several other routes into what it loses.
+test "ranges stay exact as a tangle of links is taken apart" (seed: u64) {
+  var rng = random.new(seed), catalog = Catalog<Int, Int>.new(), model = Model {}
+  for name in 0..14 {
+    parents = List.filled_by(min(name, 3), _ => rng.below(name))
+    catalog.add_category(name, parents)
+    model.add_category(name, parents)
+  }
+
+  var links = copy model.links
+  rng.shuffle(edit links)
+  for (child, parent) in links {
+    expect catalog.unlink(child, parent) and model.unlink(child, parent)
+    expect_same_categories(catalog, model)
+  }
+}
