@@ -80,7 +80,7 @@ pub fn Catalog.of(categories: [Name], links: [(Name, Name)]) -> Catalog<Name, K>
 }
 
 // Returns a new catalog with the same categories, links and entries, numbered along a fresh
-// spanning tree. No edit moves a category's number, so after many moves this has shorter lists of
+// spanning tree. No link changes a category's number, so after many moves this has shorter lists of
 // ranges.
 pub fn Catalog.rebuilt(self) -> Catalog<Name, K> {
   {
