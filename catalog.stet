@@ -144,6 +144,7 @@ pub fn Catalog.unlink(edit self, child: Name, parent: Name) -> ignorable Bool fa
 
 pub fn Catalog.has_category(self, name: Name) -> Bool { @marks.has(name) }
 
+// Returns all the categories, in no particular order.
 pub fn Catalog.categories(self) -> List<Name> { @marks.keys() }
 
 // Returns a category's parents, in the order that they were linked.
@@ -151,6 +152,7 @@ pub fn Catalog.parents(self, category: Name) -> List<Name> fails Problem<Name> {
   @hierarchy.parents(@mark_of(category)).map(mark => @name_of(mark))
 }
 
+// Returns a category's children, in no particular order.
 pub fn Catalog.children(self, category: Name) -> List<Name> fails Problem<Name> {
   @hierarchy.children(@mark_of(category)).map(mark => @name_of(mark))
 }
