@@ -90,6 +90,26 @@ test "a tree that's given in any order gets one range for each category" (seed: 
   expect names.all(name => rebuilt.ranges(name).size == 1)
 }
 
+fn expect_short_ranges(catalog: Catalog<Int, Int>) {
+  for name in catalog.categories() {
+    cross_linked = catalog.categories_under(name).count(each => catalog.parents(each).size > 1)
+    expect catalog.ranges(name).size <= 1 + cross_linked
+  }
+}
+
+// With 8 bits, the catalog is renumbered as it grows.
+test "only a descendant with several parents costs a category another range" (seed: u64) {
+  var rng = random.new(seed), catalog = Catalog<Int, Int> { hierarchy: Hierarchy.new(each(8, 62)) }
+  catalog.add_category(0)
+  for name in 1..100 {
+    parent_count = if rng.below(10) == 0 { 3 } else { 1 }
+    catalog.add_category(name, List.filled_by(parent_count, _ => rng.below(name)))
+  }
+
+  expect_short_ranges(catalog)
+  expect_short_ranges(catalog.rebuilt())
+}
+
 test "a catalog isn't made from links that are wrong" {
   expect Catalog<Int, Int>.of([1, 2, 1], []) fails :duplicate_category(1)
   expect Catalog<Int, Int>.of([1, 2], [each((3, 1), (1, 3))]) fails :unknown_category(3)

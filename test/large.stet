@@ -1,5 +1,6 @@
 // Builds large catalogs of several shapes, checks their answers against a search along the links,
-// and prints how long each step took. An argument sets the number of categories.
+// checks that their lists of ranges are short, and prints how long each step took. An argument sets
+// the number of categories.
 import catalog { Catalog }
 import random
 
@@ -36,7 +37,12 @@ fn bushy(size: Int) {
   timed("bushy: total the root", () => sum += large.total(0))
   timed("bushy: list the root", () => sum += large.entries_under(0).size)
   Console.print("bushy: {related} pairs are related, and the answers add up to {sum}")
-  describe("bushy", large)
+
+  // One category in ten adds a range to the ancestors of its second parent, of which there are
+  // about ln(size). Numbering it under the wrong one of its parents is enough to go over this
+  // limit.
+  most_ranges = 1.15 + F64(size).ln() / 10.0
+  check_ranges("bushy", large, most_ranges)
 
   timed("bushy: move {size / 100} categories", () => {
     for _ in 0..size / 100 {
@@ -46,8 +52,12 @@ fn bushy(size: Int) {
     }
   })
 
+  // A move leaves a hole in the ranges of its old ancestors, and adds to those of its new ones.
+  check_ranges("bushy, moved", large, 1.25 * most_ranges)
+
   var rebuilt = Large.new()
   timed("bushy: rebuild", () => rebuilt = large.rebuilt())
+  check_ranges("bushy, rebuilt", rebuilt, most_ranges)
   for name in [0, 1, 2, 10, 100, 1000] {
     check(large, name)
     check(rebuilt, name)
@@ -63,13 +73,14 @@ fn chain(size: Int) {
   })
 
   for key in 0..size { large.put(key, key, [key]) }
-  describe("chain", large)
+  check_ranges("chain", large, 1.0)
   if large.renumberings() > size / 10 { panic("too many edits renumbered") }
   timed("chain: cut and rejoin", () => {
     large.unlink(size / 2, size / 2 - 1)
     large.link(size / 2, size / 2 - 1)
   })
 
+  check_ranges("chain, rejoined", large, 1.0)
   check(large.rebuilt(), 0)
   check(large, size / 3)
 }
@@ -80,7 +91,7 @@ fn star(size: Int) {
   large.add_category(0)
   timed("star: add {size} categories", () => for name in 1..size { large.add_category(name, [0]) })
   timed("star: put an entry in all", () => large.put(0, 7, large.children(0)))
-  describe("star", large)
+  check_ranges("star", large, 1.0)
   check(large, 0)
   large.remove(0)
   timed("star: remove them", () => for name in 1..size { large.remove_category(name) })
@@ -110,12 +121,15 @@ fn check(large: Large, category: Int) {
   if not is_right { panic("the answers for category {category} are wrong") }
 }
 
-fn describe(shape: Str, large: Large) {
+// Checks the mean number of ranges that a category has.
+fn check_ranges(shape: Str, large: Large, most: F64) {
   counts = large.categories().map(name => large.ranges(name).size)
-  mean = (F64(counts.sum()) / F64(counts.size)).to_fixed(1)
+  mean = F64(counts.sum()) / F64(counts.size)
   Console.print(
-    "{shape}: {mean} ranges each, at most {counts.max() else 0}, {large.renumberings()} renumberings"
+    "{shape}: {mean.to_fixed(2)} ranges each, at most {counts.max() else 0}, "
+      + "{large.renumberings()} renumberings"
   )
+  if mean > most { panic("{shape}: the mean is over {most} ranges") }
 }
 
 fn timed<E>(what: Str, work: fn() fails E) fails E {
