@@ -5,6 +5,8 @@
 // again, in the same order. This is the list labeling of Bender, Cole, Demaine, Farach-Colton and
 // Zito, which renumbers O(log n) marks for each one that's added, amortized.
 
+part proofs/numbering
+
 // A mark stays the same when its number changes, so other modules store marks and not numbers.
 pub type Mark = u32
 
@@ -37,6 +39,9 @@ pub type Numbering {
 }
 
 pub fn Numbering.new(bits: Bits = 62) -> Numbering {
+  claim result.is_valid()
+  claim every mark: Mark { result.has(mark) == (mark == bottom or mark == top) }
+
   ends = Neighbors { previous: bottom, next: top }
   Numbering { numbers: [0, 1 << bits], neighbors: [ends, ends] }
 }
@@ -56,21 +61,48 @@ pub fn Numbering.insert_before(edit self, next: Mark, shares: Int) -> Mark {
   claim @renumberings == old @renumberings + if (old self).gap(next) == 0 { 1 } else { 0 }
   claim if @renumberings == old @renumberings { keeps_others(old @numbers, @numbers, result) }
 
+  // Whether or not it is, the marks stay in order.
+  spec is_sound = (old self).is_valid() and (old self).has(next)
+  claim if is_sound {
+    @is_valid() and @keeps_order_of(old self) and @is_just_before(result, next)
+  }
+
+  claim if is_sound {
+    every mark: Mark { (old self).has(mark) == (@has(mark) and mark != result) }
+  }
+
   previous = @previous(next)
   if @gap(next) == 0 { @spread(@window_around(previous)) }
 
+  spec roomy = self
   mark = @vacant.pop() else { @new_mark() }
   @numbers[mark] = number_between(@numbers[previous], @numbers[next], shares)
   @neighbors[mark] = Neighbors { previous, next }
   @neighbors[previous].next = mark
   @neighbors[next].previous = mark
+  prove if is_sound {
+    roomy.is_valid() and roomy.is_just_before(previous, next) and not roomy.has(mark)
+  }
+
+  prove if is_sound {
+    every other: Mark { @has(other) == (roomy.has(other) or other == mark) }
+  }
+
+  prove if is_sound {
+    every other: Mark {
+      if roomy.has(other) { @number(other) == roomy.number(other) }
+    }
+  }
+
   mark
 }
 
 // Removes a mark. Its number and its gap join the gap of the next one.
 pub fn Numbering.remove(edit self, mark: Mark) {
   require mark != bottom, mark != top
-  claim @numbers == old @numbers
+  claim @numbers == old @numbers and @renumberings == old @renumberings
+  claim if (old self).is_valid() and (old self).has(mark) { @is_valid() }
+  claim every other: Mark { @has(other) == ((old self).has(other) and other != mark) }
 
   Neighbors { previous, next } = @neighbors[mark]
   @neighbors[previous].next = next
@@ -98,16 +130,30 @@ type Window { start: Int, width: Int, before: Mark, count: Int }
 
 // Returns the narrowest aligned window around a mark that isn't crowded, or else the widest.
 fn Numbering.window_around(self, mark: Mark) -> Window {
+  spec is_sound = @is_valid() and @has(mark) and mark != top
+  claim if is_sound { @fits(result) }
+
   var width = min(narrowest_window, @numbers[top]), most_marks = 1.0
   var before = mark, after = @next(mark), count = 0
   loop {
+    invariant if is_sound { width > 0 and @has_between(before, after, count) }
+
     start = @numbers[mark] / width * width
     while before != bottom and @numbers[before] >= start {
+      invariant if is_sound { @has_between(before, after, count) }
+
+      proof if is_sound { positions_follow(self, @previous(before), before) }
       before = @previous(before)
       count += 1
     }
 
     while @numbers[after] < start + width {
+      // If `top` were in the window, this would never end.
+      invariant if is_sound {
+        @has_between(before, after, count) or (after == top and @numbers[top] < start + width)
+      }
+
+      proof if is_sound and after != top { positions_follow(self, after, @next(after)) }
       after = @next(after)
       count += 1
     }
@@ -123,14 +169,82 @@ fn Numbering.window_around(self, mark: Mark) -> Window {
 
 // Spaces a window's marks evenly, with a gap at each end too.
 fn Numbering.spread(edit self, window: Window) {
+  require window.count < window.width
+
+  spec is_sound = (old self).is_valid() and (old self).fits(window)
+  claim if is_sound { @is_valid() and @keeps_order_of(old self) }
+  claim identical(self, Numbering { ..old self, numbers: @numbers, renumberings: @renumberings })
+  claim @numbers.size == old @numbers.size and @renumberings == old @renumberings + 1
+
   step = window.width / (window.count + 1)
   var mark = window.before
-  for position in 1..=window.count {
+  for done in 0..window.count {
+    invariant if is_sound {
+      (old self).has(mark)
+        and (old self).place_in(window, mark) == done
+        and (old self).is_spread(@numbers, window, step, done)
+    }
+
+    proof if is_sound { spreads_next(old self, window, mark) }
     mark = @next(mark)
-    @numbers[mark] = window.start + position * step
+    @numbers[mark] = window.start + (done + 1) * step
   }
 
+  proof if is_sound { spreading_keeps_order(old self, @numbers, window, step) }
   @renumberings += 1
+}
+
+// The claims above are written in terms of these.
+
+// Whether a mark is in use.
+pub spec fn Numbering.has(self, mark: Mark) -> Bool {
+  mark < @numbers.size and not @vacant.has(mark)
+}
+
+pub spec fn Numbering.number(self, mark: Mark) -> Int { @numbers.get(mark) else 0 }
+
+// The marks in use are linked in the order of their numbers, from `bottom` to `top`.
+pub spec fn Numbering.is_valid(self) -> Bool {
+  @neighbors.size == @numbers.size
+    and @vacant.all_distinct(mark => mark)
+    and (every mark in @vacant { top < mark < @numbers.size })
+    and top < @numbers.size
+    and @number(bottom) == 0
+    and @neighbors[top].next == top
+    and every mark: Mark {
+      if @has(mark) {
+        0 <= @number(mark) <= @number(top)
+          and (mark == bottom or @is_just_before(@neighbors[mark].previous, mark))
+          and (mark == top or @is_just_before(mark, @neighbors[mark].next))
+      }
+    }
+}
+
+// Two marks are each other's neighbors, and no other mark's number is from one's to the other's.
+pub spec fn Numbering.is_just_before(self, mark: Mark, next: Mark) -> Bool {
+  @has(mark)
+    and @has(next)
+    and mark < @neighbors.size
+    and @neighbors[mark].next == next
+    and next < @neighbors.size
+    and @neighbors[next].previous == mark
+    and @number(mark) < @number(next)
+    and every other: Mark {
+      if @has(other) and @number(mark) <= @number(other) <= @number(next) {
+        other == mark or other == next
+      }
+    }
+}
+
+// The marks that were in use are in the order that they were in.
+pub spec fn Numbering.keeps_order_of(self, earlier: Numbering) -> Bool {
+  earlier.numbers.size <= @numbers.size and every a: Mark {
+    every b: Mark {
+      if earlier.has(a) and earlier.has(b) {
+        (@number(a) < @number(b)) == (earlier.number(a) < earlier.number(b))
+      }
+    }
+  }
 }
 
 // Every mark but this one has the number that it had before.
