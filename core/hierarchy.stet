@@ -4,8 +4,10 @@
 // its ranges are the blocks of itself and its descendants. A new category goes in the gap of one of
 // its parents, so the numbers are in the postorder of the tree that those parents make, and all the
 // ancestors along that tree cover the new category already. Only other links add ranges.
-import ./numbering { Bits, Mark, Numbering, keeps_others, top }
-import ./ranges { Ranges }
+import ./numbering { Bits, Mark, Numbering, bottom, count_grows, keeps_others, numbers_differ, top }
+import ./ranges { Ranges, is_rising, rank, rank_splits }
+
+part proofs/hierarchy
 
 type Node {
   parents: List<Mark> = [],
@@ -27,6 +29,8 @@ type Link { child: Mark, parent: Mark }
 pub type LinkOutcome = linked | already_linked | would_loop
 
 pub fn Hierarchy.new(bits: Bits = 62) -> Hierarchy {
+  claim result.is_valid() and every mark: Mark { not result.has(mark) }
+
   Hierarchy { numbering: Numbering.new(bits), nodes: List.filled(2, Node {}) }
 }
 
@@ -38,20 +42,40 @@ pub fn Hierarchy.ranges(self, category: Mark) -> read Ranges { @nodes[category].
 
 // Whether a category is the ancestor itself or one of its descendants.
 pub fn Hierarchy.is_under(self, category: Mark, ancestor: Mark) -> Bool {
+  claim if @is_well_formed() and @has(category) { result == @is_covered(category, ancestor) }
+
   @ranges(ancestor).has(@numbering.numbers, @numbering.numbers[category])
 }
 
 // Returns a category and its descendants, in the order of their numbers.
 pub fn Hierarchy.all_under(self, category: Mark) -> List<Mark> {
+  spec is_sound = @is_well_formed()
+  claim if is_sound {
+    is_rising(result, @numbering.numbers)
+      and every mark: Mark { result.has(mark) == @is_covered(mark, category) }
+  }
+
+  bounds = @ranges(category).bounds
   var found = List<Mark>()
-  for pair in @ranges(category).bounds.chunks(2) {
-    var mark = pair[0]
-    while mark != pair[1] {
+  for pair in 0..bounds.size / 2 {
+    invariant if is_sound {
+      if pair == 0 { found.size == 0 } else { @lists_up_to(category, found, bounds[2 * pair - 1]) }
+    }
+
+    var mark = bounds[2 * pair]
+    proof if is_sound { skips_to_range(self, category, found, pair) }
+    while mark != bounds[2 * pair + 1] {
+      invariant if is_sound {
+        @is_in_range(category, pair, mark) and @lists_up_to(category, found, mark)
+      }
+
+      proof if is_sound { steps_along_range(self, category, found, pair, mark) }
       mark = @numbering.next(mark)
       found.push(mark)
     }
   }
 
+  proof if is_sound { lists_all(self, category, found) }
   found
 }
 
@@ -88,7 +112,7 @@ pub fn Hierarchy.remove(edit self, category: Mark) {
   // The next category inherits the block. After that no range ends between the two, so none names
   // the mark, and it can go.
   heir = @numbering.next(category)
-  if heir != top { @cover(heir, category, @block(category)) }
+  if heir != top { @cover(category, heir) }
   @numbering.remove(category)
   @nodes[category] = Node {}
   @size -= 1
@@ -98,11 +122,34 @@ pub fn Hierarchy.link(edit self, child: Mark, parent: Mark) -> LinkOutcome {
   claim (result == :would_loop) == (old self).is_under(parent, child)
   claim result == :linked or identical(self, old self)
   claim identical(@numbering, old @numbering)
+  claim if (old self).is_valid() and (old self).has(child) and (old self).has(parent) {
+    @is_valid()
+  }
+
+  // These also hold for a new category that's yet to get all of its links.
+  spec is_sound =
+    (old self).is_valid_but_for(child) and (old self).has(child) and (old self).has(parent)
+  claim if is_sound {
+    (result == :already_linked)
+      == ((old self).has_link(child, parent) and not (old self).is_covered(parent, child))
+  }
+
+  claim if is_sound and result == :linked {
+    @is_valid_but_for(child)
+      and @adds_link(old self, child, parent)
+      and @adds_cover(old self, child, parent)
+  }
 
   if @is_under(parent, child) { return :would_loop }
   if not @nodes[parent].children.add(child) { return :already_linked }
   @nodes[child].parents.push(parent)
-  @cover(parent, child, @ranges(child))
+  prove if is_sound {
+    @adds_link(old self, child, parent) and @has_ranges_of(old self) and @is_well_formed()
+  }
+
+  proof if is_sound { changes_own_links(old self, self, child) }
+  @cover(child, parent)
+  proof if is_sound { linking_is_exact(old self, self, child, parent) }
   :linked
 }
 
@@ -116,15 +163,44 @@ pub fn Hierarchy.unlink(edit self, child: Mark, parent: Mark) -> Bool {
   true
 }
 
-// Adds some ranges to a category and its ancestors. It passes over one that covers `witness`, so
-// such a category has to cover all of those ranges already, as its own ancestors then do.
-fn Hierarchy.cover(edit self, category: Mark, witness: Mark, added: Ranges) {
-  var waiting: List<Mark> = [category]
+// Adds a child's ranges to a parent and its ancestors. It passes over one that covers the child,
+// since that covers all of those ranges already, as its own ancestors then do.
+fn Hierarchy.cover(edit self, child: Mark, parent: Mark) {
+  spec is_sound = (old self).is_valid_but_for(child)
+    and (old self).has(child)
+    and (old self).has(parent)
+    and not (old self).is_covered(parent, child)
+  claim if is_sound {
+    @is_well_formed() and @has_links_of(old self) and @adds_cover(old self, child, parent)
+  }
+
+  added = copy @ranges(child)
+  var waiting: List<Mark> = [parent]
   while waiting.pop() is some(ancestor) {
-    if @is_under(witness, ancestor) { continue }
+    invariant if is_sound { @is_well_formed() and @has_links_of(old self) }
+    invariant if is_sound { @is_covering(old self, child, parent, waiting) }
+
+    if @is_under(child, ancestor) { continue }
+    spec (before, rest) = (self, waiting)
     @nodes[ancestor].ranges = @ranges(ancestor).union(added, @numbering.numbers)
     waiting.extend(@parents(ancestor))
+    prove if is_sound { @is_well_formed() and @has_links_of(old self) }
+    prove if is_sound {
+      every mark: Mark {
+        every other: Mark {
+          @is_covered(mark, other)
+            == (before.is_covered(mark, other)
+              or (other == ancestor and (old self).is_covered(mark, child)))
+        }
+      }
+    }
+
+    proof if is_sound {
+      covers_one_more(old self, before, self, child, parent, ancestor, rest, waiting)
+    }
   }
+
+  proof if is_sound { covers_all_above(old self, self, child, parent, waiting) }
 }
 
 // Mends the ranges above a category's former parents. Each ancestor that no longer reaches the
@@ -170,4 +246,88 @@ fn Hierarchy.ranges_of_all(self, categories: [Mark]) -> Ranges {
 
 fn Hierarchy.block(self, category: Mark) -> Ranges {
   Ranges.between(@numbering.previous(category), category)
+}
+
+// The claims above are written in terms of these.
+
+// Whether a mark is a category.
+pub spec fn Hierarchy.has(self, mark: Mark) -> Bool {
+  @numbering.has(mark) and mark != bottom and mark != top
+}
+
+pub spec fn Hierarchy.has_link(self, child: Mark, parent: Mark) -> Bool {
+  child < @nodes.size and @nodes[child].parents.has(parent)
+}
+
+pub spec data Route { marks: List<Mark> }
+
+// Whether a category is the ancestor itself, or some links lead from it up to the ancestor. This is
+// what the spec means by a descendant, and it doesn't look at any number or range.
+pub spec fn Hierarchy.reaches(self, category: Mark, ancestor: Mark) -> Bool {
+  @has(category) and any route: Route { @is_route(route.marks, category, ancestor) }
+}
+
+pub spec fn Hierarchy.is_route(self, marks: [Mark], from: Mark, to: Mark) -> Bool {
+  marks.size > 0
+    and marks[0] == from
+    and marks[marks.size - 1] == to
+    and every at in 1..marks.size { @has_link(marks[at - 1], marks[at]) }
+}
+
+// Whether a mark is in use, and its number is in a category's ranges.
+pub spec fn Hierarchy.is_covered(self, mark: Mark, category: Mark) -> Bool {
+  @numbering.has(mark)
+    and category < @nodes.size
+    and @nodes[category].ranges.covers_mark(@numbering.numbers, mark)
+}
+
+// What every edit keeps true. `ranges_are_exact` and `has_no_loop` say what follows from it.
+pub spec fn Hierarchy.is_valid(self) -> Bool {
+  @is_well_formed() and @is_ordered() and every mark: Mark { @follows_links(mark) }
+}
+
+// This has the links that it had earlier, and this one.
+pub spec fn Hierarchy.adds_link(self, earlier: Hierarchy, child: Mark, parent: Mark) -> Bool {
+  every a: Mark {
+    every b: Mark {
+      @has_link(a, b) == (earlier.has_link(a, b) or (a == child and b == parent))
+    }
+  }
+}
+
+pub spec fn Hierarchy.has_links_of(self, earlier: Hierarchy) -> Bool {
+  every a: Mark {
+    every b: Mark { @has_link(a, b) == earlier.has_link(a, b) }
+  }
+}
+
+// A category's ranges cover exactly itself and its descendants.
+pub proof fn ranges_are_exact(hierarchy: Hierarchy) {
+  require hierarchy.is_valid()
+  claim every mark: Mark {
+    every category: Mark {
+      hierarchy.is_covered(mark, category) == hierarchy.reaches(mark, category)
+    }
+  } by {
+    if hierarchy.is_covered(mark, category) { cover_has_route(hierarchy, mark, category) }
+    prove every route: Route {
+      if hierarchy.has(mark) and hierarchy.is_route(route.marks, mark, category) {
+        hierarchy.is_covered(mark, category)
+      }
+    } by {
+      route_is_covered(hierarchy, route.marks, mark, category)
+    }
+  }
+}
+
+// No links lead from a category back up to itself.
+pub proof fn has_no_loop(hierarchy: Hierarchy) {
+  require hierarchy.is_valid()
+  claim every child: Mark {
+    every parent: Mark {
+      if hierarchy.has_link(child, parent) { not hierarchy.reaches(parent, child) }
+    }
+  }
+
+  ranges_are_exact(hierarchy)
 }

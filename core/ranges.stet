@@ -47,6 +47,8 @@ pub fn Ranges.union(self, other: Ranges, numbers: [Int]) -> Ranges {
     }
   }
 
+  claim every bound in result.bounds { @bounds.has(bound) or other.bounds.has(bound) }
+
   @overwritten(other, numbers, true)
 }
 
@@ -57,6 +59,8 @@ pub fn Ranges.difference(self, other: Ranges, numbers: [Int]) -> Ranges {
         == (@covers(numbers, number) and not other.covers(numbers, number))
     }
   }
+
+  claim every bound in result.bounds { @bounds.has(bound) or other.bounds.has(bound) }
 
   @overwritten(other, numbers, false)
 }
@@ -71,6 +75,8 @@ fn Ranges.overwritten(self, other: Ranges, numbers: [Int], is_included: Bool) ->
     }
   }
 
+  claim every bound in result.bounds { @bounds.has(bound) or other.bounds.has(bound) }
+
   spec are_valid = @is_valid(numbers) and other.is_valid(numbers)
   var bounds = List<Mark>(), done = 0
   bounds.reserve(@bounds.size + other.bounds.size)
@@ -78,6 +84,8 @@ fn Ranges.overwritten(self, other: Ranges, numbers: [Int], is_included: Bool) ->
     invariant if are_valid {
       is_written(self, other, numbers, is_included, bounds, done, pair)
     }
+
+    invariant every bound in bounds { @bounds.has(bound) or other.bounds.has(bound) }
 
     (after, last) = (other.bounds[2 * pair], other.bounds[2 * pair + 1])
     start = done + count_below(@bounds[done..], numbers, numbers[after])

@@ -1,0 +1,403 @@
+part of hierarchy
+
+// Each list of ranges is in order, and each link is between categories and is known at both ends.
+pub spec fn Hierarchy.is_well_formed(self) -> Bool {
+  @numbering.is_valid()
+    and (every mark: Mark {
+      if @numbering.has(mark) { mark < @nodes.size }
+    })
+    and (every mark: Mark {
+      if mark < @nodes.size {
+        @can_hold(@nodes[mark].ranges) and (@has(mark) or @nodes[mark].ranges.bounds.size == 0)
+      }
+    })
+    and every child: Mark {
+      every parent: Mark {
+        @has_link(child, parent) == (parent < @nodes.size and @nodes[parent].children.has(child))
+          and if @has_link(child, parent) { @has(child) and @has(parent) and child != parent }
+      }
+    }
+}
+
+spec fn Hierarchy.can_hold(self, ranges: Ranges) -> Bool {
+  ranges.is_valid(@numbering.numbers) and every bound in ranges.bounds { @numbering.has(bound) }
+}
+
+// Covering is a partial order on the categories.
+spec fn Hierarchy.is_ordered(self) -> Bool {
+  @is_antisymmetric() and every a: Mark {
+    every b: Mark {
+      every c: Mark {
+        if @is_covered(a, b) and @is_covered(b, c) { @is_covered(a, c) }
+      }
+    }
+  }
+}
+
+spec fn Hierarchy.is_antisymmetric(self) -> Bool {
+  every a: Mark {
+    every b: Mark {
+      (@is_covered(a, b) and @is_covered(b, a)) == (a == b and @has(a))
+        and if @is_covered(a, b) { @has(a) and @has(b) }
+    }
+  }
+}
+
+// The other categories that cover a mark are just those that cover one of its parents.
+spec fn Hierarchy.follows_links(self, mark: Mark) -> Bool {
+  every ancestor: Mark {
+    if ancestor != mark {
+      @is_covered(mark, ancestor) == @covers_a_parent(mark, ancestor)
+    }
+  }
+}
+
+spec fn Hierarchy.covers_a_parent(self, mark: Mark, ancestor: Mark) -> Bool {
+  any parent: Mark { @has_link(mark, parent) and @is_covered(parent, ancestor) }
+}
+
+// The state in the middle of an edit, when the ranges lag behind one category's links.
+pub spec fn Hierarchy.is_valid_but_for(self, edited: Mark) -> Bool {
+  @is_well_formed()
+    and @is_ordered()
+    and every mark: Mark { mark == edited or @follows_links(mark) }
+}
+
+spec fn Hierarchy.has_ranges_of(self, earlier: Hierarchy) -> Bool {
+  every a: Mark {
+    every b: Mark { @is_covered(a, b) == earlier.is_covered(a, b) }
+  }
+}
+
+spec fn Hierarchy.ancestor_count(self, mark: Mark) -> Int {
+  opaque
+
+  claim result >= 0
+
+  range_list(0, @nodes.size).count(other => @is_above(other, mark))
+}
+
+spec fn Hierarchy.is_above(self, other: Int, mark: Mark) -> Bool {
+  0 <= other <= u32.max_value() and @is_covered(mark, u32(other))
+}
+
+// What's true of a category, and passes from each child to its parents, is true of all that cover
+// it. This is the one induction along the links, and it ends because a parent has fewer ancestors.
+proof fn holds_above(hierarchy: Hierarchy, mark: Mark, ancestor: Mark, holds: fn(Mark) -> Bool) {
+  require hierarchy.is_well_formed(), hierarchy.is_antisymmetric()
+  require every other: Mark {
+    if hierarchy.is_covered(mark, other) { hierarchy.follows_links(other) }
+  }
+
+  require hierarchy.is_covered(mark, ancestor), holds(mark)
+  require every child: Mark {
+    every parent: Mark {
+      if hierarchy.is_covered(mark, child) and hierarchy.has_link(child, parent) and holds(child) {
+        holds(parent)
+      }
+    }
+  }
+
+  claim holds(ancestor)
+  decreases hierarchy.ancestor_count(mark)
+
+  prove hierarchy.is_covered(mark, mark) and hierarchy.follows_links(mark)
+  prove every parent: Mark {
+    if hierarchy.has_link(mark, parent) and hierarchy.is_covered(parent, ancestor) {
+      holds(ancestor)
+    }
+  } by {
+    parent_has_fewer_ancestors(hierarchy, mark, parent)
+    holds_above(hierarchy, parent, ancestor, holds)
+  }
+}
+
+proof fn parent_has_fewer_ancestors(hierarchy: Hierarchy, mark: Mark, parent: Mark) {
+  require hierarchy.is_well_formed(), hierarchy.is_antisymmetric()
+  require hierarchy.follows_links(mark), hierarchy.has_link(mark, parent)
+  claim every other: Mark {
+    if hierarchy.is_covered(parent, other) { hierarchy.is_covered(mark, other) }
+  }
+
+  claim hierarchy.ancestor_count(parent) < hierarchy.ancestor_count(mark)
+
+  prove hierarchy.is_covered(parent, parent) and hierarchy.is_covered(mark, mark)
+  prove hierarchy.is_covered(mark, parent)
+  prove every other: Mark {
+    if hierarchy.is_covered(parent, other) { hierarchy.is_covered(mark, other) }
+  }
+
+  unfold hierarchy.ancestor_count(parent)
+  unfold hierarchy.ancestor_count(mark)
+  count_grows(
+    hierarchy.nodes.size,
+    mark,
+    other => hierarchy.is_above(other, parent),
+    other => hierarchy.is_above(other, mark),
+  )
+}
+
+proof fn has_route(hierarchy: Hierarchy, route: Route, from: Mark, to: Mark) {
+  require hierarchy.has(from), hierarchy.is_route(route.marks, from, to)
+  claim hierarchy.reaches(from, to)
+}
+
+proof fn cover_has_route(hierarchy: Hierarchy, mark: Mark, ancestor: Mark) {
+  require hierarchy.is_valid(), hierarchy.is_covered(mark, ancestor)
+  claim hierarchy.reaches(mark, ancestor)
+
+  has_route(hierarchy, Route { marks: [mark] }, mark, mark)
+  prove every child: Mark {
+    every parent: Mark {
+      every route: Route {
+        if hierarchy.has_link(child, parent) and hierarchy.is_route(route.marks, mark, child) {
+          hierarchy.reaches(mark, parent)
+        }
+      }
+    }
+  } by {
+    has_route(hierarchy, Route { marks: route.marks + [parent] }, mark, parent)
+  }
+
+  holds_above(hierarchy, mark, ancestor, other => hierarchy.reaches(mark, other))
+}
+
+proof fn route_is_covered(hierarchy: Hierarchy, marks: [Mark], from: Mark, to: Mark) {
+  require hierarchy.is_valid(), hierarchy.has(from), hierarchy.is_route(marks, from, to)
+  claim hierarchy.is_covered(from, to)
+  decreases marks.size
+
+  prove hierarchy.is_covered(from, from)
+
+  if marks.size > 1 {
+    prove hierarchy.has_link(from, marks[1]) and hierarchy.follows_links(from)
+    route_is_covered(hierarchy, marks[1..], marks[1], to)
+  }
+}
+
+// Listing what a category covers.
+
+spec fn Hierarchy.lists_up_to(self, category: Mark, found: [Mark], last: Mark) -> Bool {
+  is_rising(found, @numbering.numbers) and every mark: Mark {
+    found.has(mark)
+      == (@is_covered(mark, category) and @numbering.number(mark) <= @numbering.number(last))
+  }
+}
+
+spec fn Hierarchy.is_in_range(self, category: Mark, pair: Int, mark: Mark) -> Bool {
+  if category >= @nodes.size { return false }
+  bounds = @nodes[category].ranges.bounds
+  0 <= pair
+    and 2 * pair + 1 < bounds.size
+    and @numbering.has(mark)
+    and @numbering.number(bounds[2 * pair])
+      <= @numbering.number(mark)
+      <= @numbering.number(bounds[2 * pair + 1])
+}
+
+proof fn skips_to_range(hierarchy: Hierarchy, category: Mark, found: [Mark], pair: Int) {
+  require hierarchy.is_well_formed(), category < hierarchy.nodes.size
+
+  bounds = hierarchy.nodes[category].ranges.bounds
+
+  require 0 <= pair, 2 * pair + 1 < bounds.size
+  require if pair == 0 {
+    found.size == 0
+  } else {
+    hierarchy.lists_up_to(category, found, bounds[2 * pair - 1])
+  }
+
+  claim hierarchy.is_in_range(category, pair, bounds[2 * pair])
+  claim hierarchy.lists_up_to(category, found, bounds[2 * pair])
+
+  numbering = hierarchy.numbering
+  prove every mark: Mark {
+    if hierarchy.is_covered(mark, category)
+        and numbering.number(mark) <= numbering.number(bounds[2 * pair]) {
+      pair > 0 and numbering.number(mark) <= numbering.number(bounds[2 * pair - 1])
+    }
+  } by {
+    rank_splits(bounds, numbering.numbers, numbering.number(mark))
+  }
+}
+
+proof fn steps_along_range(
+  hierarchy: Hierarchy,
+  category: Mark,
+  found: [Mark],
+  pair: Int,
+  mark: Mark,
+) {
+  require hierarchy.is_well_formed(), hierarchy.is_in_range(category, pair, mark)
+
+  bounds = hierarchy.nodes[category].ranges.bounds
+
+  require mark != bounds[2 * pair + 1], hierarchy.lists_up_to(category, found, mark)
+
+  next = hierarchy.numbering.next(mark)
+  claim hierarchy.is_in_range(category, pair, next)
+  claim hierarchy.lists_up_to(category, found + [next], next)
+
+  numbering = hierarchy.numbering
+  numbers_differ(numbering)
+  prove numbering.has(bounds[2 * pair + 1])
+  prove numbering.is_just_before(mark, next)
+  prove hierarchy.is_in_range(category, pair, next)
+  rank_splits(bounds, numbering.numbers, numbering.number(next))
+  prove rank(bounds, numbering.numbers, numbering.number(next)) == 2 * pair + 1
+  prove hierarchy.is_covered(next, category)
+}
+
+proof fn lists_all(hierarchy: Hierarchy, category: Mark, found: [Mark]) {
+  require hierarchy.is_well_formed(), category < hierarchy.nodes.size
+
+  bounds = hierarchy.nodes[category].ranges.bounds
+
+  require if bounds.size == 0 {
+    found.size == 0
+  } else {
+    hierarchy.lists_up_to(category, found, bounds[bounds.size - 1])
+  }
+
+  claim every mark: Mark { found.has(mark) == hierarchy.is_covered(mark, category) } by {
+    rank_splits(bounds, hierarchy.numbering.numbers, hierarchy.numbering.number(mark))
+  }
+}
+
+// Adding a link.
+
+// Each ancestor of the parent now also covers all that the child does.
+pub spec fn Hierarchy.adds_cover(self, earlier: Hierarchy, child: Mark, parent: Mark) -> Bool {
+  every mark: Mark {
+    every ancestor: Mark {
+      @is_covered(mark, ancestor)
+        == (earlier.is_covered(mark, ancestor)
+          or (earlier.is_covered(mark, child) and earlier.is_covered(parent, ancestor)))
+    }
+  }
+}
+
+// The ancestors that cover the child cover all that it does, and their parents do too or are
+// waiting.
+spec fn Hierarchy.is_covering(
+  self,
+  earlier: Hierarchy,
+  child: Mark,
+  parent: Mark,
+  waiting: [Mark],
+) -> Bool {
+  (every mark in waiting { earlier.is_covered(parent, mark) })
+    and (@is_covered(child, parent) or waiting.has(parent))
+    and (every mark: Mark {
+      every ancestor: Mark {
+        @is_covered(mark, ancestor)
+          == (earlier.is_covered(mark, ancestor)
+            or (earlier.is_covered(mark, child)
+              and earlier.is_covered(parent, ancestor)
+              and @is_covered(child, ancestor)))
+      }
+    })
+    and every lower: Mark {
+      every upper: Mark {
+        if earlier.is_covered(parent, lower)
+            and @is_covered(child, lower)
+            and earlier.has_link(lower, upper) {
+          @is_covered(child, upper) or waiting.has(upper)
+        }
+      }
+    }
+}
+
+proof fn covers_one_more(
+  earlier: Hierarchy,
+  before: Hierarchy,
+  after: Hierarchy,
+  child: Mark,
+  parent: Mark,
+  ancestor: Mark,
+  rest: [Mark],
+  waiting: [Mark],
+) {
+  require earlier.is_valid_but_for(child), earlier.has(child), not earlier.is_covered(parent, child)
+  require before.is_covering(earlier, child, parent, rest + [ancestor])
+  require every mark: Mark {
+    waiting.has(mark) == (rest.has(mark) or earlier.has_link(ancestor, mark))
+  }
+
+  require every mark: Mark {
+    every other: Mark {
+      after.is_covered(mark, other)
+        == (before.is_covered(mark, other)
+          or (other == ancestor and earlier.is_covered(mark, child)))
+    }
+  }
+
+  claim after.is_covering(earlier, child, parent, waiting)
+
+  prove earlier.is_covered(parent, ancestor) and earlier.is_covered(child, child)
+
+  links_are_covered(earlier, child)
+}
+
+proof fn links_are_covered(hierarchy: Hierarchy, edited: Mark) {
+  require hierarchy.is_valid_but_for(edited)
+  claim every child: Mark {
+    every parent: Mark {
+      if child != edited and hierarchy.has_link(child, parent) {
+        hierarchy.is_covered(child, parent)
+      }
+    }
+  } by {
+    prove hierarchy.is_covered(parent, parent) and hierarchy.follows_links(child)
+  }
+}
+
+proof fn covers_all_above(
+  earlier: Hierarchy,
+  after: Hierarchy,
+  child: Mark,
+  parent: Mark,
+  waiting: [Mark],
+) {
+  require earlier.is_valid_but_for(child), not earlier.is_covered(parent, child)
+  require after.is_covering(earlier, child, parent, waiting), waiting.size == 0
+  claim after.adds_cover(earlier, child, parent)
+
+  prove every ancestor: Mark {
+    if earlier.is_covered(parent, ancestor) { after.is_covered(child, ancestor) }
+  } by {
+    holds_above(earlier, parent, ancestor, other => after.is_covered(child, other))
+  }
+}
+
+// A change to one category's links leaves the ranges right for all the others.
+proof fn changes_own_links(earlier: Hierarchy, after: Hierarchy, edited: Mark) {
+  require earlier.is_valid_but_for(edited), after.is_well_formed(), after.has_ranges_of(earlier)
+  require identical(after.numbering, earlier.numbering)
+  require every a: Mark {
+    every b: Mark {
+      a == edited or after.has_link(a, b) == earlier.has_link(a, b)
+    }
+  }
+
+  claim after.is_valid_but_for(edited)
+}
+
+proof fn linking_is_exact(earlier: Hierarchy, after: Hierarchy, child: Mark, parent: Mark) {
+  require earlier.is_valid_but_for(child),
+    earlier.has(child),
+    earlier.has(parent),
+    not earlier.is_covered(parent, child)
+  require after.is_well_formed(), identical(after.numbering, earlier.numbering)
+  require after.adds_link(earlier, child, parent), after.adds_cover(earlier, child, parent)
+  claim after.is_valid_but_for(child)
+  claim if earlier.is_valid() { after.is_valid() }
+
+  prove after.is_ordered()
+  prove earlier.is_covered(parent, parent)
+    and earlier.is_covered(child, child)
+    and after.has_link(child, parent)
+  prove every mark: Mark {
+    if earlier.follows_links(mark) { after.follows_links(mark) }
+  }
+}
