@@ -5,7 +5,7 @@
 // its parents, so the numbers are in the postorder of the tree that those parents make, and all the
 // ancestors along that tree cover the new category already. Only other links add ranges.
 import ./numbering { Bits, Mark, Numbering, bottom, count_grows, keeps_others, numbers_differ, top }
-import ./ranges { Ranges, is_rising, rank, rank_splits }
+import ./ranges { Ranges, covers_alike, is_rising, rank, rank_splits }
 
 part proofs/hierarchy
 
@@ -84,6 +84,17 @@ pub fn Hierarchy.add(edit self, parents: [Mark]) -> Mark {
     keeps_others(old @numbering.numbers, @numbering.numbers, result)
   }
 
+  spec is_sound = (old self).is_valid() and every parent in parents { (old self).has(parent) }
+  claim if is_sound { @is_valid() and @numbering.keeps_order_of(old @numbering) }
+  claim if is_sound {
+    @has(result) and every mark: Mark { (old self).has(mark) == (@has(mark) and mark != result) }
+  }
+
+  claim if is_sound { @adds_links(old self, result, parents) }
+  claim if is_sound and @numbering.renumberings != old @numbering.renumberings {
+    (old self).lacks_room_under(parents)
+  }
+
   // The deepest parent tends to have the most ancestors, and each of those is spared a range.
   host = parents.max_by(parent => @nodes[parent].depth) else top
 
@@ -95,8 +106,23 @@ pub fn Hierarchy.add(edit self, parents: [Mark]) -> Mark {
   @nodes[category] = Node { ranges: @block(category), depth: @nodes[host].depth + 1 }
   @size += 1
 
+  spec numbering = @numbering
+  prove if parents.size == 0 { host == top } else { parents.has(host) }
+  proof if is_sound { starts_beside_host(old self, self, category, host) }
+
   // A new category has no descendants, so it can't be on a loop.
-  for parent in parents { _ = @link(category, parent) }
+  for done, parent in parents {
+    invariant identical(@numbering, numbering)
+    invariant if is_sound { @is_placing(old self, category, host, parents[..done]) }
+
+    spec before = self
+    _ = @link(category, parent)
+    proof if is_sound {
+      links_one_more(old self, before, self, category, host, parents[..done], parent)
+    }
+  }
+
+  proof if is_sound { placing_is_exact(old self, self, category, host, parents) }
   category
 }
 
@@ -136,7 +162,7 @@ pub fn Hierarchy.link(edit self, child: Mark, parent: Mark) -> LinkOutcome {
 
   claim if is_sound and result == :linked {
     @is_valid_but_for(child)
-      and @adds_link(old self, child, parent)
+      and @adds_links(old self, child, [parent])
       and @adds_cover(old self, child, parent)
   }
 
@@ -144,7 +170,7 @@ pub fn Hierarchy.link(edit self, child: Mark, parent: Mark) -> LinkOutcome {
   if not @nodes[parent].children.add(child) { return :already_linked }
   @nodes[child].parents.push(parent)
   prove if is_sound {
-    @adds_link(old self, child, parent) and @has_ranges_of(old self) and @is_well_formed()
+    @adds_links(old self, child, [parent]) and @has_ranges_of(old self) and @is_well_formed()
   }
 
   proof if is_sound { changes_own_links(old self, self, child) }
@@ -286,11 +312,17 @@ pub spec fn Hierarchy.is_valid(self) -> Bool {
   @is_well_formed() and @is_ordered() and every mark: Mark { @follows_links(mark) }
 }
 
-// This has the links that it had earlier, and this one.
-pub spec fn Hierarchy.adds_link(self, earlier: Hierarchy, child: Mark, parent: Mark) -> Bool {
+// There's no spare number at one of these parents, or at the top if there are none.
+pub spec fn Hierarchy.lacks_room_under(self, parents: [Mark]) -> Bool {
+  if parents.size == 0 { return @numbering.is_full_at(top) }
+  any parent in parents { @numbering.is_full_at(parent) }
+}
+
+// This has the links that it had earlier, and one from the child to each of these parents.
+pub spec fn Hierarchy.adds_links(self, earlier: Hierarchy, child: Mark, parents: [Mark]) -> Bool {
   every a: Mark {
     every b: Mark {
-      @has_link(a, b) == (earlier.has_link(a, b) or (a == child and b == parent))
+      @has_link(a, b) == (earlier.has_link(a, b) or (a == child and parents.has(b)))
     }
   }
 }

@@ -61,8 +61,12 @@ pub fn Numbering.insert_before(edit self, next: Mark, shares: Int) -> Mark {
   claim @renumberings == old @renumberings + if (old self).gap(next) == 0 { 1 } else { 0 }
   claim if @renumberings == old @renumberings { keeps_others(old @numbers, @numbers, result) }
 
-  // Whether or not it is, the marks stay in order.
   spec is_sound = (old self).is_valid() and (old self).has(next)
+  claim if is_sound {
+    (@renumberings != old @renumberings) == (old self).is_full_at(next)
+  }
+
+  // Either way, the marks stay in order.
   claim if is_sound {
     @is_valid() and @keeps_order_of(old self) and @is_just_before(result, next)
   }
@@ -202,6 +206,11 @@ pub spec fn Numbering.has(self, mark: Mark) -> Bool {
 }
 
 pub spec fn Numbering.number(self, mark: Mark) -> Int { @numbers.get(mark) else 0 }
+
+// The number just below a mark's own is taken.
+pub spec fn Numbering.is_full_at(self, mark: Mark) -> Bool {
+  any other: Mark { @has(other) and @number(other) == @number(mark) - 1 }
+}
 
 // The marks in use are linked in the order of their numbers, from `bottom` to `top`.
 pub spec fn Numbering.is_valid(self) -> Bool {

@@ -389,7 +389,7 @@ proof fn linking_is_exact(earlier: Hierarchy, after: Hierarchy, child: Mark, par
     earlier.has(parent),
     not earlier.is_covered(parent, child)
   require after.is_well_formed(), identical(after.numbering, earlier.numbering)
-  require after.adds_link(earlier, child, parent), after.adds_cover(earlier, child, parent)
+  require after.adds_links(earlier, child, [parent]), after.adds_cover(earlier, child, parent)
   claim after.is_valid_but_for(child)
   claim if earlier.is_valid() { after.is_valid() }
 
@@ -398,6 +398,151 @@ proof fn linking_is_exact(earlier: Hierarchy, after: Hierarchy, child: Mark, par
     and earlier.is_covered(child, child)
     and after.has_link(child, parent)
   prove every mark: Mark {
-    if earlier.follows_links(mark) { after.follows_links(mark) }
+    every ancestor: Mark {
+      if earlier.follows_links(mark) and ancestor != mark {
+        after.is_covered(mark, ancestor) == after.covers_a_parent(mark, ancestor)
+      }
+    }
+  } by {
+    // A new route from the mark is the new link, or starts with an old link toward the child.
+    prove after.covers_a_parent(mark, ancestor)
+      == (earlier.covers_a_parent(mark, ancestor)
+        or ((mark == child or earlier.covers_a_parent(mark, child))
+          and earlier.is_covered(parent, ancestor)))
   }
+}
+
+// Adding a category.
+
+// A new category has some of its links. The ancestors of its host cover it from the start.
+spec fn Hierarchy.is_placing(
+  self,
+  earlier: Hierarchy,
+  category: Mark,
+  host: Mark,
+  linked: [Mark],
+) -> Bool {
+  @is_valid_but_for(category) and @adds_links(earlier, category, linked) and every mark: Mark {
+    every ancestor: Mark {
+      @is_covered(mark, ancestor)
+        == if mark != category {
+          earlier.is_covered(mark, ancestor)
+        } else {
+          ancestor == category
+            or earlier.is_covered(host, ancestor)
+            or any parent in linked { earlier.is_covered(parent, ancestor) }
+        }
+    }
+  }
+}
+
+proof fn starts_beside_host(earlier: Hierarchy, after: Hierarchy, category: Mark, host: Mark) {
+  numbering = after.numbering
+
+  require earlier.is_valid(), earlier.numbering.has(host), numbering.is_valid(), after.has(category)
+  require numbering.keeps_order_of(earlier.numbering), numbering.is_just_before(category, host)
+  require every mark: Mark {
+    earlier.numbering.has(mark) == (numbering.has(mark) and mark != category)
+  }
+
+  require after.nodes.size == max(earlier.nodes.size, category + 1)
+  require every mark: Mark {
+    if mark < after.nodes.size {
+      if mark != category and mark < earlier.nodes.size {
+        identical(after.nodes[mark], earlier.nodes[mark])
+      } else {
+        after.nodes[mark].parents.size == 0
+          and after.nodes[mark].children.size == 0
+          and after.nodes[mark].ranges.bounds
+            == if mark == category { [numbering.previous(mark), mark] } else { [] }
+      }
+    }
+  }
+
+  claim after.is_placing(earlier, category, host, [])
+
+  numbers_differ(numbering)
+  prove after.has_links_of(earlier)
+  prove numbering.is_just_before(numbering.previous(category), category)
+  prove every mark: Mark {
+    if mark < earlier.nodes.size { after.can_hold(earlier.nodes[mark].ranges) }
+  } by {
+    prove earlier.can_hold(earlier.nodes[mark].ranges)
+  }
+
+  prove after.is_well_formed()
+  prove every mark: Mark { after.is_covered(mark, category) == (mark == category) } by {
+    rank_splits(after.nodes[category].ranges.bounds, numbering.numbers, numbering.number(mark))
+  }
+
+  // No bound comes between the new category and its host.
+  prove every mark: Mark {
+    every ancestor: Mark {
+      if ancestor != category {
+        after.is_covered(mark, ancestor)
+          == earlier.is_covered(if mark == category { host } else { mark }, ancestor)
+      }
+    }
+  } by {
+    if numbering.has(mark) and ancestor < earlier.nodes.size {
+      twin = if mark == category { host } else { mark }
+      prove earlier.can_hold(earlier.nodes[ancestor].ranges)
+      covers_alike(
+        earlier.nodes[ancestor].ranges,
+        earlier.numbering.numbers,
+        earlier.numbering.number(twin),
+        numbering.numbers,
+        numbering.number(mark),
+      )
+    }
+  }
+
+  prove every mark: Mark {
+    not earlier.is_covered(mark, category) and not earlier.is_covered(category, mark)
+  }
+
+  prove after.is_ordered()
+  prove every mark: Mark {
+    if mark != category { after.follows_links(mark) }
+  } by {
+    prove earlier.follows_links(mark)
+  }
+}
+
+proof fn links_one_more(
+  earlier: Hierarchy,
+  before: Hierarchy,
+  after: Hierarchy,
+  category: Mark,
+  host: Mark,
+  linked: [Mark],
+  parent: Mark,
+) {
+  require earlier.is_valid(), earlier.has(parent), not earlier.has(category)
+  require before.is_placing(earlier, category, host, linked)
+  require if before.has_link(category, parent) {
+    identical(after, before)
+  } else {
+    after.is_valid_but_for(category)
+      and after.adds_links(before, category, [parent])
+      and after.adds_cover(before, category, parent)
+  }
+
+  claim after.is_placing(earlier, category, host, linked + [parent])
+
+  prove every mark: Mark { before.is_covered(mark, category) == (mark == category) }
+}
+
+proof fn placing_is_exact(
+  earlier: Hierarchy,
+  after: Hierarchy,
+  category: Mark,
+  host: Mark,
+  parents: [Mark],
+) {
+  require earlier.is_valid(), not earlier.has(category), host == top or parents.has(host)
+  require after.is_placing(earlier, category, host, parents)
+  claim after.is_valid()
+
+  prove after.follows_links(category)
 }

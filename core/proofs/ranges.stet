@@ -43,6 +43,17 @@ pub proof fn rank_splits(marks: [Mark], numbers: [Int], number: Int) {
   if marks.size > 0 { rank_splits(marks[..marks.size - 1], numbers, number) }
 }
 
+// Only which bounds are below a number matters, so a renumbering doesn't change what's covered.
+pub proof fn covers_alike(set: Ranges, numbers: [Int], number: Int, renumbered: [Int], other: Int) {
+  require every bound in set.bounds {
+    bound < numbers.size
+      and bound < renumbered.size
+      and (numbers[bound] < number) == (renumbered[bound] < other)
+  }
+
+  claim set.covers(numbers, number) == set.covers(renumbered, other)
+}
+
 proof fn write_pair(
   base: Ranges,
   other: Ranges,
