@@ -183,8 +183,17 @@ pub fn Hierarchy.link(edit self, child: Mark, parent: Mark) -> LinkOutcome {
 pub fn Hierarchy.unlink(edit self, child: Mark, parent: Mark) -> Bool {
   claim identical(@numbering, old @numbering)
 
+  spec is_sound = (old self).is_valid()
+  claim if is_sound { @is_valid() and result == (old self).has_link(child, parent) }
+  claim if is_sound { @drops_links(old self, child, [parent]) }
+
   if not @nodes[parent].children.swap_remove(child) { return false }
   @nodes[child].parents.retain(each => each != parent)
+  prove if is_sound {
+    @drops_links(old self, child, [parent]) and @has_ranges_of(old self) and @is_well_formed()
+  }
+
+  proof if is_sound { leaves_stale_cover(old self, self, child, [parent]) }
   @uncover(child, [parent])
   true
 }
@@ -208,9 +217,8 @@ fn Hierarchy.cover(edit self, child: Mark, parent: Mark) {
 
     if @is_under(child, ancestor) { continue }
     spec (before, rest) = (self, waiting)
-    @nodes[ancestor].ranges = @ranges(ancestor).union(added, @numbering.numbers)
+    @set_ranges(ancestor, @ranges(ancestor).union(added, @numbering.numbers))
     waiting.extend(@parents(ancestor))
-    prove if is_sound { @is_well_formed() and @has_links_of(old self) }
     prove if is_sound {
       every mark: Mark {
         every other: Mark {
@@ -232,27 +240,134 @@ fn Hierarchy.cover(edit self, child: Mark, parent: Mark) {
 // Mends the ranges above a category's former parents. Each ancestor that no longer reaches the
 // category loses all that's under it, except for what it still reaches through another link.
 fn Hierarchy.uncover(edit self, category: Mark, take former_parents: List<Mark>) {
+  spec is_sound = (old self).has_stale_cover(category, old former_parents)
+  claim if is_sound { @is_valid() and @has_links_of(old self) }
+
   // No route to the parent of one of these passes through the category, so the ranges that cover
   // such a parent are right to, even while the rest are being mended.
   entrances = @links_from_outside(category)
 
+  spec former = former_parents
   var waiting = former_parents
   while waiting.pop() is some(ancestor) {
+    invariant if is_sound { @is_well_formed() and @has_links_of(old self) }
+    invariant if is_sound { @is_uncovering(old self, category, former, waiting) }
+
+    spec (before, left) = (self, waiting)
+    proof if is_sound {
+      trusts_ranges(old self, self, category, former, left + [ancestor])
+    }
+
     is_mended = not @is_under(category, ancestor)
     if is_mended or @parents(category).any(parent => @is_under(parent, ancestor)) { continue }
 
-    kept = entrances.filter(link => @is_under(link.parent, ancestor)).map(link => link.child)
-    rest = @ranges(ancestor).difference(@ranges(category), @numbering.numbers)
-    @nodes[ancestor].ranges = rest.union(@ranges_of_all(kept), @numbering.numbers)
+    prove if is_sound { (old self).is_covered(category, ancestor) and @has(ancestor) }
+    prove if is_sound {
+      every link in entrances { @has(link.parent) }
+    } by {
+      prove every link in entrances { entrances.has(link) }
+    }
+
+    proof if is_sound {
+      leaves_what_stays(old self, self, category, ancestor, entrances)
+    }
+
+    @set_ranges(ancestor, @ranges_left(ancestor, category, entrances))
     waiting.extend(@parents(ancestor))
+    prove if is_sound {
+      every mark: Mark {
+        @is_covered(mark, ancestor) == before.is_left(ancestor, category, entrances, mark)
+      }
+    }
+
+    proof if is_sound {
+      uncovers_one_more(old self, before, self, category, former, ancestor, left, waiting)
+    }
   }
+
+  proof if is_sound {
+    uncovering_is_exact(old self, self, category, former, waiting)
+  }
+}
+
+// An ancestor's ranges, less what's under a category and isn't reached through another entrance.
+fn Hierarchy.ranges_left(self, ancestor: Mark, category: Mark, entrances: [Link]) -> Ranges {
+  spec is_sound = @is_well_formed() and every link in entrances { @has(link.parent) }
+  claim if is_sound {
+    @can_hold(result) and every mark: Mark {
+      if @numbering.has(mark) {
+        result.covers_mark(@numbering.numbers, mark)
+          == @is_left(ancestor, category, entrances, mark)
+      }
+    }
+  }
+
+  kept = entrances.filter(link => @is_under(link.parent, ancestor)).map(link => link.child)
+  prove if is_sound {
+    every link in entrances {
+      if @is_covered(link.parent, ancestor) { kept.has(link.child) }
+    }
+  }
+
+  prove if is_sound {
+    every child in kept {
+      any link in entrances { link.child == child and @is_covered(link.parent, ancestor) }
+    }
+  }
+
+  rest = @ranges(ancestor).difference(@ranges(category), @numbering.numbers)
+  rest.union(@ranges_of_all(kept), @numbering.numbers)
+}
+
+fn Hierarchy.set_ranges(edit self, category: Mark, take ranges: Ranges) {
+  spec is_sound =
+    (old self).is_well_formed() and (old self).has(category) and (old self).can_hold(old ranges)
+  claim if is_sound { @is_well_formed() and @has_links_of(old self) }
+  claim every mark: Mark {
+    every other: Mark {
+      @is_covered(mark, other)
+        == if other != category {
+          (old self).is_covered(mark, other)
+        } else {
+          @numbering.has(mark) and ranges.covers_mark(@numbering.numbers, mark)
+        }
+    }
+  }
+
+  @nodes[category].ranges = ranges
 }
 
 // The links whose child is under a category, and whose parent isn't.
 fn Hierarchy.links_from_outside(self, category: Mark) -> List<Link> {
+  spec is_sound = @is_well_formed()
+  claim if is_sound {
+    every link: Link {
+      result.has(link) == @enters(category, link.child, link.parent)
+    }
+  }
+
   var links = List<Link>()
-  for child in @all_under(category) {
-    for parent in @parents(child) {
+  under = @all_under(category)
+  for done, child in under {
+    invariant if is_sound {
+      every link: Link {
+        links.has(link)
+          == (under[..done].has(link.child) and @enters(category, link.child, link.parent))
+      }
+    }
+
+    spec earlier = links
+    for at, parent in @parents(child) {
+      invariant if is_sound {
+        every link: Link {
+          links.has(link)
+            == (earlier.has(link)
+              or (link.child == child
+                and @parents(child)[..at].has(link.parent)
+                and not @is_covered(link.parent, category)))
+        }
+      }
+
       if not @is_under(parent, category) { links.push(Link { child, parent }) }
     }
   }
@@ -262,6 +377,15 @@ fn Hierarchy.links_from_outside(self, category: Mark) -> List<Link> {
 
 // This merges by halves, since adding one category at a time would copy a long list for each.
 fn Hierarchy.ranges_of_all(self, categories: [Mark]) -> Ranges {
+  claim if @is_well_formed() {
+    @can_hold(result) and every mark: Mark {
+      if @numbering.has(mark) {
+        result.covers_mark(@numbering.numbers, mark)
+          == any category in categories { @is_covered(mark, category) }
+      }
+    }
+  }
+
   decreases categories.size
 
   if categories.is_empty() { return Ranges.empty() }
@@ -323,6 +447,15 @@ pub spec fn Hierarchy.adds_links(self, earlier: Hierarchy, child: Mark, parents:
   every a: Mark {
     every b: Mark {
       @has_link(a, b) == (earlier.has_link(a, b) or (a == child and parents.has(b)))
+    }
+  }
+}
+
+// This has the links that it had earlier, except for any from the child to these parents.
+pub spec fn Hierarchy.drops_links(self, earlier: Hierarchy, child: Mark, parents: [Mark]) -> Bool {
+  every a: Mark {
+    every b: Mark {
+      @has_link(a, b) == (earlier.has_link(a, b) and not (a == child and parents.has(b)))
     }
   }
 }

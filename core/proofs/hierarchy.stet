@@ -546,3 +546,343 @@ proof fn placing_is_exact(
 
   prove after.follows_links(category)
 }
+
+// Removing a link.
+
+// The ranges are as they were when a category still had some other parents.
+spec fn Hierarchy.has_stale_cover(self, category: Mark, former_parents: [Mark]) -> Bool {
+  @is_valid_but_for(category)
+    and @has(category)
+    and (every parent in former_parents { @has(parent) and parent != category })
+    and every ancestor: Mark {
+      if ancestor != category {
+        @is_covered(category, ancestor)
+          == (@covers_a_parent(category, ancestor)
+            or any parent in former_parents { @is_covered(parent, ancestor) })
+      }
+    }
+}
+
+proof fn leaves_stale_cover(earlier: Hierarchy, after: Hierarchy, category: Mark, parents: [Mark]) {
+  require earlier.is_valid(),
+    earlier.has(category),
+    every parent in parents { earlier.has_link(category, parent) }
+  require after.is_well_formed(), identical(after.numbering, earlier.numbering)
+  require after.has_ranges_of(earlier), after.drops_links(earlier, category, parents)
+  claim after.has_stale_cover(category, parents)
+
+  changes_own_links(earlier, after, category)
+  prove earlier.follows_links(category)
+}
+
+// A link's child is under a category, and its parent isn't.
+spec fn Hierarchy.enters(self, category: Mark, child: Mark, parent: Mark) -> Bool {
+  @has_link(child, parent) and @is_covered(child, category) and not @is_covered(parent, category)
+}
+
+// Whether an ancestor that no longer reaches the category still reaches a mark.
+spec fn Hierarchy.stays_under(self, category: Mark, mark: Mark, ancestor: Mark) -> Bool {
+  opaque
+  (@is_covered(mark, ancestor) and not @is_covered(mark, category)) or any child: Mark {
+    @is_covered(mark, child) and any parent: Mark {
+      @enters(category, child, parent) and @is_covered(parent, ancestor)
+    }
+  }
+}
+
+spec fn Hierarchy.is_mended(self, earlier: Hierarchy, category: Mark, ancestor: Mark) -> Bool {
+  earlier.is_covered(category, ancestor) and not @is_covered(category, ancestor)
+}
+
+// Only ancestors that lost the category have changed, and each of those is right. Their parents,
+// and the category's former ones, are mended too, or are waiting, or needn't be.
+spec fn Hierarchy.is_uncovering(
+  self,
+  earlier: Hierarchy,
+  category: Mark,
+  former_parents: [Mark],
+  waiting: [Mark],
+) -> Bool {
+  (every mark in waiting { mark != category and earlier.is_covered(category, mark) })
+    and (every ancestor: Mark {
+      if @is_mended(earlier, category, ancestor) {
+        ancestor != category and not earlier.covers_a_parent(category, ancestor)
+      }
+    })
+    and (every mark: Mark {
+      every ancestor: Mark {
+        @is_covered(mark, ancestor)
+          == if @is_mended(earlier, category, ancestor) {
+            earlier.stays_under(category, mark, ancestor)
+          } else {
+            earlier.is_covered(mark, ancestor)
+          }
+      }
+    })
+    and (every parent in former_parents {
+      waiting.has(parent) or @is_settled(earlier, category, parent)
+    })
+    and every lower: Mark {
+      every upper: Mark {
+        if @is_mended(earlier, category, lower) and earlier.has_link(lower, upper) {
+          waiting.has(upper) or @is_settled(earlier, category, upper)
+        }
+      }
+    }
+}
+
+spec fn Hierarchy.is_settled(self, earlier: Hierarchy, category: Mark, ancestor: Mark) -> Bool {
+  @is_mended(earlier, category, ancestor) or earlier.covers_a_parent(category, ancestor)
+}
+
+// The ranges that the mending reads are the same as they were.
+proof fn trusts_ranges(
+  earlier: Hierarchy,
+  now: Hierarchy,
+  category: Mark,
+  former_parents: [Mark],
+  waiting: [Mark],
+) {
+  require earlier.has_stale_cover(category, former_parents)
+  require now.is_uncovering(earlier, category, former_parents, waiting)
+  claim every mark: Mark {
+    every other: Mark {
+      if earlier.is_covered(other, category)
+          or not earlier.is_covered(mark, category)
+          or now.is_covered(category, other) {
+        now.is_covered(mark, other) == earlier.is_covered(mark, other)
+      }
+    }
+  }
+
+  claim every parent: Mark {
+    if earlier.has_link(category, parent) { not earlier.is_covered(parent, category) }
+  } by {
+    prove earlier.is_covered(parent, parent) and earlier.covers_a_parent(category, parent)
+  }
+}
+
+spec fn Hierarchy.is_left(
+  self,
+  ancestor: Mark,
+  category: Mark,
+  entrances: [Link],
+  mark: Mark,
+) -> Bool {
+  (@is_covered(mark, ancestor) and not @is_covered(mark, category)) or any link in entrances {
+    @is_covered(link.parent, ancestor) and @is_covered(mark, link.child)
+  }
+}
+
+proof fn leaves_what_stays(
+  earlier: Hierarchy,
+  now: Hierarchy,
+  category: Mark,
+  ancestor: Mark,
+  entrances: [Link],
+) {
+  require earlier.is_covered(category, category)
+  require every link: Link {
+    entrances.has(link) == earlier.enters(category, link.child, link.parent)
+  }
+
+  require every mark: Mark {
+    every other: Mark {
+      if other == ancestor or earlier.is_covered(other, category) {
+        now.is_covered(mark, other) == earlier.is_covered(mark, other)
+      }
+    }
+  }
+
+  claim every mark: Mark {
+    now.is_left(ancestor, category, entrances, mark)
+      == earlier.stays_under(category, mark, ancestor)
+  }
+
+  prove every child: Mark {
+    every parent: Mark {
+      if earlier.enters(category, child, parent) { entrances.has(Link { child, parent }) }
+    }
+  }
+}
+
+proof fn uncovers_one_more(
+  earlier: Hierarchy,
+  before: Hierarchy,
+  after: Hierarchy,
+  category: Mark,
+  former_parents: [Mark],
+  ancestor: Mark,
+  rest: [Mark],
+  waiting: [Mark],
+) {
+  require earlier.has_stale_cover(category, former_parents),
+    not earlier.covers_a_parent(category, ancestor)
+  require before.is_uncovering(earlier, category, former_parents, rest + [ancestor])
+  require every mark: Mark {
+    waiting.has(mark) == (rest.has(mark) or earlier.has_link(ancestor, mark))
+  }
+
+  require every mark: Mark {
+    after.is_covered(mark, ancestor) == earlier.stays_under(category, mark, ancestor)
+  }
+
+  require every mark: Mark {
+    every other: Mark {
+      other == ancestor or after.is_covered(mark, other) == before.is_covered(mark, other)
+    }
+  }
+
+  claim after.is_uncovering(earlier, category, former_parents, waiting)
+
+  prove ancestor != category and earlier.is_covered(category, ancestor)
+  prove not earlier.stays_under(category, category, ancestor)
+  prove every other: Mark {
+    after.is_mended(earlier, category, other)
+      == (other == ancestor or before.is_mended(earlier, category, other))
+  }
+
+  links_are_covered(earlier, category)
+}
+
+proof fn uncovering_is_exact(
+  earlier: Hierarchy,
+  after: Hierarchy,
+  category: Mark,
+  former_parents: [Mark],
+  waiting: [Mark],
+) {
+  require earlier.has_stale_cover(category, former_parents), waiting.size == 0
+  require after.is_well_formed(),
+    after.has_links_of(earlier),
+    identical(after.numbering, earlier.numbering)
+  require after.is_uncovering(earlier, category, former_parents, waiting)
+  claim after.is_valid()
+
+  links_are_covered(earlier, category)
+  prove every parent in former_parents {
+    every ancestor: Mark {
+      if earlier.is_covered(parent, ancestor) { after.is_settled(earlier, category, ancestor) }
+    }
+  } by {
+    prove earlier.is_covered(parent, parent)
+      and earlier.is_covered(category, parent)
+      and not earlier.is_covered(parent, category)
+    holds_above(earlier, parent, ancestor, other => after.is_settled(earlier, category, other))
+  }
+
+  prove every mark: Mark {
+    every ancestor: Mark {
+      if after.is_covered(mark, ancestor) { earlier.is_covered(mark, ancestor) }
+    }
+  }
+
+  prove every mark: Mark {
+    if earlier.has(mark) { after.is_covered(mark, mark) }
+  }
+
+  prove after.is_antisymmetric()
+  prove every mark: Mark {
+    every ancestor: Mark {
+      if ancestor != mark {
+        after.is_covered(mark, ancestor) == after.covers_a_parent(mark, ancestor)
+      }
+    }
+  } by {
+    if after.is_mended(earlier, category, ancestor) {
+      stays_by_a_parent(earlier, category, former_parents, mark, ancestor)
+    } else {
+      prove after.covers_a_parent(mark, ancestor) == earlier.covers_a_parent(mark, ancestor)
+      prove mark == category or earlier.follows_links(mark)
+    }
+  }
+
+  links_give_order(after)
+}
+
+proof fn stays_by_a_parent(
+  hierarchy: Hierarchy,
+  category: Mark,
+  former_parents: [Mark],
+  mark: Mark,
+  ancestor: Mark,
+) {
+  require hierarchy.has_stale_cover(category, former_parents), mark != ancestor
+  require ancestor != category,
+    hierarchy.is_covered(category, ancestor),
+    not hierarchy.covers_a_parent(category, ancestor)
+  claim hierarchy.stays_under(category, mark, ancestor) == any parent: Mark {
+    hierarchy.has_link(mark, parent) and hierarchy.stays_under(category, parent, ancestor)
+  }
+
+  prove every other: Mark {
+    if hierarchy.stays_under(category, other, ancestor) { hierarchy.is_covered(other, ancestor) }
+  } by {
+    links_are_covered(hierarchy, category)
+  }
+
+  links_are_covered(hierarchy, category)
+  if mark == category {
+    prove not hierarchy.stays_under(category, mark, ancestor)
+  } else if hierarchy.is_covered(mark, category) {
+    // A route to an entrance is that entrance itself, or starts with a link to a parent.
+    prove hierarchy.follows_links(mark) and hierarchy.is_covered(mark, mark)
+    prove every child: Mark {
+      every outside: Mark {
+        if hierarchy.is_covered(mark, child)
+            and hierarchy.enters(category, child, outside)
+            and hierarchy.is_covered(outside, ancestor) {
+          any parent: Mark {
+            hierarchy.has_link(mark, parent) and hierarchy.stays_under(category, parent, ancestor)
+          }
+        }
+      }
+    } by {
+      if child == mark {
+        prove hierarchy.stays_under(category, outside, ancestor)
+      } else {
+        prove hierarchy.covers_a_parent(mark, child)
+        prove every parent: Mark {
+          if hierarchy.is_covered(parent, child) {
+            hierarchy.stays_under(category, parent, ancestor)
+          }
+        }
+      }
+    }
+
+    prove every parent: Mark {
+      if hierarchy.has_link(mark, parent) and hierarchy.stays_under(category, parent, ancestor) {
+        hierarchy.stays_under(category, mark, ancestor)
+      }
+    } by {
+      prove hierarchy.is_covered(parent, category) or hierarchy.enters(category, mark, parent)
+    }
+  } else {
+    prove hierarchy.follows_links(mark)
+    prove every parent: Mark {
+      if hierarchy.has_link(mark, parent) { not hierarchy.is_covered(parent, category) }
+    }
+  }
+}
+
+proof fn links_give_order(hierarchy: Hierarchy) {
+  require hierarchy.is_well_formed(),
+    hierarchy.is_antisymmetric(),
+    every mark: Mark { hierarchy.follows_links(mark) }
+  claim hierarchy.is_ordered()
+
+  prove every a: Mark {
+    every b: Mark {
+      every c: Mark {
+        if hierarchy.is_covered(a, b) and hierarchy.is_covered(b, c) { hierarchy.is_covered(a, c) }
+      }
+    }
+  } by {
+    holds_above(
+      hierarchy,
+      a,
+      b,
+      other => not hierarchy.is_covered(other, c) or hierarchy.is_covered(a, c),
+    )
+  }
+}
