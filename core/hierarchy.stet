@@ -130,18 +130,45 @@ pub fn Hierarchy.add(edit self, parents: [Mark]) -> Mark {
 pub fn Hierarchy.remove(edit self, category: Mark) {
   require @children(category).is_empty()
   claim @numbering.numbers == old @numbering.numbers
+    and @numbering.renumberings == old @numbering.renumberings
+
+  spec is_sound = (old self).is_valid() and (old self).has(category)
+  claim if is_sound {
+    @is_valid() and @drops_links(old self, category, (old self).parents(category))
+  }
+
+  claim every mark: Mark {
+    @numbering.has(mark) == ((old @numbering).has(mark) and mark != category)
+  }
 
   parents = @nodes[category].parents.take()
-  for parent in parents { @nodes[parent].children.swap_remove(category) }
+  for done, parent in parents {
+    invariant if is_sound { @is_detaching(old self, category, parents[..done]) }
+
+    @nodes[parent].children.swap_remove(category)
+  }
+
+  proof if is_sound {
+    detaching_leaves_stale_cover(old self, self, category, parents)
+  }
+
   @uncover(category, parents)
 
   // The next category inherits the block. After that no range ends between the two, so none names
   // the mark, and it can go.
+  spec detached = self
   heir = @numbering.next(category)
+  prove if is_sound {
+    @is_isolated(category) and @numbering.is_just_before(category, heir)
+  }
+
+  proof if is_sound { covers_only_itself(self, category) }
   if heir != top { @cover(category, heir) }
+  spec inherited = self
   @numbering.remove(category)
   @nodes[category] = Node {}
   @size -= 1
+  proof if is_sound { removing_is_exact(detached, inherited, self, category, heir) }
 }
 
 pub fn Hierarchy.link(edit self, child: Mark, parent: Mark) -> LinkOutcome {

@@ -886,3 +886,119 @@ proof fn links_give_order(hierarchy: Hierarchy) {
     )
   }
 }
+
+// Removing a category.
+
+// A category has lost its parents, and some of them have lost it as a child.
+spec fn Hierarchy.is_detaching(self, earlier: Hierarchy, category: Mark, done: [Mark]) -> Bool {
+  @nodes.size == earlier.nodes.size and every mark: Mark {
+    if mark < @nodes.size {
+      (node, was) = (@nodes[mark], earlier.nodes[mark])
+      identical(node.ranges, was.ranges)
+        and node.parents == (if mark == category { [] } else { was.parents })
+        and every child: Mark {
+          node.children.has(child)
+            == (was.children.has(child) and not (child == category and done.has(mark)))
+        }
+    }
+  }
+}
+
+proof fn detaching_leaves_stale_cover(
+  earlier: Hierarchy,
+  after: Hierarchy,
+  category: Mark,
+  parents: [Mark],
+) {
+  require earlier.is_valid(), earlier.has(category), parents == earlier.parents(category)
+  require identical(after.numbering, earlier.numbering),
+    after.is_detaching(earlier, category, parents)
+  claim after.drops_links(earlier, category, parents) and after.has_stale_cover(category, parents)
+
+  prove after.drops_links(earlier, category, parents) and after.has_ranges_of(earlier)
+  prove after.is_well_formed()
+
+  leaves_stale_cover(earlier, after, category, parents)
+}
+
+spec fn Hierarchy.is_isolated(self, category: Mark) -> Bool {
+  @has(category) and every other: Mark {
+    not @has_link(category, other) and not @has_link(other, category)
+  }
+}
+
+proof fn covers_only_itself(hierarchy: Hierarchy, category: Mark) {
+  require hierarchy.is_valid(), hierarchy.is_isolated(category)
+  claim every other: Mark { hierarchy.is_covered(category, other) == (other == category) }
+  claim every other: Mark { hierarchy.is_covered(other, category) == (other == category) } by {
+    if hierarchy.is_covered(other, category) and other != category {
+      holds_above(hierarchy, other, category, mark => mark != category)
+    }
+  }
+
+  prove hierarchy.follows_links(category) and hierarchy.is_covered(category, category)
+}
+
+// A range that ended at a mark would cover just one of it and the next, and so would one that began
+// there.
+proof fn is_no_bound(hierarchy: Hierarchy, ranges: Ranges, mark: Mark, next: Mark) {
+  numbering = hierarchy.numbering
+
+  require hierarchy.can_hold(ranges), numbering.is_just_before(mark, next)
+  require ranges.covers_mark(numbering.numbers, mark) == ranges.covers_mark(numbering.numbers, next)
+
+  claim not ranges.bounds.has(mark)
+
+  rank_splits(ranges.bounds, numbering.numbers, numbering.number(mark))
+  rank_splits(ranges.bounds, numbering.numbers, numbering.number(next))
+  if ranges.bounds.find(mark) is some(at) {
+    prove rank(ranges.bounds, numbering.numbers, numbering.number(mark)) == at
+    prove rank(ranges.bounds, numbering.numbers, numbering.number(next)) == at + 1
+  }
+}
+
+proof fn removing_is_exact(
+  detached: Hierarchy,
+  inherited: Hierarchy,
+  after: Hierarchy,
+  category: Mark,
+  heir: Mark,
+) {
+  require detached.is_valid(),
+    detached.is_isolated(category),
+    detached.numbering.is_just_before(category, heir)
+  require inherited.is_well_formed(), identical(inherited.numbering, detached.numbering)
+  require inherited.has_links_of(detached), inherited.adds_cover(detached, category, heir)
+  require after.numbering.is_valid(), after.numbering.numbers == detached.numbering.numbers
+  require every mark: Mark {
+    after.numbering.has(mark) == (detached.numbering.has(mark) and mark != category)
+  }
+
+  require category < inherited.nodes.size,
+    identical(after.nodes, inherited.nodes.with_item_at(category, Node {}))
+  claim after.is_valid() and after.has_links_of(detached)
+
+  covers_only_itself(detached, category)
+  prove every mark: Mark {
+    if mark < after.nodes.size { after.can_hold(after.nodes[mark].ranges) }
+  } by {
+    if mark != category {
+      prove inherited.is_covered(category, mark) == inherited.is_covered(heir, mark)
+      is_no_bound(inherited, inherited.nodes[mark].ranges, category, heir)
+    }
+  }
+
+  prove after.has_links_of(detached)
+  prove after.is_well_formed()
+  prove every mark: Mark {
+    every ancestor: Mark {
+      after.is_covered(mark, ancestor) == (detached.is_covered(mark, ancestor) and mark != category)
+    }
+  } by {
+    prove after.is_covered(mark, ancestor)
+      == (inherited.is_covered(mark, ancestor) and mark != category and ancestor != category)
+  }
+
+  prove after.is_ordered()
+  prove every mark: Mark { after.follows_links(mark) } by { prove detached.follows_links(mark) }
+}
