@@ -5,9 +5,9 @@ pub module
 
 import graph
 import ./core/entries { Entries }
-import ./core/hierarchy { Hierarchy }
-import ./core/numbering { Mark }
-import ./core/ranges
+import ./core/hierarchy { Hierarchy, has_no_loop, ranges_are_exact }
+import ./core/numbering { Mark, top }
+import ./core/ranges { are_apart }
 import ./core/subtotals { Tally }
 
 // An entry's `key` and `amount`.
@@ -46,12 +46,23 @@ pub type Catalog<Name: Key + Copy + Owned, K: Key + Copy + Owned> {
   names: List<Name?> = [],
   entries: Entries<K> = Entries.new(),
 }
+  claim @hierarchy.is_valid() and @names_match_marks()
   // Only a new category can cause a renumbering.
   claim every pub method except [add_category] {
     @hierarchy.numbering.numbers == (old self).hierarchy.numbering.numbers
+      and @renumberings() == (old self).renumberings()
+      and @keeps_numbers_of(old self)
+  }
+  claim every pub method except [add_category, remove_category] { @has_categories_of(old self) }
+  claim every pub method except [add_category, remove_category, link, unlink] {
+    @has_links_of(old self)
   }
 
-pub fn Catalog.new() -> Catalog<Name, K> { Catalog {} }
+pub fn Catalog.new() -> Catalog<Name, K> {
+  claim every name: Name { not result.has_category(name) }
+
+  Catalog {}
+}
 
 // Makes a catalog from its categories and its (child, parent) links, both in any order. It sees all
 // the links before it numbers anything, so its lists of ranges are short.
@@ -105,6 +116,21 @@ pub fn Catalog.rebuilt(self) -> Catalog<Name, K> {
 // the parents here keeps the lists of ranges shorter than linking them later does.
 pub fn Catalog.add_category(edit self, name: Name, parents: [Name] = []) fails Problem<Name> {
   claim if fails { identical(self, old self) }
+  claim succeeds == (not (old self).has_category(name) and (old self).has_all(parents))
+  claim if succeeds {
+    every a: Name {
+      @has_category(a) == ((old self).has_category(a) or a == name) and every b: Name {
+        @has_link(a, b) == ((old self).has_link(a, b) or (a == name and parents.has(b)))
+      }
+    }
+  }
+
+  // No other category's number changes, unless there was no spare one where this one goes.
+  claim if @renumberings() == (old self).renumberings() {
+    @keeps_numbers_of(old self)
+  } else {
+    (old self).lacks_room_under(parents)
+  }
 
   if @marks.has(name) { fail Problem<Name>.duplicate_category(name) }
   mark = @hierarchy.add(@marks_of(parents))
@@ -116,6 +142,13 @@ pub fn Catalog.add_category(edit self, name: Name, parents: [Name] = []) fails P
 // Removes a category that has no children and no entries, along with its links to its parents.
 pub fn Catalog.remove_category(edit self, name: Name) fails Problem<Name> {
   claim if fails { identical(self, old self) }
+  claim if succeeds {
+    (old self).has_category(name) and every a: Name {
+      @has_category(a) == ((old self).has_category(a) and a != name)
+        and not (old self).has_link(a, name)
+        and every b: Name { @has_link(a, b) == ((old self).has_link(a, b) and a != name) }
+    }
+  }
 
   mark = @mark_of(name)
   if not @hierarchy.children(mark).is_empty() or @entries.uses(mark) { fail :not_empty(name) }
@@ -128,6 +161,18 @@ pub fn Catalog.remove_category(edit self, name: Name) fails Problem<Name> {
 pub fn Catalog.link(edit self, child: Name, parent: Name) -> ignorable Bool fails Problem<Name> {
   claim if fails { identical(self, old self) }
 
+  // A link between two categories is refused just when it would form a loop.
+  claim succeeds == ((old self).has_all([child, parent]) and not (old self).reaches(parent, child))
+  claim if (old self).reaches(parent, child) { fails :would_loop(child, parent) }
+  claim if succeeds {
+    result == not (old self).has_link(child, parent) and every a: Name {
+      every b: Name {
+        @has_link(a, b) == ((old self).has_link(a, b) or (a == child and b == parent))
+      }
+    }
+  }
+
+  proof ranges_are_exact(@hierarchy)
   match @hierarchy.link(@mark_of(child), @mark_of(parent)) {
     :linked => true
     :already_linked => false
@@ -138,6 +183,14 @@ pub fn Catalog.link(edit self, child: Name, parent: Name) -> ignorable Bool fail
 // Takes a category away from one of its parents. Returns false if it didn't have that parent.
 pub fn Catalog.unlink(edit self, child: Name, parent: Name) -> ignorable Bool fails Problem<Name> {
   claim if fails { identical(self, old self) }
+  claim succeeds == (old self).has_all([child, parent])
+  claim if succeeds {
+    result == (old self).has_link(child, parent) and every a: Name {
+      every b: Name {
+        @has_link(a, b) == ((old self).has_link(a, b) and not (a == child and b == parent))
+      }
+    }
+  }
 
   @hierarchy.unlink(@mark_of(child), @mark_of(parent))
 }
@@ -145,25 +198,55 @@ pub fn Catalog.unlink(edit self, child: Name, parent: Name) -> ignorable Bool fa
 pub fn Catalog.has_category(self, name: Name) -> Bool { @marks.has(name) }
 
 // Returns all the categories, in no particular order.
-pub fn Catalog.categories(self) -> List<Name> { @marks.keys() }
+pub fn Catalog.categories(self) -> List<Name> {
+  claim every name: Name { result.has(name) == @has_category(name) }
+
+  @marks.keys()
+}
 
 // Returns a category's parents, in the order that they were linked.
 pub fn Catalog.parents(self, category: Name) -> List<Name> fails Problem<Name> {
+  claim succeeds == @has_category(category)
+  claim if succeeds {
+    every name: Name { result.has(name) == @has_link(category, name) }
+  }
+
   @hierarchy.parents(@mark_of(category)).map(mark => @name_of(mark))
 }
 
 // Returns a category's children, in no particular order.
 pub fn Catalog.children(self, category: Name) -> List<Name> fails Problem<Name> {
+  claim succeeds == @has_category(category)
+  claim if succeeds {
+    every name: Name { result.has(name) == @has_link(name, category) }
+  }
+
   @hierarchy.children(@mark_of(category)).map(mark => @name_of(mark))
 }
 
 // Whether a category is the ancestor itself, or is beneath it by any route.
 pub fn Catalog.is_under(self, category: Name, ancestor: Name) -> Bool fails Problem<Name> {
+  claim succeeds == @has_all([category, ancestor])
+  claim if succeeds { result == @reaches(category, ancestor) }
+
+  proof ranges_are_exact(@hierarchy)
   @hierarchy.is_under(@mark_of(category), @mark_of(ancestor))
 }
 
 // Returns a category and all of its descendants, each once, in the order of their numbers.
 pub fn Catalog.categories_under(self, category: Name) -> List<Name> fails Problem<Name> {
+  claim succeeds == @has_category(category)
+  claim if succeeds {
+    every name: Name { result.has(name) == @reaches(name, category) }
+  }
+
+  claim if succeeds {
+    every j in 0..result.size {
+      every i in 0..j { @number_of(result[i]) < @number_of(result[j]) }
+    }
+  }
+
+  proof ranges_are_exact(@hierarchy)
   @hierarchy.all_under(@mark_of(category)).map(mark => @name_of(mark))
 }
 
@@ -233,12 +316,28 @@ pub fn Catalog.count(self, category: Name) -> Int fails Problem<Name> { @tally(c
 
 // A category's number, which stays the same for as long as `renumberings` does.
 pub fn Catalog.number(self, category: Name) -> Int fails Problem<Name> {
+  claim succeeds == @has_category(category)
+  claim if succeeds { result == @number_of(category) }
+
   @hierarchy.numbering.numbers[@mark_of(category)]
 }
 
 // Returns the ranges that hold the numbers of a category and its descendants, and of no other
 // category. They're in ascending order and don't touch. Any edit of the categories may change them.
 pub fn Catalog.ranges(self, category: Name) -> List<Range> fails Problem<Name> {
+  claim succeeds == @has_category(category)
+  claim if succeeds {
+    every name: Name {
+      if @has_category(name) {
+        @reaches(name, category)
+          == any range in result { range.first <= @number_of(name) <= range.last }
+      }
+    }
+  }
+
+  claim if succeeds { are_apart(result) }
+
+  proof ranges_are_exact(@hierarchy)
   @hierarchy.ranges(@mark_of(category)).list(@hierarchy.numbering.numbers)
 }
 
@@ -253,6 +352,87 @@ fn Catalog.mark_of(self, name: Name) -> Mark {
   @marks.get(name) else fail Problem<Name>.unknown_category(name)
 }
 
-fn Catalog.marks_of(self, names: [Name]) -> List<Mark> { names.map(name => @mark_of(name)) }
+fn Catalog.marks_of(self, names: [Name]) -> List<Mark> {
+  claim succeeds == @has_all(names)
+  claim if succeeds {
+    result.size == names.size and every at, name in names { @marks.get(name) == result[at] }
+  }
+
+  names.map(name => @mark_of(name))
+}
 
 fn Catalog.name_of(self, mark: Mark) -> Name { @names[mark] else panic("a category has a name") }
+
+// The claims above are written in terms of these.
+
+pub spec fn Catalog.has_all(self, categories: [Name]) -> Bool {
+  every name in categories { @marks.has(name) }
+}
+
+pub spec fn Catalog.has_link(self, child: Name, parent: Name) -> Bool {
+  @marks.get(child) is some(lower)
+    and @marks.get(parent) is some(upper)
+    and @hierarchy.has_link(lower, upper)
+}
+
+// Whether a category is the ancestor itself, or some links lead from it up to the ancestor.
+pub spec fn Catalog.reaches(self, category: Name, ancestor: Name) -> Bool {
+  @marks.get(category) is some(lower)
+    and @marks.get(ancestor) is some(upper)
+    and @hierarchy.reaches(lower, upper)
+}
+
+pub spec fn Catalog.number_of(self, category: Name) -> Int {
+  mark = @marks.get(category) else return 0
+  @hierarchy.numbering.number(mark)
+}
+
+pub spec fn Catalog.has_categories_of(self, earlier: Catalog<Name, K>) -> Bool {
+  every name: Name { @marks.has(name) == earlier.marks.has(name) }
+}
+
+pub spec fn Catalog.has_links_of(self, earlier: Catalog<Name, K>) -> Bool {
+  every a: Name {
+    every b: Name { @has_link(a, b) == earlier.has_link(a, b) }
+  }
+}
+
+// Each category that's in both catalogs has the same number in both.
+pub spec fn Catalog.keeps_numbers_of(self, earlier: Catalog<Name, K>) -> Bool {
+  every name: Name {
+    if @marks.has(name) and earlier.marks.has(name) { @number_of(name) == earlier.number_of(name) }
+  }
+}
+
+// The number just below one parent's is taken, or with no parents, the highest number is.
+pub spec fn Catalog.lacks_room_under(self, parents: [Name]) -> Bool {
+  if parents.size == 0 { return @hierarchy.numbering.is_full_at(top) }
+  any name in parents {
+    @marks.get(name) is some(mark) and @hierarchy.numbering.is_full_at(mark)
+  }
+}
+
+// Each name has a category of its own, and each category has a name.
+spec fn Catalog.names_match_marks(self) -> Bool {
+  (every name: Name {
+    if @marks.get(name) is some(mark) {
+      @hierarchy.has(mark) and mark < @names.size and @names[mark] == name
+    }
+  })
+    and every mark: Mark {
+      if @hierarchy.has(mark) {
+        mark < @names.size and @names[mark] is some(name) and @marks.get(name) == mark
+      }
+    }
+}
+
+// No catalog has a loop, however it was made.
+pub proof fn never_has_a_loop<Name: Key + Copy + Owned, K: Key + Copy + Owned>(
+  catalog: Catalog<Name, K>,
+  child: Name,
+  parent: Name,
+) {
+  claim if catalog.has_link(child, parent) { not catalog.reaches(parent, child) }
+
+  has_no_loop(catalog.hierarchy)
+}

@@ -31,6 +31,8 @@ pub fn Ranges.list(self, numbers: [Int]) -> List<Range> {
     }
   }
 
+  claim if @is_valid(numbers) { are_apart(result) }
+
   ranges = List.filled_by(@bounds.size / 2, at => Range {
     first: numbers[@bounds[2 * at]] + 1,
     last: numbers[@bounds[2 * at + 1]],
@@ -123,6 +125,12 @@ pub fn count_below(marks: [Mark], numbers: [Int], number: Int) -> Size {
 // No range is empty, and none overlaps or touches the next, so the list is as short as it can be.
 pub spec fn Ranges.is_valid(self, numbers: [Int]) -> Bool {
   @bounds.size % 2 == 0 and is_rising(@bounds, numbers)
+}
+
+pub spec fn are_apart(ranges: [Range]) -> Bool {
+  every at, range in ranges {
+    range.first <= range.last and (at == 0 or ranges[at - 1].last + 1 < range.first)
+  }
 }
 
 pub spec fn Ranges.covers(self, numbers: [Int], number: Int) -> Bool {
