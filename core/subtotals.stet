@@ -2,7 +2,7 @@
 //
 // It's an AVL tree in the order of the marks' numbers, where each node also keeps the sum of its
 // subtree. A renumbering keeps that order, so it doesn't have to touch the tree.
-import ./numbering { Mark }
+import ./numbering { Mark, Numbering }
 import ./ranges { Ranges, count_below, rank, rank_splits }
 
 part proofs/subtotals
@@ -44,6 +44,21 @@ pub fn Subtotals.add(edit self, mark: Mark, change: Tally, numbers: [Int]) {
 
   claim every item in @items() {
     item.mark == mark or any earlier in (old self).items() { earlier.mark == item.mark }
+  }
+
+  claim every other: Mark {
+    @amount_at(other) == (old self).amount_at(other) + if other == mark { change.amount } else { 0 }
+  }
+
+  claim every other: Mark {
+    @count_at(other) == (old self).count_at(other) + if other == mark { change.count } else { 0 }
+  }
+
+  claim if (old self).is_valid(numbers)
+      and (old self).has_place_for(mark, numbers)
+      and (old self).has_no_blanks()
+      and (change != Tally {} or (old self).has(mark)) {
+    @has_no_blanks()
   }
 
   edit node = @root else {
@@ -241,6 +256,22 @@ pub spec fn Subtotals.amount_in(self, ranges: Ranges, numbers: [Int]) -> Int {
 
 pub spec fn Subtotals.count_in(self, ranges: Ranges, numbers: [Int]) -> Int {
   @items().sum(item => if ranges.covers_mark(numbers, item.mark) { item.tally.count } else { 0 })
+}
+
+pub spec fn Subtotals.has(self, mark: Mark) -> Bool {
+  any item in @items() { item.mark == mark }
+}
+
+pub spec fn Subtotals.amount_at(self, mark: Mark) -> Int {
+  @items().sum(item => if item.mark == mark { item.tally.amount } else { 0 })
+}
+
+pub spec fn Subtotals.count_at(self, mark: Mark) -> Int {
+  @items().sum(item => if item.mark == mark { item.tally.count } else { 0 })
+}
+
+pub spec fn Subtotals.has_no_blanks(self) -> Bool {
+  every item in @items() { item.tally != Tally {} }
 }
 
 pub spec fn Subtotals.marks_covered(self, ranges: Ranges, numbers: [Int]) -> [Mark] {

@@ -72,3 +72,41 @@ proof fn all_or_nothing(tree: Subtotals, ranges: Ranges, below: Int, numbers: [I
 
   prove every item in tree.items() { ranges.covers_mark(numbers, item.mark) == (below % 2 == 1) }
 }
+
+// The tree has just the marks whose tallies don't come to nothing, and has each of them once.
+pub proof fn has_own_tallies(tree: Subtotals, numbers: [Int]) {
+  require tree.is_valid(numbers), tree.has_no_blanks()
+  claim tree.items().all_distinct(item => item.mark)
+  claim every item in tree.items() {
+    tree.amount_at(item.mark) == item.tally.amount and tree.count_at(item.mark) == item.tally.count
+  }
+
+  claim every mark: Mark {
+    tree.has(mark) == (tree.amount_at(mark) != 0 or tree.count_at(mark) != 0)
+  }
+
+  items = tree.items()
+  prove every at, item in items {
+    tree.amount_at(item.mark) == item.tally.amount and tree.count_at(item.mark) == item.tally.count
+  } by {
+    sum_differs_at(
+      items,
+      at,
+      each => if each.mark == item.mark { each.tally.amount } else { 0 },
+      _ => 0,
+    )
+    sum_differs_at(
+      items,
+      at,
+      each => if each.mark == item.mark { each.tally.count } else { 0 },
+      _ => 0,
+    )
+  }
+}
+
+// A tree is still in order under any numbers that put its marks in the same order.
+pub proof fn survives_renumbering(tree: Subtotals, earlier: Numbering, numbering: Numbering) {
+  require tree.is_valid(earlier.numbers), numbering.keeps_order_of(earlier)
+  require every item in tree.items() { earlier.has(item.mark) }
+  claim tree.is_valid(numbering.numbers)
+}
