@@ -255,33 +255,33 @@ pub fn Catalog.categories_under(self, category: Name) -> List<Name> fails Proble
 pub fn Catalog.put(edit self, key: K, amount: Int, categories: [Name]) fails Problem<Name> {
   claim if fails { identical(self, old self) }
 
-  @entries.put(key, amount, @marks_of(categories), @hierarchy.numbering.numbers)
+  @entries.put(key, amount, @marks_of(categories), @hierarchy.numbering)
 }
 
 // Changes an entry's amount, and returns the one that it had.
 pub fn Catalog.set_amount(edit self, key: K, amount: Int) -> ignorable Int fails Problem<Name> {
   claim if fails { identical(self, old self) }
 
-  @entries.set_amount(key, amount, @hierarchy.numbering.numbers) else fail :unknown_entry
+  @entries.set_amount(key, amount, @hierarchy.numbering) else fail :unknown_entry
 }
 
 // Files an entry under another category. Returns false if it was directly under that one already.
 pub fn Catalog.file(edit self, key: K, category: Name) -> ignorable Bool fails Problem<Name> {
   claim if fails { identical(self, old self) }
 
-  @entries.file(key, @mark_of(category), @hierarchy.numbering.numbers) else fail :unknown_entry
+  @entries.file(key, @mark_of(category), @hierarchy.numbering) else fail :unknown_entry
 }
 
 // Takes an entry out of one of its categories. Returns false if it wasn't directly under that one.
 pub fn Catalog.unfile(edit self, key: K, category: Name) -> ignorable Bool fails Problem<Name> {
   claim if fails { identical(self, old self) }
 
-  @entries.unfile(key, @mark_of(category), @hierarchy.numbering.numbers) else fail :unknown_entry
+  @entries.unfile(key, @mark_of(category), @hierarchy.numbering) else fail :unknown_entry
 }
 
 // Removes an entry from the map and from all its categories, and returns its amount.
 pub fn Catalog.remove(edit self, key: K) -> ignorable Int? {
-  @entries.remove(key, @hierarchy.numbering.numbers)
+  @entries.remove(key, @hierarchy.numbering)
 }
 
 // Returns an entry's amount.
@@ -305,7 +305,7 @@ pub fn Catalog.is_entry_under(self, key: K, category: Name) -> Bool fails Proble
 
 // Returns the entries in a category and its descendants, each once, in no particular order.
 pub fn Catalog.entries_under(self, category: Name) -> List<Entry<K>> fails Problem<Name> {
-  @entries.list_in(@hierarchy.ranges(@mark_of(category)), @hierarchy.numbering.numbers)
+  @entries.list_in(@hierarchy.ranges(@mark_of(category)), @hierarchy.numbering)
 }
 
 // The sum of the amounts of `entries_under`. It's an i128, so that it can't overflow.
@@ -345,7 +345,7 @@ pub fn Catalog.ranges(self, category: Name) -> List<Range> fails Problem<Name> {
 pub fn Catalog.renumberings(self) -> Int { @hierarchy.numbering.renumberings }
 
 fn Catalog.tally(self, category: Name) -> Tally {
-  @entries.tally_in(@hierarchy.ranges(@mark_of(category)), @hierarchy.numbering.numbers)
+  @entries.tally_in(@hierarchy.ranges(@mark_of(category)), @hierarchy.numbering)
 }
 
 fn Catalog.mark_of(self, name: Name) -> Mark {
