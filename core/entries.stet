@@ -5,8 +5,10 @@
 // Only the extras in those ranges are visited, to find the entries whose homes are elsewhere.
 import ./numbering { Mark, Numbering }
 import ./ranges { Ranges }
-import ./shelves { Id, Shelves }
-import ./subtotals { Tally }
+import ./shelves { Id, Shelves, has_place }
+import ./subtotals { Tally, has_own_tallies, survives_renumbering }
+
+part proofs/entries
 
 pub data Entry<K> { key: K, amount: Int }
 
@@ -21,6 +23,8 @@ pub type Entries<K: Key + Copy + Owned> {
 }
 
 pub fn Entries.new() -> Entries<K> {
+  claim result.size() == 0 and every numbering: Numbering { result.is_valid(numbering) }
+
   Entries { filings: Map(), homes: Shelves.new(), extras: Shelves.new() }
 }
 
@@ -45,28 +49,72 @@ pub fn Entries.all(self) -> List<Entry<K>> {
 
 // Adds an entry, or replaces the one that has this key.
 pub fn Entries.put(edit self, key: K, amount: Int, categories: [Mark], numbering: Numbering) {
+  spec is_sound = (old self).is_valid(numbering)
+    and numbering.is_valid()
+    and every category in categories { numbering.has(category) }
+  claim if is_sound {
+    @is_valid(numbering) and @keeps_others(old self, key) and @amount(key) == amount
+  }
+
+  claim if is_sound {
+    every category: Mark { @is_filed(key, category) == categories.has(category) }
+  }
+
   id = Id(@filings.position_or_insert(key, Filing { amount, categories: [] }))
+  prove if is_sound { @is_valid(numbering) and @keeps_others(old self, key) }
   @unfile_everywhere(id, numbering)
   @filings.value_at(id).amount = amount
-  for category in categories { _ = @file_by_id(id, category, numbering) }
+  for done, category in categories {
+    invariant if is_sound { @is_valid(numbering) and @keeps_others(old self, key) }
+    invariant if is_sound { @filings.position(key) == id and @amount(key) == amount }
+    invariant if is_sound {
+      every each: Mark { @is_filed(key, each) == categories[..done].has(each) }
+    }
+
+    _ = @file_by_id(id, category, numbering)
+  }
 }
 
 pub fn Entries.remove(edit self, key: K, numbering: Numbering) -> Int? {
+  spec is_sound = (old self).is_valid(numbering) and numbering.is_valid()
+  claim if is_sound { @is_valid(numbering) and @keeps_others(old self, key) }
+  claim if is_sound { result == (old self).amount(key) and @amount(key) is none }
+
   id = try @id_of(key)
   @unfile_everywhere(id, numbering)
 
   // The Map moves its last entry into the gap, which gives that entry this id.
   last = Id(@filings.size - 1)
+  spec unfiled = self
   for at, category in @filings.value_at(last).categories {
+    invariant if is_sound { @is_relabeling(unfiled, last, id, at, numbering) }
+
+    prove if is_sound {
+      if at == 0 { unfiled.homes.has(category, last) } else { unfiled.extras.has(category, last) }
+    }
+
     edit shelves = if at == 0 { @homes } else { @extras }
     shelves.relabel(category, last, id)
   }
 
-  @filings.swap_remove(key)?.amount
+  spec relabeled = self
+  removed = @filings.swap_remove(key)
+  proof if is_sound {
+    relabeling_is_valid(unfiled, relabeled, self, last, id, numbering)
+  }
+
+  removed?.amount
 }
 
 // Returns the amount that the entry had, or none if there's no such entry.
 pub fn Entries.set_amount(edit self, key: K, amount: Int, numbering: Numbering) -> Int? {
+  claim if (old self).is_valid(numbering) and numbering.is_valid() { @is_valid(numbering) }
+  claim result == (old self).amount(key) and @keeps_others(old self, key)
+  claim if result is none { identical(self, old self) } else { @amount(key) == amount }
+  claim every category: Mark {
+    @is_filed(key, category) == (old self).is_filed(key, category)
+  }
+
   edit filing = try @filings.get(key)
   earlier = replace(edit filing.amount, amount)
   if filing.categories.first() is some(home) {
@@ -78,15 +126,43 @@ pub fn Entries.set_amount(edit self, key: K, amount: Int, numbering: Numbering) 
 
 // Returns whether the entry is new to the category, or none if there's no such entry.
 pub fn Entries.file(edit self, key: K, category: Mark, numbering: Numbering) -> Bool? {
+  spec is_sound =
+    (old self).is_valid(numbering) and numbering.is_valid() and numbering.has(category)
+  claim (result is none) == ((old self).amount(key) is none)
+  claim if result is none { identical(self, old self) }
+  claim if is_sound {
+    @is_valid(numbering) and @keeps_others(old self, key) and @amount(key) == (old self).amount(key)
+  }
+
+  claim if is_sound and result is some(is_new) {
+    is_new == not (old self).is_filed(key, category) and every each: Mark {
+      @is_filed(key, each) == ((old self).is_filed(key, each) or each == category)
+    }
+  }
+
   @file_by_id(try @id_of(key), category, numbering)
 }
 
 // Returns whether the entry was in the category, or none if there's no such entry.
 pub fn Entries.unfile(edit self, key: K, category: Mark, numbering: Numbering) -> Bool? {
+  spec is_sound = (old self).is_valid(numbering) and numbering.is_valid()
+  claim (result is none) == ((old self).amount(key) is none)
+  claim if result is none { identical(self, old self) }
+  claim if is_sound {
+    @is_valid(numbering) and @keeps_others(old self, key) and @amount(key) == (old self).amount(key)
+  }
+
+  claim if is_sound and result is some(was_filed) {
+    was_filed == (old self).is_filed(key, category) and every each: Mark {
+      @is_filed(key, each) == ((old self).is_filed(key, each) and each != category)
+    }
+  }
+
   id = try @id_of(key)
   edit filing = @filings.value_at(id)
   at = filing.categories.find(category) else return false
   filing.categories.remove(at)
+  proof if is_sound { drops_just_one((old self).filing(id).categories, at) }
   if at > 0 {
     @extras.remove(category, id, 0, numbering)
     return true
@@ -94,10 +170,13 @@ pub fn Entries.unfile(edit self, key: K, category: Mark, numbering: Numbering) -
 
   @homes.remove(category, id, filing.amount, numbering)
   if filing.categories.first() is some(new_home) {
+    prove if is_sound { @extras.has(new_home, id) and not @homes.has(new_home, id) }
+    proof if is_sound { has_place(@extras, new_home, numbering) }
     @extras.remove(new_home, id, 0, numbering)
     @homes.add(new_home, id, filing.amount, numbering)
   }
 
+  proof if is_sound { moves_home(old self, self, id) }
   true
 }
 
@@ -135,6 +214,12 @@ fn Entries.entry(self, id: Id) -> Entry<K> {
 }
 
 fn Entries.file_by_id(edit self, id: Id, category: Mark, numbering: Numbering) -> Bool {
+  spec is_sound =
+    (old self).is_valid(numbering) and numbering.is_valid() and numbering.has(category)
+  spec filed = (old self).filing(id).categories
+  claim if is_sound { @is_valid(numbering) and result == not filed.has(category) }
+  claim @refiles(old self, id, if result { filed + [category] } else { filed })
+
   edit filing = @filings.value_at(id)
   if filing.categories.is_empty() {
     @homes.add(category, id, filing.amount, numbering)
@@ -148,9 +233,45 @@ fn Entries.file_by_id(edit self, id: Id, category: Mark, numbering: Numbering) -
 }
 
 fn Entries.unfile_everywhere(edit self, id: Id, numbering: Numbering) {
+  spec is_sound = (old self).is_valid(numbering) and numbering.is_valid()
+  claim if is_sound { @is_valid(numbering) }
+  claim @refiles(old self, id, [])
+
   edit filing = @filings.value_at(id)
   home = filing.categories.first() else return
   @homes.remove(home, id, filing.amount, numbering)
-  for category in filing.categories[1..] { @extras.remove(category, id, 0, numbering) }
+  for done, category in filing.categories[1..] {
+    invariant if is_sound {
+      @extras.is_valid(numbering) and every mark: Mark { @extras.subtotals.amount_at(mark) == 0 }
+    }
+
+    invariant every a: Mark {
+      every b: Id {
+        @extras.has(a, b)
+          == ((old @extras).has(a, b) and not (b == id and filing.categories[1..][..done].has(a)))
+      }
+    }
+
+    @extras.remove(category, id, 0, numbering)
+  }
+
   filing.categories.clear()
+}
+
+// The claims above are written in terms of these.
+
+pub spec fn Entries.is_filed(self, key: K, category: Mark) -> Bool {
+  @filings.get(key) is some(filing) and filing.categories.has(category)
+}
+
+// Every entry but this one has the amount and the categories that it had earlier.
+pub spec fn Entries.keeps_others(self, earlier: Entries<K>, key: K) -> Bool {
+  every other: K {
+    other == key or identical(@filings.get(other), earlier.filings.get(other))
+  }
+}
+
+// Each entry is on the shelves of just its own categories, and each subtotal is that of its homes.
+pub spec fn Entries.is_valid(self, numbering: Numbering) -> Bool {
+  @homes.is_valid(numbering) and @extras.is_valid(numbering) and @is_shelved() and @is_added_up()
 }

@@ -176,7 +176,7 @@ pub spec fn Shelves.has_each_once(self) -> Bool {
   }
 }
 
-proof fn has_place(shelves: Shelves, category: Mark, numbering: Numbering) {
+pub proof fn has_place(shelves: Shelves, category: Mark, numbering: Numbering) {
   require shelves.is_valid(numbering), numbering.is_valid(), shelves.size_of(category) > 0
   claim shelves.subtotals.has(category) and numbering.has(category)
   claim shelves.subtotals.has_place_for(category, numbering.numbers)
