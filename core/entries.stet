@@ -6,7 +6,7 @@
 import ./numbering { Mark, Numbering }
 import ./ranges { Ranges }
 import ./shelves { Id, Shelves, has_place }
-import ./subtotals { Tally, has_own_tallies, survives_renumbering }
+import ./subtotals { Item, Tally, has_own_tallies, survives_renumbering }
 
 part proofs/entries
 
@@ -44,6 +44,8 @@ pub fn Entries.uses(self, category: Mark) -> Bool {
 }
 
 pub fn Entries.all(self) -> List<Entry<K>> {
+  claim identical(result, @listed())
+
   @filings.map((key, filing) => Entry { key, amount: filing.amount })
 }
 
@@ -181,25 +183,70 @@ pub fn Entries.unfile(edit self, key: K, category: Mark, numbering: Numbering) -
 }
 
 pub fn Entries.tally_in(self, ranges: Ranges, numbering: Numbering) -> Tally {
+  spec is_sound = @is_valid(numbering) and ranges.is_valid(numbering.numbers)
+  claim if is_sound {
+    result.amount == @listed()
+        .sum(entry => if @is_in(entry.key, ranges, numbering) { entry.amount } else { 0 })
+      and result.count == @listed().count(entry => @is_in(entry.key, ranges, numbering))
+  }
+
   var tally = @homes.subtotals.sum_in(ranges, numbering.numbers)
-  for id in @visitors_in(ranges, numbering) {
+  spec at_home = tally
+  visitors = @visitors_in(ranges, numbering)
+  for id in visitors {
     tally = tally.plus(Tally { count: 1, amount: @filings.value_at(id).amount })
   }
 
+  prove tally.amount == at_home.amount + visitors.keys().sum(id => @filing(id).amount)
+  prove tally.count == at_home.count + visitors.size
+  proof if is_sound { counts_each_once(self, ranges, numbering, visitors.keys()) }
   tally
 }
 
 pub fn Entries.list_in(self, ranges: Ranges, numbering: Numbering) -> List<Entry<K>> {
-  var found = List<Entry<K>>()
-  for id in @homes.ids_in(ranges, numbering) { found.push(@entry(id)) }
-  for id in @visitors_in(ranges, numbering) { found.push(@entry(id)) }
-  found
+  spec is_sound = @is_valid(numbering) and ranges.is_valid(numbering.numbers)
+  claim if is_sound { result.all_distinct(entry => entry.key) }
+  claim if is_sound {
+    every entry in result {
+      @amount(entry.key) == entry.amount and @is_in(entry.key, ranges, numbering)
+    }
+  }
+
+  claim if is_sound {
+    every key: K {
+      if @is_in(key, ranges, numbering) {
+        any entry in result { entry.key == key }
+      }
+    }
+  }
+
+  var ids = @homes.ids_in(ranges, numbering)
+  ids.append(@visitors_in(ranges, numbering).keys())
+  prove if is_sound { ids.all_distinct(id => id) }
+  prove if is_sound {
+    every id: Id { ids.has(id) == @filing(id).is_in(ranges, numbering) }
+  }
+
+  ids.map(id => @entry(id))
 }
 
 // The entries that are filed in these ranges, but whose homes are outside them.
 fn Entries.visitors_in(self, ranges: Ranges, numbering: Numbering) -> Set<Id> {
+  spec is_sound = @is_valid(numbering) and ranges.is_valid(numbering.numbers)
+  claim if is_sound {
+    every id: Id { result.has(id) == @filing(id).visits(ranges, numbering) }
+  }
+
   var visitors = Set<Id>()
-  for id in @extras.ids_in(ranges, numbering) {
+  ids = @extras.ids_in(ranges, numbering)
+  for done, id in ids {
+    invariant if is_sound {
+      every each: Id {
+        visitors.has(each)
+          == (ids[..done].has(each) and not @filing(each).lives_in(ranges, numbering))
+      }
+    }
+
     home = @filings.value_at(id).categories[0]
     if not ranges.has(numbering.numbers, numbering.numbers[home]) { visitors.add(id) }
   }
@@ -262,6 +309,15 @@ fn Entries.unfile_everywhere(edit self, id: Id, numbering: Numbering) {
 
 pub spec fn Entries.is_filed(self, key: K, category: Mark) -> Bool {
   @filings.get(key) is some(filing) and filing.categories.has(category)
+}
+
+// Whether any of an entry's categories is in these ranges.
+pub spec fn Entries.is_in(self, key: K, ranges: Ranges, numbering: Numbering) -> Bool {
+  @filings.get(key) is some(filing) and filing.is_in(ranges, numbering)
+}
+
+pub spec fn Entries.listed(self) -> [Entry<K>] {
+  @filings.entry_list().map(row => Entry { key: row.key, amount: row.value.amount })
 }
 
 // Every entry but this one has the amount and the categories that it had earlier.

@@ -155,3 +155,165 @@ pub proof fn follows_numbering<K: Key + Copy + Owned>(
   prove every item in entries.homes.subtotals.items() { entries.homes.size_of(item.mark) > 0 }
   prove every item in entries.extras.subtotals.items() { entries.extras.size_of(item.mark) > 0 }
 }
+
+// Listing and adding up.
+
+spec fn Filing.is_in(self, ranges: Ranges, numbering: Numbering) -> Bool {
+  any category in @categories { ranges.covers_mark(numbering.numbers, category) }
+}
+
+spec fn Filing.lives_in(self, ranges: Ranges, numbering: Numbering) -> Bool {
+  @categories.size > 0 and ranges.covers_mark(numbering.numbers, @categories[0])
+}
+
+spec fn Filing.visits(self, ranges: Ranges, numbering: Numbering) -> Bool {
+  @is_in(ranges, numbering) and not @lives_in(ranges, numbering)
+}
+
+// Each entry in the ranges is either in the subtotal of its home there, or is a visitor.
+proof fn counts_each_once<K: Key + Copy + Owned>(
+  entries: Entries<K>,
+  ranges: Ranges,
+  numbering: Numbering,
+  visitors: [Id],
+) {
+  (tree, numbers) = (entries.homes.subtotals, numbering.numbers)
+
+  require entries.is_valid(numbering), visitors.all_distinct(id => id)
+  require every id: Id {
+    visitors.has(id) == entries.filing(id).visits(ranges, numbering)
+  }
+
+  claim tree.amount_in(ranges, numbers) + visitors.sum(id => entries.filing(id).amount)
+    == entries.listed()
+      .sum(entry => if entries.is_in(entry.key, ranges, numbering) { entry.amount } else { 0 })
+  claim tree.count_in(ranges, numbers) + visitors.size
+    == entries.listed().count(entry => entries.is_in(entry.key, ranges, numbering))
+
+  rows = entries.filings.entry_list()
+  homes_add_up(entries, ranges, numbering)
+  sum_of_chosen(rows, visitors, row => row.value.visits(ranges, numbering), row => row.value.amount)
+  sum_of_chosen(rows, visitors, row => row.value.visits(ranges, numbering), _ => 1)
+  prove visitors.sum(id => entries.filing(id).amount)
+    == rows.sum(row => if row.value.visits(ranges, numbering) { row.value.amount } else { 0 })
+  prove visitors.size == rows.count(row => row.value.visits(ranges, numbering))
+  prove every row in rows {
+    entries.is_in(row.key, ranges, numbering) == row.value.is_in(ranges, numbering)
+  }
+
+  prove entries.listed()
+      .sum(entry => if entries.is_in(entry.key, ranges, numbering) { entry.amount } else { 0 })
+    == rows.sum(row => if row.value.is_in(ranges, numbering) { row.value.amount } else { 0 })
+  prove entries.listed().count(entry => entries.is_in(entry.key, ranges, numbering))
+    == rows.count(row => row.value.is_in(ranges, numbering))
+}
+
+proof fn homes_add_up<K: Key + Copy + Owned>(
+  entries: Entries<K>,
+  ranges: Ranges,
+  numbering: Numbering,
+) {
+  (tree, rows) = (entries.homes.subtotals, entries.filings.entry_list())
+
+  require entries.is_valid(numbering)
+
+  claim tree.amount_in(ranges, numbering.numbers)
+    == rows.sum(row => if row.value.lives_in(ranges, numbering) { row.value.amount } else { 0 })
+  claim tree.count_in(ranges, numbering.numbers)
+    == rows.count(row => row.value.lives_in(ranges, numbering))
+
+  has_own_tallies(tree, numbering.numbers)
+  items_add_up(entries, tree.items(), ranges, numbering)
+  prove every at, row in rows {
+    if row.value.categories.size > 0 { row.value.has_home_among(tree.items()) }
+  } by {
+    prove entries.homes.has(row.value.categories[0], Id(at))
+    prove tree.has(row.value.categories[0])
+  }
+}
+
+spec fn Filing.has_home_among(self, items: [Item]) -> Bool {
+  any item in items { @has_home(item.mark) }
+}
+
+proof fn items_add_up<K: Key + Copy + Owned>(
+  entries: Entries<K>,
+  items: [Item],
+  ranges: Ranges,
+  numbering: Numbering,
+) {
+  (tree, rows, numbers) = (entries.homes.subtotals, entries.filings.entry_list(), numbering.numbers)
+
+  require entries.is_added_up(), items.all_distinct(item => item.mark)
+  require every item in items {
+    tree.amount_at(item.mark) == item.tally.amount and tree.count_at(item.mark) == item.tally.count
+  }
+
+  claim items.sum(item => if ranges.covers_mark(numbers, item.mark) {
+    item.tally.amount
+  } else {
+    0
+  })
+    == rows.sum(
+      row => if row.value.has_home_among(items) and row.value.lives_in(ranges, numbering) {
+        row.value.amount
+      } else {
+        0
+      }
+    )
+  claim items.sum(item => if ranges.covers_mark(numbers, item.mark) { item.tally.count } else { 0 })
+    == rows.count(row => row.value.has_home_among(items) and row.value.lives_in(ranges, numbering))
+
+  decreases items.size
+
+  if items.last() is some(last) {
+    rest = items[..items.size - 1]
+    items_add_up(entries, rest, ranges, numbering)
+    prove last.tally.amount
+      == rows.sum(row => if row.value.has_home(last.mark) { row.value.amount } else { 0 })
+    prove last.tally.count == rows.count(row => row.value.has_home(last.mark))
+    prove every row in rows {
+      Int(row.value.has_home_among(items))
+        == Int(row.value.has_home_among(rest)) + Int(row.value.has_home(last.mark))
+    }
+  }
+}
+
+// A sum over some items' positions, in any order, is their share of a sum over the whole list.
+proof fn sum_of_chosen<T: Exact>(
+  items: [T],
+  ids: [Id],
+  is_chosen: fn(T) -> Bool,
+  weight: fn(T) -> Int,
+) {
+  require ids.all_distinct(id => id), every id in ids { id < items.size }
+  require every at, item in items {
+    is_chosen(item) == any id in ids { id == at }
+  }
+
+  claim ids.sum(id => weight(items[id]))
+    == items.sum(item => if is_chosen(item) { weight(item) } else { 0 })
+
+  sum_of_positions(items.map(weight), ids)
+  prove range_list(0, items.size)
+      .sum(at => if ids.any(id => id == at) { items.map(weight)[at] } else { 0 })
+    == items.sum(item => if is_chosen(item) { weight(item) } else { 0 })
+}
+
+proof fn sum_of_positions(weights: [Int], ids: [Id]) {
+  require ids.all_distinct(id => id), every id in ids { id < weights.size }
+  claim ids.sum(id => weights[id])
+    == range_list(0, weights.size).sum(at => if ids.any(id => id == at) { weights[at] } else { 0 })
+  decreases ids.size
+
+  if ids.last() is some(last) {
+    rest = ids[..ids.size - 1]
+    sum_of_positions(weights, rest)
+    sum_differs_at(
+      range_list(0, weights.size),
+      last,
+      at => if ids.any(id => id == at) { weights[at] } else { 0 },
+      at => if rest.any(id => id == at) { weights[at] } else { 0 },
+    )
+  }
+}
