@@ -4,7 +4,7 @@
 pub module
 
 import graph
-import ./core/entries { Entries }
+import ./core/entries { Entries, follows_numbering }
 import ./core/hierarchy { Hierarchy, has_no_loop, ranges_are_exact }
 import ./core/numbering { Mark, top }
 import ./core/ranges { are_apart }
@@ -47,6 +47,7 @@ pub type Catalog<Name: Key + Copy + Owned, K: Key + Copy + Owned> {
   entries: Entries<K> = Entries.new(),
 }
   claim @hierarchy.is_valid() and @names_match_marks()
+  claim @entries.is_valid(@hierarchy.numbering) and @files_under_categories()
   // Only a new category can cause a renumbering.
   claim every pub method except [add_category] {
     @hierarchy.numbering.numbers == (old self).hierarchy.numbering.numbers
@@ -57,9 +58,13 @@ pub type Catalog<Name: Key + Copy + Owned, K: Key + Copy + Owned> {
   claim every pub method except [add_category, remove_category, link, unlink] {
     @has_links_of(old self)
   }
+  claim every pub method except [put, set_amount, file, unfile, remove] {
+    @has_entries_of(old self)
+  }
 
 pub fn Catalog.new() -> Catalog<Name, K> {
   claim every name: Name { not result.has_category(name) }
+  claim result.size() == 0
 
   Catalog {}
 }
@@ -134,25 +139,36 @@ pub fn Catalog.add_category(edit self, name: Name, parents: [Name] = []) fails P
 
   if @marks.has(name) { fail Problem<Name>.duplicate_category(name) }
   mark = @hierarchy.add(@marks_of(parents))
+  proof follows_numbering(@entries, old @hierarchy.numbering, @hierarchy.numbering)
   @marks[name] = mark
   @names.grow_to(Int(mark) + 1, none)
   @names[mark] = name
+  prove every other: Name {
+    @marks.get(other) == if other == name { some(mark) } else { (old @marks).get(other) }
+  }
+
+  prove every other: Name { (old @marks).get(other) != mark }
 }
 
 // Removes a category that has no children and no entries, along with its links to its parents.
 pub fn Catalog.remove_category(edit self, name: Name) fails Problem<Name> {
   claim if fails { identical(self, old self) }
+  claim succeeds == ((old self).has_category(name) and (old self).is_empty(name))
   claim if succeeds {
-    (old self).has_category(name) and every a: Name {
+    every a: Name {
       @has_category(a) == ((old self).has_category(a) and a != name)
-        and not (old self).has_link(a, name)
         and every b: Name { @has_link(a, b) == ((old self).has_link(a, b) and a != name) }
     }
   }
 
   mark = @mark_of(name)
+  prove if @hierarchy.children(mark).size > 0 {
+    @has_link(@name_of(@hierarchy.children(mark).key_at(0)), name)
+  }
+
   if not @hierarchy.children(mark).is_empty() or @entries.uses(mark) { fail :not_empty(name) }
   @hierarchy.remove(mark)
+  proof follows_numbering(@entries, old @hierarchy.numbering, @hierarchy.numbering)
   @marks.swap_remove(name)
   @names[mark] = none
 }
@@ -254,6 +270,11 @@ pub fn Catalog.categories_under(self, category: Name) -> List<Name> fails Proble
 // its categories. An entry with no categories stays in the map, but is in no category's total.
 pub fn Catalog.put(edit self, key: K, amount: Int, categories: [Name]) fails Problem<Name> {
   claim if fails { identical(self, old self) }
+  claim succeeds == @has_all(categories)
+  claim if succeeds { @get(key) == amount and @keeps_entries_but(old self, key) }
+  claim if succeeds {
+    every name: Name { @is_filed(key, name) == categories.has(name) }
+  }
 
   @entries.put(key, amount, @marks_of(categories), @hierarchy.numbering)
 }
@@ -261,6 +282,12 @@ pub fn Catalog.put(edit self, key: K, amount: Int, categories: [Name]) fails Pro
 // Changes an entry's amount, and returns the one that it had.
 pub fn Catalog.set_amount(edit self, key: K, amount: Int) -> ignorable Int fails Problem<Name> {
   claim if fails { identical(self, old self) }
+  claim succeeds == ((old self).get(key) is not none)
+  claim if succeeds {
+    (old self).get(key) == result and @get(key) == amount and @keeps_entries_but(old self, key)
+  }
+
+  claim every name: Name { @is_filed(key, name) == (old self).is_filed(key, name) }
 
   @entries.set_amount(key, amount, @hierarchy.numbering) else fail :unknown_entry
 }
@@ -268,6 +295,13 @@ pub fn Catalog.set_amount(edit self, key: K, amount: Int) -> ignorable Int fails
 // Files an entry under another category. Returns false if it was directly under that one already.
 pub fn Catalog.file(edit self, key: K, category: Name) -> ignorable Bool fails Problem<Name> {
   claim if fails { identical(self, old self) }
+  claim succeeds == (@has_category(category) and (old self).get(key) is not none)
+  claim @get(key) == (old self).get(key) and @keeps_entries_but(old self, key)
+  claim if succeeds {
+    result == not (old self).is_filed(key, category) and every name: Name {
+      @is_filed(key, name) == ((old self).is_filed(key, name) or name == category)
+    }
+  }
 
   @entries.file(key, @mark_of(category), @hierarchy.numbering) else fail :unknown_entry
 }
@@ -275,12 +309,21 @@ pub fn Catalog.file(edit self, key: K, category: Name) -> ignorable Bool fails P
 // Takes an entry out of one of its categories. Returns false if it wasn't directly under that one.
 pub fn Catalog.unfile(edit self, key: K, category: Name) -> ignorable Bool fails Problem<Name> {
   claim if fails { identical(self, old self) }
+  claim succeeds == (@has_category(category) and (old self).get(key) is not none)
+  claim @get(key) == (old self).get(key) and @keeps_entries_but(old self, key)
+  claim if succeeds {
+    result == (old self).is_filed(key, category) and every name: Name {
+      @is_filed(key, name) == ((old self).is_filed(key, name) and name != category)
+    }
+  }
 
   @entries.unfile(key, @mark_of(category), @hierarchy.numbering) else fail :unknown_entry
 }
 
 // Removes an entry from the map and from all its categories, and returns its amount.
 pub fn Catalog.remove(edit self, key: K) -> ignorable Int? {
+  claim result == (old self).get(key) and @get(key) is none and @keeps_entries_but(old self, key)
+
   @entries.remove(key, @hierarchy.numbering)
 }
 
@@ -290,29 +333,80 @@ pub fn Catalog.get(self, key: K) -> Int? { @entries.amount(key) }
 // How many entries there are.
 pub fn Catalog.size(self) -> Size { @entries.size() }
 
-pub fn Catalog.all_entries(self) -> List<Entry<K>> { @entries.all() }
+pub fn Catalog.all_entries(self) -> List<Entry<K>> {
+  claim identical(result, @listed())
+  claim result.all_distinct(entry => entry.key)
+  claim every entry in result { @get(entry.key) == entry.amount }
+  claim every key: K {
+    if @get(key) is not none {
+      any entry in result { entry.key == key }
+    }
+  }
+
+  @entries.all()
+}
 
 // Returns the categories that an entry is directly under, in the order that it was filed in them.
 pub fn Catalog.categories_of(self, key: K) -> List<Name>? {
+  claim (result is none) == (@get(key) is none)
+  claim if result is some(names) {
+    every name: Name { names.has(name) == @is_filed(key, name) }
+  }
+
   (try @entries.categories(key)).map(mark => @name_of(mark))
 }
 
 // Whether there's an entry with this key in a category or any of its descendants.
 pub fn Catalog.is_entry_under(self, key: K, category: Name) -> Bool fails Problem<Name> {
+  claim succeeds == @has_category(category)
+  claim if succeeds { result == @holds(category, key) }
+
   ancestor = @mark_of(category)
+  proof finds_what_is_held(self, category, ancestor)
   @entries.categories(key) is some(marks) and marks.any(mark => @hierarchy.is_under(mark, ancestor))
 }
 
 // Returns the entries in a category and its descendants, each once, in no particular order.
 pub fn Catalog.entries_under(self, category: Name) -> List<Entry<K>> fails Problem<Name> {
+  claim succeeds == @has_category(category)
+  claim if succeeds { result.all_distinct(entry => entry.key) }
+  claim if succeeds {
+    every entry in result {
+      @get(entry.key) == entry.amount and @holds(category, entry.key)
+    }
+  }
+
+  claim if succeeds {
+    every key: K {
+      if @holds(category, key) {
+        any entry in result { entry.key == key }
+      }
+    }
+  }
+
+  proof if @marks.get(category) is some(mark) { finds_what_is_held(self, category, mark) }
   @entries.list_in(@hierarchy.ranges(@mark_of(category)), @hierarchy.numbering)
 }
 
 // The sum of the amounts of `entries_under`. It's an i128, so that it can't overflow.
-pub fn Catalog.total(self, category: Name) -> i128 fails Problem<Name> { @tally(category).amount }
+pub fn Catalog.total(self, category: Name) -> i128 fails Problem<Name> {
+  claim succeeds == @has_category(category)
+  claim if succeeds {
+    result == @listed().sum(entry => if @holds(category, entry.key) { entry.amount } else { 0 })
+  }
+
+  @tally(category).amount
+}
 
 // The size of `entries_under`.
-pub fn Catalog.count(self, category: Name) -> Int fails Problem<Name> { @tally(category).count }
+pub fn Catalog.count(self, category: Name) -> Int fails Problem<Name> {
+  claim succeeds == @has_category(category)
+  claim if succeeds {
+    result == @listed().count(entry => @holds(category, entry.key))
+  }
+
+  @tally(category).count
+}
 
 // A category's number, which stays the same for as long as `renumberings` does.
 pub fn Catalog.number(self, category: Name) -> Int fails Problem<Name> {
@@ -345,6 +439,7 @@ pub fn Catalog.ranges(self, category: Name) -> List<Range> fails Problem<Name> {
 pub fn Catalog.renumberings(self) -> Int { @hierarchy.numbering.renumberings }
 
 fn Catalog.tally(self, category: Name) -> Tally {
+  proof if @marks.get(category) is some(mark) { finds_what_is_held(self, category, mark) }
   @entries.tally_in(@hierarchy.ranges(@mark_of(category)), @hierarchy.numbering)
 }
 
@@ -356,6 +451,12 @@ fn Catalog.marks_of(self, names: [Name]) -> List<Mark> {
   claim succeeds == @has_all(names)
   claim if succeeds {
     result.size == names.size and every at, name in names { @marks.get(name) == result[at] }
+  }
+
+  claim if succeeds {
+    every name: Name {
+      names.has(name) == (@marks.get(name) is some(mark) and result.has(mark))
+    }
   }
 
   names.map(name => @mark_of(name))
@@ -380,6 +481,37 @@ pub spec fn Catalog.reaches(self, category: Name, ancestor: Name) -> Bool {
   @marks.get(category) is some(lower)
     and @marks.get(ancestor) is some(upper)
     and @hierarchy.reaches(lower, upper)
+}
+
+// Whether an entry is directly under a category.
+pub spec fn Catalog.is_filed(self, key: K, category: Name) -> Bool {
+  @marks.get(category) is some(mark) and @entries.is_filed(key, mark)
+}
+
+// Whether an entry is in a category or any of its descendants, by however many routes.
+pub spec fn Catalog.holds(self, category: Name, key: K) -> Bool {
+  any name: Name { @is_filed(key, name) and @reaches(name, category) }
+}
+
+// What `all_entries` returns, which is each entry once.
+pub spec fn Catalog.listed(self) -> [Entry<K>] { @entries.listed() }
+
+pub spec fn Catalog.is_empty(self, category: Name) -> Bool {
+  (every name: Name { not @has_link(name, category) })
+    and every key: K { not @is_filed(key, category) }
+}
+
+pub spec fn Catalog.has_entry_of(self, earlier: Catalog<Name, K>, key: K) -> Bool {
+  @get(key) == earlier.get(key)
+    and every name: Name { @is_filed(key, name) == earlier.is_filed(key, name) }
+}
+
+pub spec fn Catalog.has_entries_of(self, earlier: Catalog<Name, K>) -> Bool {
+  every key: K { @has_entry_of(earlier, key) }
+}
+
+pub spec fn Catalog.keeps_entries_but(self, earlier: Catalog<Name, K>, key: K) -> Bool {
+  every other: K { other == key or @has_entry_of(earlier, other) }
 }
 
 pub spec fn Catalog.number_of(self, category: Name) -> Int {
@@ -424,6 +556,35 @@ spec fn Catalog.names_match_marks(self) -> Bool {
         mark < @names.size and @names[mark] is some(name) and @marks.get(name) == mark
       }
     }
+}
+
+spec fn Catalog.files_under_categories(self) -> Bool {
+  every key: K {
+    every mark: Mark {
+      if @entries.is_filed(key, mark) { @hierarchy.has(mark) }
+    }
+  }
+}
+
+// An entry is in a category's ranges just when the links say that it's under that category.
+proof fn finds_what_is_held<Name: Key + Copy + Owned, K: Key + Copy + Owned>(
+  catalog: Catalog<Name, K>,
+  category: Name,
+  mark: Mark,
+) {
+  hierarchy = catalog.hierarchy
+
+  require catalog.marks.get(category) == mark
+
+  claim every key: K {
+    catalog.holds(category, key)
+      == catalog.entries.is_in(key, hierarchy.ranges(mark), hierarchy.numbering)
+  } by {
+    ranges_are_exact(hierarchy)
+    prove catalog.holds(category, key) == any each: Mark {
+      catalog.entries.is_filed(key, each) and hierarchy.is_covered(each, mark)
+    }
+  }
 }
 
 // No catalog has a loop, however it was made.

@@ -40,11 +40,32 @@ pub fn Entries.categories(self, key: K) -> [Mark]? {
 
 // Whether any entry is directly in a category.
 pub fn Entries.uses(self, category: Mark) -> Bool {
+  claim if @is_shelved() {
+    result == any key: K { @is_filed(key, category) }
+  }
+
+  prove every id: Id {
+    if @filing(id).categories.has(category) { @is_filed(@filings.key_at(id), category) }
+  }
+
+  prove every key: K {
+    if @is_filed(key, category) {
+      @filings.position(key) is some(at) and @filing(Id(at)).categories.has(category)
+    }
+  }
+
   @homes.uses(category) or @extras.uses(category)
 }
 
 pub fn Entries.all(self) -> List<Entry<K>> {
   claim identical(result, @listed())
+  claim result.all_distinct(entry => entry.key)
+  claim every entry in result { @amount(entry.key) == entry.amount }
+  claim every key: K {
+    if @amount(key) is not none {
+      any entry in result { entry.key == key }
+    }
+  }
 
   @filings.map((key, filing) => Entry { key, amount: filing.amount })
 }
