@@ -291,6 +291,24 @@ test "a catalog agrees with the model after every edit" (seed: u64) {
   expect_same_entries(catalog.rebuilt(), model, pool)
 }
 
+// No proof covers the sort that `of` uses. About half of these sets of links have a loop.
+test "a catalog is made from any links that have no loop, and keeps them all" (seed: u64) {
+  var rng = random.new(seed), model = Model {}, names = List.filled_by(12, name => name)
+  rng.shuffle(edit names)
+  links = List.filled_by(rng.below(16), _ => (rng.below(12), rng.below(12)))
+  for name in names { model.add_category(name, []) }
+  for link in links { model.links.push_unique(link) }
+  loops = links.filter(((child, parent)) => model.under(child).has(parent))
+
+  catalog = Catalog<Int, Int>.of(names, links) catch problem {
+    expect problem is :would_loop(child, parent) and loops.has((child, parent))
+    return
+  }
+
+  expect loops.is_empty()
+  expect_same_categories(catalog, model)
+}
+
 // A chain uses up even 62 bits, and is then renumbered a part at a time.
 test "renumbering a part of a deep catalog leaves its cross links and totals right" {
   var rng = random.new(7), catalog = Catalog<Int, Int>.new(), model = Model {}
