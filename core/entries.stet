@@ -44,16 +44,6 @@ pub fn Entries.uses(self, category: Mark) -> Bool {
     result == any key: K { @is_filed(key, category) }
   }
 
-  prove every id: Id {
-    if @filing(id).categories.has(category) { @is_filed(@filings.key_at(id), category) }
-  }
-
-  prove every key: K {
-    if @is_filed(key, category) {
-      @filings.position(key) is some(at) and @filing(Id(at)).categories.has(category)
-    }
-  }
-
   @homes.uses(category) or @extras.uses(category)
 }
 

@@ -58,6 +58,7 @@ pub fn Hierarchy.all_under(self, category: Mark) -> List<Mark> {
   bounds = @ranges(category).bounds
   var found = List<Mark>()
   for pair in 0..bounds.size / 2 {
+    // All that's covered has been found, as far as the end of the range before this one.
     invariant if is_sound {
       if pair == 0 { found.size == 0 } else { @lists_up_to(category, found, bounds[2 * pair - 1]) }
     }
@@ -105,14 +106,10 @@ pub fn Hierarchy.add(edit self, parents: [Mark]) -> Mark {
   @nodes.grow_to(Int(category) + 1, Node {})
   @nodes[category] = Node { ranges: @block(category), depth: @nodes[host].depth + 1 }
   @size += 1
-
-  spec numbering = @numbering
-  prove if parents.size == 0 { host == top } else { parents.has(host) }
   proof if is_sound { starts_beside_host(old self, self, category, host) }
 
   // A new category has no descendants, so it can't be on a loop.
   for done, parent in parents {
-    invariant identical(@numbering, numbering)
     invariant if is_sound { @is_placing(old self, category, host, parents[..done]) }
 
     spec before = self
@@ -288,7 +285,6 @@ fn Hierarchy.uncover(edit self, category: Mark, take former_parents: List<Mark>)
     is_mended = not @is_under(category, ancestor)
     if is_mended or @parents(category).any(parent => @is_under(parent, ancestor)) { continue }
 
-    prove if is_sound { (old self).is_covered(category, ancestor) and @has(ancestor) }
     prove if is_sound {
       every link in entrances { @has(link.parent) }
     } by {
@@ -301,12 +297,6 @@ fn Hierarchy.uncover(edit self, category: Mark, take former_parents: List<Mark>)
 
     @set_ranges(ancestor, @ranges_left(ancestor, category, entrances))
     waiting.extend(@parents(ancestor))
-    prove if is_sound {
-      every mark: Mark {
-        @is_covered(mark, ancestor) == before.is_left(ancestor, category, entrances, mark)
-      }
-    }
-
     proof if is_sound {
       uncovers_one_more(old self, before, self, category, former, ancestor, left, waiting)
     }

@@ -92,12 +92,6 @@ pub fn Numbering.insert_before(edit self, next: Mark, shares: Int) -> Mark {
     every other: Mark { @has(other) == (roomy.has(other) or other == mark) }
   }
 
-  prove if is_sound {
-    every other: Mark {
-      if roomy.has(other) { @number(other) == roomy.number(other) }
-    }
-  }
-
   mark
 }
 
@@ -157,7 +151,6 @@ fn Numbering.window_around(self, mark: Mark) -> Window {
         @has_between(before, after, count) or (after == top and @numbers[top] < start + width)
       }
 
-      proof if is_sound and after != top { positions_follow(self, after, @next(after)) }
       after = @next(after)
       count += 1
     }

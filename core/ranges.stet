@@ -87,8 +87,6 @@ fn Ranges.overwritten(self, other: Ranges, numbers: [Int], is_included: Bool) ->
       is_written(self, other, numbers, is_included, bounds, done, pair)
     }
 
-    invariant every bound in bounds { @bounds.has(bound) or other.bounds.has(bound) }
-
     (after, last) = (other.bounds[2 * pair], other.bounds[2 * pair + 1])
     start = done + count_below(@bounds[done..], numbers, numbers[after])
     end = start + count_below(@bounds[start..], numbers, numbers[last] + 1)

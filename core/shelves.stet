@@ -39,7 +39,6 @@ pub fn Shelves.add(edit self, category: Mark, id: Id, amount: Int, numbering: Nu
     }
   }
 
-  proof if is_sound { numbers_differ(numbering) }
   @ids.grow_to(Int(category) + 1, Set())
   @ids[category].add(id)
   @subtotals.add(category, Tally { count: 1, amount }, numbering.numbers)
@@ -71,7 +70,6 @@ pub fn Shelves.adjust(edit self, category: Mark, change: i128, numbering: Number
     every b: Id { @has(a, b) == (old self).has(a, b) }
   }
 
-  proof if is_sound { has_place(self, category, numbering) }
   @subtotals.add(category, Tally { amount: change }, numbering.numbers)
 }
 
@@ -180,10 +178,6 @@ pub proof fn has_place(shelves: Shelves, category: Mark, numbering: Numbering) {
   require shelves.is_valid(numbering), numbering.is_valid(), shelves.size_of(category) > 0
   claim shelves.subtotals.has(category) and numbering.has(category)
   claim shelves.subtotals.has_place_for(category, numbering.numbers)
-
-  has_own_tallies(shelves.subtotals, numbering.numbers)
-  prove shelves.subtotals.has(category)
-  numbers_differ(numbering)
 }
 
 proof fn finds_each_shelf(
@@ -203,6 +197,4 @@ proof fn finds_each_shelf(
   } by {
     prove shelves.subtotals.has(category)
   }
-
-  has_own_tallies(shelves.subtotals, numbering.numbers)
 }

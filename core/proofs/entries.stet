@@ -271,7 +271,6 @@ proof fn items_add_up<K: Key + Copy + Owned>(
     items_add_up(entries, rest, ranges, numbering)
     prove last.tally.amount
       == rows.sum(row => if row.value.has_home(last.mark) { row.value.amount } else { 0 })
-    prove last.tally.count == rows.count(row => row.value.has_home(last.mark))
     prove every row in rows {
       Int(row.value.has_home_among(items))
         == Int(row.value.has_home_among(rest)) + Int(row.value.has_home(last.mark))

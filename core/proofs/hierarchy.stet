@@ -101,7 +101,6 @@ proof fn holds_above(hierarchy: Hierarchy, mark: Mark, ancestor: Mark, holds: fn
   claim holds(ancestor)
   decreases hierarchy.ancestor_count(mark)
 
-  prove hierarchy.is_covered(mark, mark) and hierarchy.follows_links(mark)
   prove every parent: Mark {
     if hierarchy.has_link(mark, parent) and hierarchy.is_covered(parent, ancestor) {
       holds(ancestor)
@@ -121,14 +120,6 @@ proof fn parent_has_fewer_ancestors(hierarchy: Hierarchy, mark: Mark, parent: Ma
 
   claim hierarchy.ancestor_count(parent) < hierarchy.ancestor_count(mark)
 
-  prove hierarchy.is_covered(parent, parent) and hierarchy.is_covered(mark, mark)
-  prove hierarchy.is_covered(mark, parent)
-  prove every other: Mark {
-    if hierarchy.is_covered(parent, other) { hierarchy.is_covered(mark, other) }
-  }
-
-  unfold hierarchy.ancestor_count(parent)
-  unfold hierarchy.ancestor_count(mark)
   count_grows(
     hierarchy.nodes.size,
     mark,
@@ -167,12 +158,7 @@ proof fn route_is_covered(hierarchy: Hierarchy, marks: [Mark], from: Mark, to: M
   claim hierarchy.is_covered(from, to)
   decreases marks.size
 
-  prove hierarchy.is_covered(from, from)
-
-  if marks.size > 1 {
-    prove hierarchy.has_link(from, marks[1]) and hierarchy.follows_links(from)
-    route_is_covered(hierarchy, marks[1..], marks[1], to)
-  }
+  if marks.size > 1 { route_is_covered(hierarchy, marks[1..], marks[1], to) }
 }
 
 // Listing what a category covers.
@@ -241,10 +227,7 @@ proof fn steps_along_range(
   numbering = hierarchy.numbering
   numbers_differ(numbering)
   prove numbering.has(bounds[2 * pair + 1])
-  prove numbering.is_just_before(mark, next)
-  prove hierarchy.is_in_range(category, pair, next)
   rank_splits(bounds, numbering.numbers, numbering.number(next))
-  prove rank(bounds, numbering.numbers, numbering.number(next)) == 2 * pair + 1
   prove hierarchy.is_covered(next, category)
 }
 
@@ -259,9 +242,7 @@ proof fn lists_all(hierarchy: Hierarchy, category: Mark, found: [Mark]) {
     hierarchy.lists_up_to(category, found, bounds[bounds.size - 1])
   }
 
-  claim every mark: Mark { found.has(mark) == hierarchy.is_covered(mark, category) } by {
-    rank_splits(bounds, hierarchy.numbering.numbers, hierarchy.numbering.number(mark))
-  }
+  claim every mark: Mark { found.has(mark) == hierarchy.is_covered(mark, category) }
 }
 
 // Adding a link.
@@ -347,8 +328,6 @@ proof fn links_are_covered(hierarchy: Hierarchy, edited: Mark) {
         hierarchy.is_covered(child, parent)
       }
     }
-  } by {
-    prove hierarchy.is_covered(parent, parent) and hierarchy.follows_links(child)
   }
 }
 
@@ -461,9 +440,7 @@ proof fn starts_beside_host(earlier: Hierarchy, after: Hierarchy, category: Mark
 
   claim after.is_placing(earlier, category, host, [])
 
-  numbers_differ(numbering)
   prove after.has_links_of(earlier)
-  prove numbering.is_just_before(numbering.previous(category), category)
   prove every mark: Mark {
     if mark < earlier.nodes.size { after.can_hold(earlier.nodes[mark].ranges) }
   } by {
@@ -698,12 +675,6 @@ proof fn leaves_what_stays(
     now.is_left(ancestor, category, entrances, mark)
       == earlier.stays_under(category, mark, ancestor)
   }
-
-  prove every child: Mark {
-    every parent: Mark {
-      if earlier.enters(category, child, parent) { entrances.has(Link { child, parent }) }
-    }
-  }
 }
 
 proof fn uncovers_one_more(
@@ -777,10 +748,6 @@ proof fn uncovering_is_exact(
     }
   }
 
-  prove every mark: Mark {
-    if earlier.has(mark) { after.is_covered(mark, mark) }
-  }
-
   prove after.is_antisymmetric()
   prove every mark: Mark {
     every ancestor: Mark {
@@ -821,8 +788,8 @@ proof fn stays_by_a_parent(
     links_are_covered(hierarchy, category)
   }
 
-  links_are_covered(hierarchy, category)
   if mark == category {
+    // Any route from the category itself starts with a parent, and the ancestor covers none.
     prove not hierarchy.stays_under(category, mark, ancestor)
   } else if hierarchy.is_covered(mark, category) {
     // A route to an entrance is that entrance itself, or starts with a link to a parent.
@@ -842,20 +809,7 @@ proof fn stays_by_a_parent(
         prove hierarchy.stays_under(category, outside, ancestor)
       } else {
         prove hierarchy.covers_a_parent(mark, child)
-        prove every parent: Mark {
-          if hierarchy.is_covered(parent, child) {
-            hierarchy.stays_under(category, parent, ancestor)
-          }
-        }
       }
-    }
-
-    prove every parent: Mark {
-      if hierarchy.has_link(mark, parent) and hierarchy.stays_under(category, parent, ancestor) {
-        hierarchy.stays_under(category, mark, ancestor)
-      }
-    } by {
-      prove hierarchy.is_covered(parent, category) or hierarchy.enters(category, mark, parent)
     }
   } else {
     prove hierarchy.follows_links(mark)
@@ -915,9 +869,6 @@ proof fn detaching_leaves_stale_cover(
     after.is_detaching(earlier, category, parents)
   claim after.drops_links(earlier, category, parents) and after.has_stale_cover(category, parents)
 
-  prove after.drops_links(earlier, category, parents) and after.has_ranges_of(earlier)
-  prove after.is_well_formed()
-
   leaves_stale_cover(earlier, after, category, parents)
 }
 
@@ -935,8 +886,6 @@ proof fn covers_only_itself(hierarchy: Hierarchy, category: Mark) {
       holds_above(hierarchy, other, category, mark => mark != category)
     }
   }
-
-  prove hierarchy.follows_links(category) and hierarchy.is_covered(category, category)
 }
 
 // A range that ended at a mark would cover just one of it and the next, and so would one that began
@@ -953,7 +902,6 @@ proof fn is_no_bound(hierarchy: Hierarchy, ranges: Ranges, mark: Mark, next: Mar
   rank_splits(ranges.bounds, numbering.numbers, numbering.number(next))
   if ranges.bounds.find(mark) is some(at) {
     prove rank(ranges.bounds, numbering.numbers, numbering.number(mark)) == at
-    prove rank(ranges.bounds, numbering.numbers, numbering.number(next)) == at + 1
   }
 }
 
@@ -983,6 +931,7 @@ proof fn removing_is_exact(
     if mark < after.nodes.size { after.can_hold(after.nodes[mark].ranges) }
   } by {
     if mark != category {
+      // Every other category now covers both or neither.
       prove inherited.is_covered(category, mark) == inherited.is_covered(heir, mark)
       is_no_bound(inherited, inherited.nodes[mark].ranges, category, heir)
     }
@@ -994,9 +943,6 @@ proof fn removing_is_exact(
     every ancestor: Mark {
       after.is_covered(mark, ancestor) == (detached.is_covered(mark, ancestor) and mark != category)
     }
-  } by {
-    prove after.is_covered(mark, ancestor)
-      == (inherited.is_covered(mark, ancestor) and mark != category and ancestor != category)
   }
 
   prove after.is_ordered()

@@ -52,8 +52,6 @@ proof fn positions_follow(numbering: Numbering, mark: Mark, next: Mark) {
   require numbering.is_just_before(mark, next)
   claim numbering.position(next) == numbering.position(mark) + 1
 
-  unfold numbering.position(mark)
-  unfold numbering.position(next)
   count_differs_at(
     range_list(0, numbering.numbers.size),
     mark,
@@ -66,8 +64,6 @@ proof fn position_rises(numbering: Numbering, a: Mark, b: Mark) {
   require numbering.has(a), numbering.number(a) < numbering.number(b)
   claim numbering.position(a) < numbering.position(b)
 
-  unfold numbering.position(a)
-  unfold numbering.position(b)
   count_grows(
     numbering.numbers.size,
     a,
@@ -84,9 +80,6 @@ pub proof fn count_grows(size: Int, extra: Int, fewer: fn(Int) -> Bool, more: fn
   }
 
   claim range_list(0, size).count(fewer) < range_list(0, size).count(more)
-
-  count_differs_at(range_list(0, size), extra, fewer, at => fewer(at) or at == extra)
-  prove range_list(0, size).count(at => fewer(at) or at == extra) <= range_list(0, size).count(more)
 }
 
 proof fn positions_are_in_order(numbering: Numbering) {
@@ -100,12 +93,7 @@ proof fn positions_are_in_order(numbering: Numbering) {
       }
     }
   } by {
-    numbers_differ(numbering)
-    if numbering.number(a) < numbering.number(b) {
-      position_rises(numbering, a, b)
-    } else {
-      position_rises(numbering, b, a)
-    }
+    if numbering.number(a) < numbering.number(b) { position_rises(numbering, a, b) }
   }
 }
 
@@ -121,7 +109,6 @@ proof fn spreads_next(numbering: Numbering, window: Window, mark: Mark) {
   }
 
   positions_are_in_order(numbering)
-  prove mark != top
   positions_follow(numbering, mark, numbering.neighbors[mark].next)
 }
 

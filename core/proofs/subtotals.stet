@@ -84,24 +84,6 @@ pub proof fn has_own_tallies(tree: Subtotals, numbers: [Int]) {
   claim every mark: Mark {
     tree.has(mark) == (tree.amount_at(mark) != 0 or tree.count_at(mark) != 0)
   }
-
-  items = tree.items()
-  prove every at, item in items {
-    tree.amount_at(item.mark) == item.tally.amount and tree.count_at(item.mark) == item.tally.count
-  } by {
-    sum_differs_at(
-      items,
-      at,
-      each => if each.mark == item.mark { each.tally.amount } else { 0 },
-      _ => 0,
-    )
-    sum_differs_at(
-      items,
-      at,
-      each => if each.mark == item.mark { each.tally.count } else { 0 },
-      _ => 0,
-    )
-  }
 }
 
 // A tree is still in order under any numbers that put its marks in the same order.
