@@ -46,7 +46,9 @@ pub type Catalog<Name: Key + Copy + Owned, K: Key + Copy + Owned> {
   names: List<Name?> = [],
   entries: Entries<K> = Entries.new(),
 }
+  // Each category's ranges cover exactly itself and its descendants, and there's no loop.
   claim @hierarchy.is_valid() and @names_match_marks()
+  // The shelves and subtotals match the entries, in the order of the present numbers.
   claim @entries.is_valid(@hierarchy.numbering) and @files_under_categories()
   // Only a new category can cause a renumbering.
   claim every pub method except [add_category] {
@@ -54,6 +56,7 @@ pub type Catalog<Name: Key + Copy + Owned, K: Key + Copy + Owned> {
       and @renumberings() == (old self).renumberings()
       and @keeps_numbers_of(old self)
   }
+  // An edit leaves alone whatever it isn't about.
   claim every pub method except [add_category, remove_category] { @has_categories_of(old self) }
   claim every pub method except [add_category, remove_category, link, unlink] {
     @has_links_of(old self)
@@ -134,7 +137,7 @@ pub fn Catalog.add_category(edit self, name: Name, parents: [Name] = []) fails P
   claim if @renumberings() == (old self).renumberings() {
     @keeps_numbers_of(old self)
   } else {
-    (old self).lacks_room_under(parents)
+    (old self).lacks_room_under(parents) and @had_no_room_for(old self, name)
   }
 
   if @marks.has(name) { fail Problem<Name>.duplicate_category(name) }
@@ -331,7 +334,11 @@ pub fn Catalog.remove(edit self, key: K) -> ignorable Int? {
 pub fn Catalog.get(self, key: K) -> Int? { @entries.amount(key) }
 
 // How many entries there are.
-pub fn Catalog.size(self) -> Size { @entries.size() }
+pub fn Catalog.size(self) -> Size {
+  claim result == @listed().size
+
+  @entries.size()
+}
 
 pub fn Catalog.all_entries(self) -> List<Entry<K>> {
   claim identical(result, @listed())
@@ -541,6 +548,13 @@ pub spec fn Catalog.lacks_room_under(self, parents: [Name]) -> Bool {
   if parents.size == 0 { return @hierarchy.numbering.is_full_at(top) }
   any name in parents {
     @marks.get(name) is some(mark) and @hierarchy.numbering.is_full_at(mark)
+  }
+}
+
+// The gap that a new category went in, which is that of the mark just above it, had run out.
+pub spec fn Catalog.had_no_room_for(self, earlier: Catalog<Name, K>, name: Name) -> Bool {
+  @marks.get(name) is some(mark) and any next: Mark {
+    @hierarchy.numbering.is_just_before(mark, next) and earlier.hierarchy.numbering.is_full_at(next)
   }
 }
 

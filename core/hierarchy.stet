@@ -93,7 +93,7 @@ pub fn Hierarchy.add(edit self, parents: [Mark]) -> Mark {
 
   claim if is_sound { @adds_links(old self, result, parents) }
   claim if is_sound and @numbering.renumberings != old @numbering.renumberings {
-    (old self).lacks_room_under(parents)
+    (old self).lacks_room_under(parents) and (old @numbering).is_full_at(@numbering.next(result))
   }
 
   // The deepest parent tends to have the most ancestors, and each of those is spared a range.
