@@ -75,6 +75,23 @@ test "a steady turnover of categories uses up neither numbers nor memory" {
   expect catalog.ranges("salad") == groceries().ranges("salad")
 }
 
+// Each of the wide category's children starts a branch, which grows until its numbers run out.
+test "few new categories renumber, even under one that's deep and has many children" {
+  var catalog = Catalog<Int, Int>.new()
+  catalog.add_category(0)
+  wide = 45
+  for name in 1..=wide { catalog.add_category(name, [name - 1]) }
+
+  var parent = wide
+  for name in wide + 1..50_000 {
+    earlier = catalog.renumberings()
+    catalog.add_category(name, [parent])
+    parent = if catalog.renumberings() == earlier { name } else { wide }
+  }
+
+  expect catalog.renumberings() <= 50_000 / 8
+}
+
 test "a tree that's given in any order gets one range for each category" (seed: u64) {
   var rng = random.new(seed)
   var names = List.filled_by(60, name => name)
