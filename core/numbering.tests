@@ -1,3 +1,5 @@
+import random
+
 fn Numbering.in_order(self) -> List<Mark> {
   var marks: List<Mark> = [bottom]
   while marks[marks.size - 1] != top { marks.push(@next(marks[marks.size - 1])) }
@@ -47,6 +49,24 @@ test "even when each mark goes in the newest gap, few inserts renumber, and they
   expect numbering.rises()
   expect 0 < numbering.renumberings < 2000 / 10
   expect changed < 2000 * 20
+}
+
+// Most of these marks go in the tightest gap that there is, which is the quickest to run out.
+test "however gaps are chosen and shared, at most one insert in eight renumbers" (seed: u64) {
+  var rng = random.new(seed), numbering = Numbering.new(each(32, 62)), marks: List<Mark> = [top]
+  most_shares = 2 << rng.below(32)
+  for _ in 0..300 {
+    next = if rng.below(20) == 0 {
+      rng.choice(marks)
+    } else {
+      marks.min_by(mark => numbering.gap(mark))
+    }
+
+    shares = 2 + rng.below(most_shares - 1)
+    marks.push(numbering.insert_before(next else panic("there's always a top"), shares))
+  }
+
+  expect numbering.renumberings <= 300 / 8
 }
 
 test "the widest window has room for every mark" {
