@@ -21,6 +21,10 @@ pub type Bits = Int where 1 <= it <= 62
 // renumbering leaves.
 const narrowest_window = 1 << 12
 
+// A new mark takes at least this many numbers, or else half of the gap. With none to spare, the
+// first mark that went in its own gap would cause a renumbering.
+const least_share = 1 << 8
+
 // A window may hold this many times the marks of one that's half as wide. That has to be less than
 // 2, so that spreading a window leaves its halves room to grow, and large enough that the widest
 // window may hold 2^32 marks.
@@ -119,7 +123,8 @@ fn number_between(low: Int, high: Int, shares: Int) -> Int {
   require 0 <= low, low < high - 1, shares >= 2
   claim low < result < high
 
-  low + max((high - low) / shares, 1)
+  width = high - low
+  low + max(width / shares, min(least_share, width / 2))
 }
 
 // The numbers from `start` up to `start + width`, which hold the `count` marks that follow
