@@ -75,6 +75,15 @@ test "a steady turnover of categories uses up neither numbers nor memory" {
   expect catalog.ranges("salad") == groceries().ranges("salad")
 }
 
+// This would go over the time limit if each removal visited all of the category's ancestors.
+test "a deep chain is quick to take apart" {
+  var catalog = Catalog<Int, Int>.new()
+  catalog.add_category(0)
+  for name in 1..50_000 { catalog.add_category(name, [name - 1]) }
+  for name in reverse 1..50_000 { catalog.remove_category(name) }
+  expect catalog.categories_under(0) == [0] and catalog.ranges(0).size == 1
+}
+
 // Each of the wide category's children starts a branch, which grows until its numbers run out.
 test "few new categories renumber, even under one that's deep and has many children" {
   var catalog = Catalog<Int, Int>.new()
