@@ -317,6 +317,23 @@ test "a catalog agrees with the model after every edit" (seed: u64) {
   expect_same_entries(catalog.rebuilt(), model, pool)
 }
 
+// Every new category also goes under the end of a long chain, so no edit changes the chain's
+// ranges. Any kind of edit that walked up the chain would take this over the time limit.
+test "an edit spends no time on ancestors whose ranges stay the same" {
+  var rng = random.new(3), catalog = Catalog<Int, Int>.new()
+  catalog.add_category(-100_000)
+  for name in -99_999..0 { catalog.add_category(name, [name - 1]) }
+
+  for _ in 0..200_000 {
+    var change = random_edit(edit rng, 8)
+    if edit change is :add_category(_, parents) { parents.push(-1) }
+    _ = apply(edit catalog, change) catch problem { :refused(problem) }
+  }
+
+  expect catalog.categories_under(-100_000).size == catalog.categories().size
+  expect catalog.ranges(-100_000).size == 1
+}
+
 // No proof covers the sort that `of` uses. About half of these sets of links have a loop.
 test "a catalog is made from any links that have no loop, and keeps them all" (seed: u64) {
   var rng = random.new(seed), model = Model {}, names = List.filled_by(12, name => name)
