@@ -149,23 +149,28 @@ pub fn Hierarchy.remove(edit self, category: Mark) {
     detaching_leaves_stale_cover(old self, self, category, parents)
   }
 
-  @uncover(category, parents)
-
-  // The next category inherits the block. After that no range ends between the two, so none names
-  // the mark, and it can go.
+  // The next category inherits the block, so it stands in as the only parent. Linking that first
+  // spares the ancestors that the two share, whose ranges stay as they are.
   spec detached = self
   heir = @numbering.next(category)
-  prove if is_sound {
-    @is_isolated(category) and @numbering.is_just_before(category, heir)
+  prove if is_sound { @numbering.is_just_before(category, heir) }
+  proof if is_sound { covers_only_itself(old self, category) }
+  if heir != top {
+    _ = @link(category, heir)
+    proof if is_sound {
+      linking_keeps_stale_cover(detached, self, category, heir, parents)
+    }
   }
 
-  proof if is_sound { covers_only_itself(self, category) }
-  if heir != top { @cover(category, heir) }
+  @uncover(category, parents)
+
+  // Now no range ends between the category and its heir, so none names the mark, and it can go.
   spec inherited = self
+  @nodes[heir].children.swap_remove(category)
   @numbering.remove(category)
   @nodes[category] = Node {}
   @size -= 1
-  proof if is_sound { removing_is_exact(detached, inherited, self, category, heir) }
+  proof if is_sound { removing_is_exact(inherited, self, category, heir) }
 }
 
 pub fn Hierarchy.link(edit self, child: Mark, parent: Mark) -> LinkOutcome {

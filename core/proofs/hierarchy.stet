@@ -872,19 +872,39 @@ proof fn detaching_leaves_stale_cover(
   leaves_stale_cover(earlier, after, category, parents)
 }
 
-spec fn Hierarchy.is_isolated(self, category: Mark) -> Bool {
-  @has(category) and every other: Mark {
-    not @has_link(category, other) and not @has_link(other, category)
-  }
-}
-
 proof fn covers_only_itself(hierarchy: Hierarchy, category: Mark) {
-  require hierarchy.is_valid(), hierarchy.is_isolated(category)
-  claim every other: Mark { hierarchy.is_covered(category, other) == (other == category) }
+  require hierarchy.is_valid(), hierarchy.has(category)
+  require every child: Mark { not hierarchy.has_link(child, category) }
   claim every other: Mark { hierarchy.is_covered(other, category) == (other == category) } by {
     if hierarchy.is_covered(other, category) and other != category {
       holds_above(hierarchy, other, category, mark => mark != category)
     }
+  }
+}
+
+proof fn linking_keeps_stale_cover(
+  earlier: Hierarchy,
+  after: Hierarchy,
+  category: Mark,
+  parent: Mark,
+  former_parents: [Mark],
+) {
+  require earlier.has_stale_cover(category, former_parents), earlier.has(parent), parent != category
+  require every other: Mark { earlier.is_covered(other, category) == (other == category) }
+  require after.is_valid_but_for(category), identical(after.numbering, earlier.numbering)
+  require after.adds_links(earlier, category, [parent]), after.adds_cover(earlier, category, parent)
+  claim after.has_stale_cover(category, former_parents)
+
+  prove every mark: Mark {
+    every ancestor: Mark {
+      mark == category or after.is_covered(mark, ancestor) == earlier.is_covered(mark, ancestor)
+    }
+  }
+
+  prove after.has_link(category, parent)
+  prove every ancestor: Mark {
+    after.covers_a_parent(category, ancestor)
+      == (earlier.covers_a_parent(category, ancestor) or earlier.is_covered(parent, ancestor))
   }
 }
 
@@ -905,28 +925,34 @@ proof fn is_no_bound(hierarchy: Hierarchy, ranges: Ranges, mark: Mark, next: Mar
   }
 }
 
-proof fn removing_is_exact(
-  detached: Hierarchy,
-  inherited: Hierarchy,
-  after: Hierarchy,
-  category: Mark,
-  heir: Mark,
-) {
-  require detached.is_valid(),
-    detached.is_isolated(category),
-    detached.numbering.is_just_before(category, heir)
-  require inherited.is_well_formed(), identical(inherited.numbering, detached.numbering)
-  require inherited.has_links_of(detached), inherited.adds_cover(detached, category, heir)
-  require after.numbering.is_valid(), after.numbering.numbers == detached.numbering.numbers
-  require every mark: Mark {
-    after.numbering.has(mark) == (detached.numbering.has(mark) and mark != category)
+proof fn removing_is_exact(inherited: Hierarchy, after: Hierarchy, category: Mark, heir: Mark) {
+  require inherited.is_valid(), inherited.has(category)
+  require inherited.numbering.is_just_before(category, heir)
+  require every other: Mark {
+    inherited.has_link(category, other) == (other == heir and heir != top)
+      and not inherited.has_link(other, category)
   }
 
-  require category < inherited.nodes.size,
-    identical(after.nodes, inherited.nodes.with_item_at(category, Node {}))
-  claim after.is_valid() and after.has_links_of(detached)
+  require after.numbering.is_valid(), after.numbering.numbers == inherited.numbering.numbers
+  require every mark: Mark {
+    after.numbering.has(mark) == (inherited.numbering.has(mark) and mark != category)
+  }
 
-  covers_only_itself(detached, category)
+  require after.nodes.size == inherited.nodes.size, identical(after.nodes[category], Node {})
+  require every mark: Mark {
+    if mark < after.nodes.size and mark != category {
+      (node, was) = (after.nodes[mark], inherited.nodes[mark])
+      identical(node.ranges, was.ranges) and node.parents == was.parents and every child: Mark {
+        node.children.has(child)
+          == (was.children.has(child) and not (child == category and mark == heir))
+      }
+    }
+  }
+
+  claim after.is_valid() and after.drops_links(inherited, category, [heir])
+
+  covers_only_itself(inherited, category)
+  prove inherited.follows_links(category)
   prove every mark: Mark {
     if mark < after.nodes.size { after.can_hold(after.nodes[mark].ranges) }
   } by {
@@ -937,14 +963,15 @@ proof fn removing_is_exact(
     }
   }
 
-  prove after.has_links_of(detached)
+  prove after.drops_links(inherited, category, [heir])
   prove after.is_well_formed()
   prove every mark: Mark {
     every ancestor: Mark {
-      after.is_covered(mark, ancestor) == (detached.is_covered(mark, ancestor) and mark != category)
+      after.is_covered(mark, ancestor)
+        == (inherited.is_covered(mark, ancestor) and mark != category)
     }
   }
 
   prove after.is_ordered()
-  prove every mark: Mark { after.follows_links(mark) } by { prove detached.follows_links(mark) }
+  prove every mark: Mark { after.follows_links(mark) } by { prove inherited.follows_links(mark) }
 }
