@@ -225,10 +225,8 @@ proof fn steps_along_range(
   claim hierarchy.lists_up_to(category, found + [next], next)
 
   numbering = hierarchy.numbering
-  numbers_differ(numbering)
   prove numbering.has(bounds[2 * pair + 1])
   rank_splits(bounds, numbering.numbers, numbering.number(next))
-  prove hierarchy.is_covered(next, category)
 }
 
 proof fn lists_all(hierarchy: Hierarchy, category: Mark, found: [Mark]) {
@@ -748,7 +746,6 @@ proof fn uncovering_is_exact(
     }
   }
 
-  prove after.is_antisymmetric()
   prove every mark: Mark {
     every ancestor: Mark {
       if ancestor != mark {
@@ -760,7 +757,6 @@ proof fn uncovering_is_exact(
       stays_by_a_parent(earlier, category, former_parents, mark, ancestor)
     } else {
       prove after.covers_a_parent(mark, ancestor) == earlier.covers_a_parent(mark, ancestor)
-      prove mark == category or earlier.follows_links(mark)
     }
   }
 
