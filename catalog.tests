@@ -156,6 +156,17 @@ test "a total is exact beyond the range of an Int" {
   expect catalog.remove("a") == amount and catalog.total("food") == 2 * i128(amount)
 }
 
+// The proofs are only checked for Int and Text. A name that's none mustn't pass for a missing one.
+test "names and keys can be optionals and tuples" {
+  var catalog = Catalog<Int?, (Int, Text)>.new()
+  catalog.add_category(none)
+  catalog.add_category(1, [none])
+  catalog.put((0, ""), 5, [1, none])
+  rebuilt = catalog.rebuilt()
+  expect rebuilt.parents(1) == [none] and rebuilt.categories_under(none) == [1, none]
+  expect rebuilt.categories_of((0, "")) == [1, none] and rebuilt.total(none) == 5
+}
+
 test "a refusal says what was wrong" {
   var catalog = groceries()
   expect catalog.link("food", "tomatoes") fails :would_loop("food", "tomatoes")

@@ -10,6 +10,7 @@ fn main() {
   size = Env.args().first()?.to_int() else 200_000
   bushy(size)
   chain(size)
+  backward_chain(size)
   star(size)
 }
 
@@ -83,6 +84,19 @@ fn chain(size: Int) {
   check_ranges("chain, rejoined", large, 1.0)
   check(large.rebuilt(), 0)
   check(large, size / 3)
+}
+
+// Each child is listed before its parent, so `of` has to follow the whole chain to find its top.
+fn backward_chain(size: Int) {
+  names = List.filled_by(size, name => name)
+  var links = List.filled_by(size - 1, name => (name, name + 1)), large = Large.new()
+  timed("backward chain: make it", () => large = Large.of(names, links))
+  check_ranges("backward chain", large, 1.0)
+  if large.categories_under(size - 1) != names { panic("the chain isn't as it was given") }
+
+  links.push((size - 1, 0))
+  _ = Large.of(names, links) catch :would_loop(_, _) { return }
+  panic("a loop through the whole chain wasn't refused")
 }
 
 // One category with all the others as its children, and one entry that's in every child.
