@@ -415,7 +415,8 @@ pub fn Catalog.count(self, category: Name) -> Int fails Problem<Name> {
   @tally(category).count
 }
 
-// A category's number, which stays the same for as long as `renumberings` does.
+// A category's number, which stays the same for as long as `renumberings` does. A catalog from
+// `rebuilt` has numbers of its own, whatever its count is.
 pub fn Catalog.number(self, category: Name) -> Int fails Problem<Name> {
   claim succeeds == @has_category(category)
   claim if succeeds { result == @number_of(category) }
