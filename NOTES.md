@@ -1,16 +1,7 @@
 # Notes
 
 ## Open questions
-1. Does linking a large catalog after its categories were added have to be fast? The time grows faster
-   than the catalog, to a minute for 500,000 categories. For now the README sends callers to `of`. The
-   alternative is to keep each category's ranges in a tree and not a list, which would slow lookups.
-2. Does an unlink have to be fast in a catalog that's very deep or densely linked? It costs the
-   ancestors that lose something times the cross links beneath the child. That's 10 s in the middle of
-   a chain of 100,000 where one category in ten has a second parent. The alternative is to work out
-   each ancestor's ranges from those below it, which needs a new proof of `unlink`.
-3. Should `rebuilt` carry on the count of `renumberings`? For now it doesn't, so after
-   `stock = stock.rebuilt()` the numbers can differ while the count is the same. A caller that stores
-   numbers, and watches only that count, would miss the change.
+None.
 
 ## Rules that must always hold
 1. An entry is listed and counted once under a category, however many routes lead to it, and none
@@ -21,9 +12,16 @@
    would make the lists of ranges shorter.
 5. A total is exact, however large the amounts are.
 6. An edit that's refused changes nothing.
+7. Reorganizing (a rename, a merge, a dissolve or the removal of a branch) never removes an entry from
+   the map or changes its amount. Nor does it change a remaining category's number, or the count of
+   renumberings.
+8. After a merge, the survivor holds exactly the entries that were under either category, each once,
+   and no remaining category has lost an entry.
+9. Dissolving changes no remaining category's entries under it or its total, nor which remaining
+   categories are under which.
 
 ## Other rules
-- Entries, links and empty categories can be removed.
+- Entries and links can be removed. `remove_category` needs the category to be empty.
 - An entry can have several categories, just as a category can have several parents.
 - A link or a filing that's there already isn't an error, and isn't made twice. Nor is it an error to
   remove one that isn't there. Those calls return false.
@@ -37,3 +35,22 @@
 - A category that's removed and added again is a new one, and may get another number.
 - `categories_under` lists categories in the order of their numbers. `categories` and `children`
   promise no order, and nor does any list of entries.
+- A renamed category keeps its number, links and entries, and its old name is free. Another
+  category's name is refused as a duplicate. Its own name succeeds and changes nothing.
+- In a merge, the survivor gains the other category's children, direct entries and parents. Its own
+  parents come first, and a direct link between the two is dropped.
+- A merge is refused if the two are the same category, or if a third lies between them. Then the
+  refusal names one that does. An unknown category is reported before any other fault.
+- A dissolved category's children and direct entries pass to all of its parents, even those that they
+  already reach. If it has no parents, they just lose it.
+- Removing a branch removes the category, and each descendant whose parents all go. Other categories
+  and entries lose only their links to those.
+- Dissolving and removing a branch return the keys of the entries that they leave with no category,
+  but not of those that had none. Their lists have no repeats, and promise no order.
+- In a category's parents and an entry's categories, a merge's survivor, or a dissolved category's
+  parents in their order, take the place of the one that goes. Of a repeat, the earlier is kept. All
+  else keeps its order, since callers treat the first as the main one.
+- In a cross-linked catalog of 200,000 categories and 600,000 entries, reorganizing a category with
+  20,000 children and 100,000 direct entries takes about a second at most. Reorganizing a small one
+  doesn't go through the whole catalog.
+- Linking late, and unlinking in a very deep or dense catalog, may be slow.
