@@ -176,6 +176,16 @@ pub fn Catalog.remove_category(edit self, name: Name) fails Problem<Name> {
   @names[mark] = none
 }
 
+// Gives a category another name, and frees its old one. It keeps its number, links and entries.
+pub fn Catalog.rename_category(edit self, name: Name, new_name: Name) fails Problem<Name> {
+  mark = @mark_of(name)
+  if new_name == name { return }
+  if @marks.has(new_name) { fail :duplicate_category(new_name) }
+  @marks.swap_remove(name)
+  @marks[new_name] = mark
+  @names[mark] = new_name
+}
+
 // Gives a category another parent. Returns false if it had that parent already.
 pub fn Catalog.link(edit self, child: Name, parent: Name) -> ignorable Bool fails Problem<Name> {
   claim if fails { identical(self, old self) }

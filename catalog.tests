@@ -185,6 +185,66 @@ test message {
   :unknown_entry               => "there's no entry with that key"
 }
 
+// Reorganizing. These cases all start from the same catalog.
+
+fn market() -> Catalog<Text, Text> {
+  var catalog = Catalog<Text, Text>.new()
+  catalog.add_category("food")
+  catalog.add_category("sale")
+  catalog.add_category("fruit", ["food"])
+  catalog.add_category("salad", ["food"])
+  catalog.add_category("veg", ["food", "sale"])
+  catalog.add_category("tomatoes", ["salad", "fruit"])
+  catalog.add_category("greens", ["salad"])
+  catalog.add_category("cherry", ["tomatoes"])
+  catalog.put("roma", 30, ["tomatoes"])
+  catalog.put("avocado", 8, ["salad", "fruit"])
+  catalog.put("lettuce", 15, ["greens"])
+  catalog.put("crouton", 2, ["salad"])
+  catalog.put("leek", 4, ["veg"])
+  catalog.put("sungold", 100, ["cherry"])
+  catalog.put("voucher", 50, ["sale"])
+  catalog.put("spare", 7, [])
+  catalog
+}
+
+fn expect_market_entries_and_numbers(catalog: Catalog<Text, Text>) {
+  before = market()
+  expect catalog.size() == 8 and catalog.renumberings() == before.renumberings()
+  expect before.all_entries().all(entry => catalog.get(entry.key) == entry.amount)
+  for name in catalog.categories().filter(name => before.has_category(name)) {
+    expect catalog.number(name) == before.number(name)
+  }
+}
+
+test "the market's totals count each entry once" {
+  catalog = market()
+  names = ["food", "sale", "fruit", "salad", "veg", "tomatoes", "greens", "cherry"]
+  expect names.map(name => catalog.total(name)) == [159, 54, 138, 155, 4, 130, 15, 100]
+}
+
+test "a renamed category keeps its number, links and entries, and frees its old name" {
+  var catalog = market()
+  catalog.rename_category("salad", "salads")
+  expect catalog.number("salads") == market().number("salad") and catalog.total("salads") == 155
+  expect catalog.parents("tomatoes") == ["salads", "fruit"]
+  expect catalog.categories_of("avocado") == ["salads", "fruit"]
+  expect_market_entries_and_numbers(catalog)
+
+  catalog.add_category("salad")
+  expect catalog.total("salad") == 0
+}
+
+test "a category can be renamed to its own name, but not to another's" {
+  var catalog = market()
+  expect catalog.rename_category("fruit", "veg") fails :duplicate_category("veg")
+  expect catalog.rename_category("nuts", each("seeds", "nuts", "veg")) fails :unknown_category(
+    "nuts"
+  )
+  catalog.rename_category("fruit", "fruit")
+  expect catalog == market() and catalog.categories() == market().categories()
+}
+
 // The rest compares a catalog with the model, after each of a run of edits.
 
 type Edit =
@@ -192,6 +252,7 @@ type Edit =
   | link(Int, Int)
   | unlink(Int, Int)
   | remove_category(Int)
+  | rename_category(Int, Int)
   | put(Int, Int, List<Int>)
   | remove(Int)
   | set_amount(Int, Int)
@@ -205,7 +266,7 @@ fn random_edit(edit rng: random.Rng, pool: Int) -> Edit {
   (a, b) = (rng.below(pool), rng.below(pool))
   names = List.filled_by(rng.below(4), _ => rng.below(pool))
   amount = [Int.min_value(), -1, 0, 1, rng.below(1000), Int.max_value()][rng.below(6)]
-  match rng.below(20) {
+  match rng.below(21) {
     0 | 1 => :link(a, b)
     2 | 3 => :put(a, amount, names)
     4 => :remove(a)
@@ -214,6 +275,7 @@ fn random_edit(edit rng: random.Rng, pool: Int) -> Edit {
     7 | 8 => :unfile(a, b)
     9..=12 => :unlink(a, b)
     13..=15 => :remove_category(a)
+    16 => :rename_category(a, b)
     else => :add_category(a, names)
   }
 }
@@ -223,6 +285,7 @@ fn apply(edit catalog: Catalog<Int, Int>, change: Edit) -> Outcome {
     :add_category(name, parents) => catalog.add_category(name, parents)
     :link(child, parent) => return :answered(catalog.link(child, parent))
     :remove_category(name) => catalog.remove_category(name)
+    :rename_category(name, new_name) => catalog.rename_category(name, new_name)
     :unlink(child, parent) => return :answered(catalog.unlink(child, parent))
     :put(key, amount, categories) => catalog.put(key, amount, categories)
     :remove(key) => return :had(catalog.remove(key))
@@ -239,6 +302,7 @@ fn apply_to_model(edit model: Model, change: Edit) -> Outcome {
     :add_category(name, parents) => model.add_category(name, parents)
     :link(child, parent) => return :answered(model.link(child, parent))
     :remove_category(name) => model.remove_category(name)
+    :rename_category(name, new_name) => model.rename_category(name, new_name)
     :unlink(child, parent) => return :answered(model.unlink(child, parent))
     :put(key, amount, categories) => model.put(key, amount, categories)
     :remove(key) => return :had(model.remove(key))
@@ -300,6 +364,12 @@ fn expect_no_needless_renumbering(
   if after.renumberings() == before.renumberings() {
     kept = before.categories().filter(name => after.has_category(name))
     expect kept.all(name => after.number(name) == before.number(name))
+    if change is :rename_category(name, new_name)
+        and not kept.has(name)
+        and before.has_category(name) {
+      expect after.number(new_name) == before.number(name)
+    }
+
     return
   }
 

@@ -26,6 +26,26 @@ pub fn Model.remove_category(edit self, name: Int) {
   @links.retain(link => link.0 != name)
 }
 
+pub fn Model.rename_category(edit self, name: Int, new_name: Int) {
+  @check_known([name])
+  if new_name != name and @categories.has(new_name) {
+    fail Problem<Int>.duplicate_category(new_name)
+  }
+
+  for edit category in @categories {
+    if category == name { category = new_name }
+  }
+
+  for edit link in @links {
+    if link.0 == name { link.0 = new_name }
+    if link.1 == name { link.1 = new_name }
+  }
+
+  for edit filing in @filings {
+    if filing.1 == name { filing.1 = new_name }
+  }
+}
+
 pub fn Model.link(edit self, child: Int, parent: Int) -> Bool {
   @check_known([child, parent])
   if @under(child).has(parent) { fail Problem<Int>.would_loop(child, parent) }
