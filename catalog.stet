@@ -186,6 +186,17 @@ pub fn Catalog.rename_category(edit self, name: Name, new_name: Name) fails Prob
   @names[mark] = new_name
 }
 
+// Removes a category, and passes its children and direct entries to all of its parents, which take
+// its place in their order. Returns the keys of the entries that this leaves with no category.
+pub fn Catalog.dissolve_category(edit self, name: Name) -> ignorable List<K> fails Problem<Name> {
+  mark = @mark_of(name)
+  unfiled = @entries.pass_on(Set.of([mark]), @hierarchy.parents(mark), @hierarchy.numbering)
+  @hierarchy.dissolve(mark)
+  @marks.swap_remove(name)
+  @names[mark] = none
+  unfiled
+}
+
 // Gives a category another parent. Returns false if it had that parent already.
 pub fn Catalog.link(edit self, child: Name, parent: Name) -> ignorable Bool fails Problem<Name> {
   claim if fails { identical(self, old self) }

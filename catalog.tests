@@ -1,4 +1,5 @@
 import random
+import ./core/numbering { Bits }
 import ./model { Model }
 
 fn groceries() -> Catalog<Text, Text> {
@@ -245,6 +246,44 @@ test "a category can be renamed to its own name, but not to another's" {
   expect catalog == market() and catalog.categories() == market().categories()
 }
 
+fn expect_market_totals(catalog: Catalog<Text, Text>) {
+  before = market()
+  expect catalog.categories().all(name => catalog.total(name) == before.total(name))
+}
+
+test "a dissolved category's children and entries pass to all of its parents" {
+  var catalog = market()
+  expect catalog.dissolve_category("tomatoes").is_empty() and not catalog.has_category("tomatoes")
+  expect catalog.parents("cherry") == ["salad", "fruit"]
+  expect catalog.categories_of("roma") == ["salad", "fruit"]
+  expect_market_totals(catalog)
+  expect_market_entries_and_numbers(catalog)
+}
+
+test "a dissolved category's parent takes its place, even where it's reached already" {
+  var catalog = market()
+  catalog.dissolve_category("salad")
+  expect catalog.parents("tomatoes") == ["food", "fruit"]
+  expect catalog.categories_of("avocado") == ["food", "fruit"]
+  expect catalog.parents("greens") == ["food"] and catalog.categories_of("crouton") == ["food"]
+  expect_market_totals(catalog)
+  expect_market_entries_and_numbers(catalog)
+}
+
+test "dissolving a category that has no parents reports the entries that it leaves with none" {
+  var catalog = market()
+  expect catalog.dissolve_category("sale") == ["voucher"]
+  expect catalog.parents("veg") == ["food"] and catalog.total("food") == 159
+  expect catalog.categories_of("voucher") == [] and catalog.get("voucher") == 50
+  expect_market_entries_and_numbers(catalog)
+}
+
+test "an unknown category can't be dissolved" {
+  var catalog = market()
+  expect catalog.dissolve_category("nuts") fails :unknown_category("nuts")
+  expect catalog == market()
+}
+
 // The rest compares a catalog with the model, after each of a run of edits.
 
 type Edit =
@@ -253,20 +292,21 @@ type Edit =
   | unlink(Int, Int)
   | remove_category(Int)
   | rename_category(Int, Int)
+  | dissolve_category(Int)
   | put(Int, Int, List<Int>)
   | remove(Int)
   | set_amount(Int, Int)
   | file(Int, Int)
   | unfile(Int, Int)
 
-type Outcome = done | answered(Bool) | had(Int?) | refused(Problem<Int>)
+type Outcome = done | answered(Bool) | had(Int?) | unfiled(List<Int>) | refused(Problem<Int>)
 
 // Names come from a small pool, so that edits often collide, and some name what isn't there.
 fn random_edit(edit rng: random.Rng, pool: Int) -> Edit {
   (a, b) = (rng.below(pool), rng.below(pool))
   names = List.filled_by(rng.below(4), _ => rng.below(pool))
   amount = [Int.min_value(), -1, 0, 1, rng.below(1000), Int.max_value()][rng.below(6)]
-  match rng.below(21) {
+  match rng.below(23) {
     0 | 1 => :link(a, b)
     2 | 3 => :put(a, amount, names)
     4 => :remove(a)
@@ -276,6 +316,7 @@ fn random_edit(edit rng: random.Rng, pool: Int) -> Edit {
     9..=12 => :unlink(a, b)
     13..=15 => :remove_category(a)
     16 => :rename_category(a, b)
+    17 => :dissolve_category(a)
     else => :add_category(a, names)
   }
 }
@@ -286,6 +327,7 @@ fn apply(edit catalog: Catalog<Int, Int>, change: Edit) -> Outcome {
     :link(child, parent) => return :answered(catalog.link(child, parent))
     :remove_category(name) => catalog.remove_category(name)
     :rename_category(name, new_name) => catalog.rename_category(name, new_name)
+    :dissolve_category(name) => return :unfiled(catalog.dissolve_category(name).sorted())
     :unlink(child, parent) => return :answered(catalog.unlink(child, parent))
     :put(key, amount, categories) => catalog.put(key, amount, categories)
     :remove(key) => return :had(catalog.remove(key))
@@ -303,6 +345,7 @@ fn apply_to_model(edit model: Model, change: Edit) -> Outcome {
     :link(child, parent) => return :answered(model.link(child, parent))
     :remove_category(name) => model.remove_category(name)
     :rename_category(name, new_name) => model.rename_category(name, new_name)
+    :dissolve_category(name) => return :unfiled(model.dissolve_category(name))
     :unlink(child, parent) => return :answered(model.unlink(child, parent))
     :put(key, amount, categories) => model.put(key, amount, categories)
     :remove(key) => return :had(model.remove(key))
@@ -473,5 +516,53 @@ test "ranges stay exact as a tangle of links is taken apart" (seed: u64) {
   for (child, parent) in links {
     expect catalog.unlink(child, parent) and model.unlink(child, parent)
     expect_same_categories(catalog, model)
+  }
+}
+
+// Each category and entry has up to three parents, and some have none. With 5 bits, the gaps are
+// tight too.
+fn tangle(edit rng: random.Rng, bits: Bits) -> (Catalog<Int, Int>, Model) {
+  var catalog = Catalog<Int, Int> { hierarchy: Hierarchy.new(bits) }, model = Model {}
+  for name in 0..tangle_size {
+    parents = List.filled_by(min(name, rng.below(4)), _ => rng.below(name))
+    categories = List.filled_by(rng.below(4), _ => rng.below(name + 1))
+    for change in [Edit.add_category(name, parents), :put(name, 1 << name, categories)] {
+      expect apply(edit catalog, change) == apply_to_model(edit model, change)
+    }
+  }
+
+  (catalog, model)
+}
+
+const tangle_size = 16
+
+// The runs of random edits seldom reorganize a category that has much above it or beneath it.
+test "a tangle agrees with the model as it's reorganized away" (seed: u64) {
+  var rng = random.new(seed)
+  var (catalog, model) = tangle(edit rng, each(5, 62))
+  while rng.choice(model.categories) is some(name) {
+    change = Edit.dissolve_category(name)
+    before = copy catalog
+    expect apply(edit catalog, change) == apply_to_model(edit model, change)
+    expect_same_categories(catalog, model)
+    expect_same_entries(catalog, model, tangle_size)
+    expect_no_needless_renumbering(before, catalog, change)
+  }
+}
+
+// This asks the catalog itself, in case the model shares a mistake.
+test "dissolving changes nothing that's under a remaining category" (seed: u64) {
+  var rng = random.new(seed)
+  (before, _) = tangle(edit rng, 62)
+  for name in before.categories() {
+    var after = copy before
+    after.dissolve_category(name)
+    expect pairs(after.all_entries()) == pairs(before.all_entries())
+    for other in after.categories() {
+      expect pairs(after.entries_under(other)) == pairs(before.entries_under(other))
+      expect after.total(other) == before.total(other)
+      expect after.categories_under(other)
+        == before.categories_under(other).filter(each => each != name)
+    }
   }
 }

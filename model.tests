@@ -46,6 +46,14 @@ pub fn Model.rename_category(edit self, name: Int, new_name: Int) {
   }
 }
 
+// Returns the keys of the entries that are left with no category, sorted.
+pub fn Model.dissolve_category(edit self, name: Int) -> List<Int> {
+  @check_known([name])
+  filed = @filed_keys()
+  @replace(name, @parents(name))
+  filed.filter(key => @categories_of(key).is_empty())
+}
+
 pub fn Model.link(edit self, child: Int, parent: Int) -> Bool {
   @check_known([child, parent])
   if @under(child).has(parent) { fail Problem<Int>.would_loop(child, parent) }
@@ -119,6 +127,30 @@ pub fn Model.under(self, name: Int) -> List<Int> {
   }
 
   found.sorted()
+}
+
+fn Model.filed_keys(self) -> List<Int> {
+  @amounts.keys().filter(key => not @categories_of(key).is_empty()).sorted()
+}
+
+// Removes a category, and puts others in its place in each link to it and each filing under it.
+fn Model.replace(edit self, name: Int, others: [Int]) {
+  @categories.retain(each => each != name)
+  @links = with_others(@links.filter(link => link.0 != name), name, others)
+  @filings = with_others(@filings, name, others)
+}
+
+fn with_others(pairs: [(Int, Int)], name: Int, others: [Int]) -> List<(Int, Int)> {
+  var changed = List<(Int, Int)>()
+  for (lower, upper) in pairs {
+    if upper != name {
+      changed.push_unique((lower, upper))
+    } else {
+      for other in others { changed.push_unique((lower, other)) }
+    }
+  }
+
+  changed
 }
 
 fn Model.check_entry(self, key: Int) {

@@ -3,6 +3,7 @@
 // An entry's first category is its home, and any others are extras. Each entry has just one home,
 // so the homes in some ranges add up with nothing counted twice, and without a look at any entry.
 // Only the extras in those ranges are visited, to find the entries whose homes are elsewhere.
+import ./marks { replaced }
 import ./numbering { Mark, Numbering }
 import ./ranges { Ranges }
 import ./shelves { Id, Shelves, has_place }
@@ -193,6 +194,19 @@ pub fn Entries.unfile(edit self, key: K, category: Mark, numbering: Numbering) -
   true
 }
 
+// Files the entries of some categories that are going under their heirs instead. Returns the keys
+// of those that this leaves with no category.
+pub fn Entries.pass_on(edit self, gone: Set<Mark>, heirs: [Mark], numbering: Numbering) -> List<K> {
+  var unfiled = List<K>()
+  for id in @ids_filed_in(gone) {
+    categories = replaced(@filings.value_at(id).categories, gone, heirs)
+    @refile(id, categories, numbering)
+    if categories.is_empty() { unfiled.push(@filings.key_at(id)) }
+  }
+
+  unfiled
+}
+
 pub fn Entries.tally_in(self, ranges: Ranges, numbering: Numbering) -> Tally {
   spec is_sound = @is_valid(numbering) and ranges.is_valid(numbering.numbers)
   claim if is_sound {
@@ -265,6 +279,17 @@ fn Entries.visitors_in(self, ranges: Ranges, numbering: Numbering) -> Set<Id> {
   visitors
 }
 
+// The entries that are directly in any of these categories.
+fn Entries.ids_filed_in(self, categories: Set<Mark>) -> Set<Id> {
+  var ids = Set<Id>()
+  for category in categories {
+    ids.extend(@homes.ids_at(category))
+    ids.extend(@extras.ids_at(category))
+  }
+
+  ids
+}
+
 fn Entries.id_of(self, key: K) -> Id? { Id(try @filings.position(key)) }
 
 fn Entries.entry(self, id: Id) -> Entry<K> {
@@ -288,6 +313,11 @@ fn Entries.file_by_id(edit self, id: Id, category: Mark, numbering: Numbering) -
 
   filing.categories.push(category)
   true
+}
+
+fn Entries.refile(edit self, id: Id, categories: [Mark], numbering: Numbering) {
+  @unfile_everywhere(id, numbering)
+  for category in categories { _ = @file_by_id(id, category, numbering) }
 }
 
 fn Entries.unfile_everywhere(edit self, id: Id, numbering: Numbering) {

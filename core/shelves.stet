@@ -28,6 +28,11 @@ pub fn Shelves.uses(self, category: Mark) -> Bool {
   @ids.get(category) is some(shelf) and not shelf.is_empty()
 }
 
+pub fn Shelves.ids_at(self, category: Mark) -> List<Id> {
+  shelf = @ids.get(category) else return []
+  shelf.keys()
+}
+
 pub fn Shelves.add(edit self, category: Mark, id: Id, amount: Int, numbering: Numbering) {
   spec is_sound =
     (old self).is_valid(numbering) and numbering.is_valid() and numbering.has(category)
