@@ -25,6 +25,9 @@ pub type Problem<Name> =
   // A category that was to be removed, but has children or entries.
   | not_empty(Name)
   | unknown_entry
+  // A category that's beneath one of two that were to be merged, and above the other.
+  | lies_between(Name)
+  | merged_into_itself(Name)
 
 Problem<Name: Shown> is Shown {
   fn text(self) -> Text {
@@ -34,6 +37,8 @@ Problem<Name: Shown> is Shown {
       :would_loop(child, parent) => "putting {child} under {parent} would form a loop"
       :not_empty(name) => "the category {name} still has children or entries"
       :unknown_entry => "there's no entry with that key"
+      :lies_between(name) => "merging would form a loop through {name}, which is between the two"
+      :merged_into_itself(name) => "the category {name} can't be merged into itself"
     }
   }
 }
@@ -184,6 +189,19 @@ pub fn Catalog.rename_category(edit self, name: Name, new_name: Name) fails Prob
   @marks.swap_remove(name)
   @marks[new_name] = mark
   @names[mark] = new_name
+}
+
+// Removes a category, and gives its children, direct entries and parents to the survivor. That
+// takes its place in their lists, and gains its parents after its own. A link between the two is
+// dropped.
+pub fn Catalog.merge_category(edit self, name: Name, survivor: Name) fails Problem<Name> {
+  (mark, heir) = (@mark_of(name), @mark_of(survivor))
+  if mark == heir { fail :merged_into_itself(name) }
+  if @hierarchy.between(mark, heir) is some(third) { fail :lies_between(@name_of(third)) }
+  _ = @entries.pass_on(Set.of([mark]), [heir], @hierarchy.numbering)
+  @hierarchy.merge(mark, heir)
+  @marks.swap_remove(name)
+  @names[mark] = none
 }
 
 // Removes a category, and passes its children and direct entries to all of its parents, which take

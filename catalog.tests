@@ -184,6 +184,8 @@ test message {
   :would_loop("food", "fruit") => "putting food under fruit would form a loop"
   :not_empty("fruit")          => "the category fruit still has children or entries"
   :unknown_entry               => "there's no entry with that key"
+  :lies_between("fruit")       => "merging would form a loop through fruit, which is between the two"
+  :merged_into_itself("fruit") => "the category fruit can't be merged into itself"
 }
 
 // Reorganizing. These cases all start from the same catalog.
@@ -246,6 +248,59 @@ test "a category can be renamed to its own name, but not to another's" {
   expect catalog == market() and catalog.categories() == market().categories()
 }
 
+test "a merge's survivor gains the other's entries, and its parents after its own" {
+  var catalog = market()
+  catalog.merge_category("veg", "salad")
+  expect catalog.total("veg") fails :unknown_category("veg")
+  expect catalog.parents("salad") == ["food", "sale"] and catalog.categories_of("leek") == ["salad"]
+  expect ["salad", "sale", "food"].map(name => catalog.total(name)) == [159, 209, 159]
+  expect_market_entries_and_numbers(catalog)
+}
+
+test "what was under both merged categories is under the survivor once" {
+  var catalog = market()
+  catalog.merge_category("salad", "fruit")
+  expect catalog.parents("tomatoes") == ["fruit"] and catalog.parents("greens") == ["fruit"]
+  expect catalog.categories_of("avocado") == ["fruit"]
+  expect catalog.total("fruit") == 155 and catalog.count("fruit") == 5
+  expect_market_entries_and_numbers(catalog)
+}
+
+test "a category can be merged into its parent" {
+  var catalog = market()
+  catalog.merge_category("tomatoes", "salad")
+  expect catalog.parents("salad") == ["food", "fruit"]
+  expect catalog.parents("cherry") == ["salad"] and catalog.categories_of("roma") == ["salad"]
+  expect catalog.total("salad") == 155 and catalog.total("fruit") == 155
+  expect_market_entries_and_numbers(catalog)
+}
+
+test "a category can be merged into its child" {
+  var catalog = market()
+  catalog.merge_category("salad", "greens")
+  expect catalog.parents("greens") == ["food"] and catalog.total("greens") == 155
+  expect catalog.parents("tomatoes") == ["greens", "fruit"]
+  expect catalog.categories_of("avocado") == ["greens", "fruit"]
+  expect_market_entries_and_numbers(catalog)
+}
+
+test "a merge is refused if a third category is between the two, even if they're linked" {
+  var catalog = market()
+  if each(false, true) { catalog.link("cherry", "salad") }
+  before = copy catalog
+  expect catalog.merge_category("cherry", "salad") fails :lies_between("tomatoes")
+  expect catalog.merge_category("salad", "cherry") fails :lies_between("tomatoes")
+  expect catalog == before
+}
+
+test "a merge needs two categories" {
+  var catalog = market()
+  expect catalog.merge_category("veg", "veg") fails :merged_into_itself("veg")
+  expect catalog.merge_category("nuts", each("veg", "nuts")) fails :unknown_category("nuts")
+  expect catalog.merge_category("veg", "nuts") fails :unknown_category("nuts")
+  expect catalog == market()
+}
+
 fn expect_market_totals(catalog: Catalog<Text, Text>) {
   before = market()
   expect catalog.categories().all(name => catalog.total(name) == before.total(name))
@@ -292,6 +347,7 @@ type Edit =
   | unlink(Int, Int)
   | remove_category(Int)
   | rename_category(Int, Int)
+  | merge_category(Int, Int)
   | dissolve_category(Int)
   | put(Int, Int, List<Int>)
   | remove(Int)
@@ -306,7 +362,7 @@ fn random_edit(edit rng: random.Rng, pool: Int) -> Edit {
   (a, b) = (rng.below(pool), rng.below(pool))
   names = List.filled_by(rng.below(4), _ => rng.below(pool))
   amount = [Int.min_value(), -1, 0, 1, rng.below(1000), Int.max_value()][rng.below(6)]
-  match rng.below(23) {
+  match rng.below(25) {
     0 | 1 => :link(a, b)
     2 | 3 => :put(a, amount, names)
     4 => :remove(a)
@@ -317,6 +373,7 @@ fn random_edit(edit rng: random.Rng, pool: Int) -> Edit {
     13..=15 => :remove_category(a)
     16 => :rename_category(a, b)
     17 => :dissolve_category(a)
+    18 => :merge_category(a, b)
     else => :add_category(a, names)
   }
 }
@@ -327,6 +384,7 @@ fn apply(edit catalog: Catalog<Int, Int>, change: Edit) -> Outcome {
     :link(child, parent) => return :answered(catalog.link(child, parent))
     :remove_category(name) => catalog.remove_category(name)
     :rename_category(name, new_name) => catalog.rename_category(name, new_name)
+    :merge_category(name, survivor) => catalog.merge_category(name, survivor)
     :dissolve_category(name) => return :unfiled(catalog.dissolve_category(name).sorted())
     :unlink(child, parent) => return :answered(catalog.unlink(child, parent))
     :put(key, amount, categories) => catalog.put(key, amount, categories)
@@ -345,6 +403,7 @@ fn apply_to_model(edit model: Model, change: Edit) -> Outcome {
     :link(child, parent) => return :answered(model.link(child, parent))
     :remove_category(name) => model.remove_category(name)
     :rename_category(name, new_name) => model.rename_category(name, new_name)
+    :merge_category(name, survivor) => model.merge_category(name, survivor)
     :dissolve_category(name) => return :unfiled(model.dissolve_category(name))
     :unlink(child, parent) => return :answered(model.unlink(child, parent))
     :put(key, amount, categories) => model.put(key, amount, categories)
@@ -355,6 +414,22 @@ fn apply_to_model(edit model: Model, change: Edit) -> Outcome {
   }
 
   :done
+}
+
+fn expect_same_outcome(edit catalog: Catalog<Int, Int>, edit model: Model, change: Edit) {
+  before = copy catalog
+  outcome = apply(edit catalog, change) catch problem { :refused(problem) }
+  expected = apply_to_model(edit model, change) catch problem { :refused(problem) }
+
+  // A merge's refusal may name any category that's between the two.
+  if change is :merge_category(a, b) and outcome is :refused(:lies_between(third)) {
+    expect expected is :refused(:lies_between(_)) and model.between(a, b).has(third)
+  } else {
+    expect outcome == expected
+  }
+
+  if outcome is :refused(_) { expect catalog == before }
+  expect_no_needless_renumbering(before, catalog, change)
 }
 
 fn expect_same_categories(catalog: Catalog<Int, Int>, model: Model) {
@@ -427,14 +502,9 @@ test "a catalog agrees with the model after every edit" (seed: u64) {
   var catalog = Catalog<Int, Int> { hierarchy: Hierarchy.new(each(5, 62)) }
   pool = 3 + rng.below(10)
   for _ in 0..120 {
-    change = random_edit(edit rng, pool)
-    before = copy catalog
-    outcome = apply(edit catalog, change) catch problem { :refused(problem) }
-    expect outcome == (apply_to_model(edit model, change) catch problem { :refused(problem) })
-    if outcome is :refused(_) { expect catalog.hierarchy == before.hierarchy }
+    expect_same_outcome(edit catalog, edit model, random_edit(edit rng, pool))
     expect_same_categories(catalog, model)
     expect_same_entries(catalog, model, pool)
-    expect_no_needless_renumbering(before, catalog, change)
   }
 
   expect_same_categories(catalog.rebuilt(), model)
@@ -541,16 +611,39 @@ test "a tangle agrees with the model as it's reorganized away" (seed: u64) {
   var rng = random.new(seed)
   var (catalog, model) = tangle(edit rng, each(5, 62))
   while rng.choice(model.categories) is some(name) {
-    change = Edit.dissolve_category(name)
-    before = copy catalog
-    expect apply(edit catalog, change) == apply_to_model(edit model, change)
+    other = model.categories[rng.below(model.categories.size)]
+    change: Edit = match rng.below(3) {
+      0 => :dissolve_category(name)
+      else => :merge_category(name, other)
+    }
+
+    expect_same_outcome(edit catalog, edit model, change)
     expect_same_categories(catalog, model)
     expect_same_entries(catalog, model, tangle_size)
-    expect_no_needless_renumbering(before, catalog, change)
   }
 }
 
-// This asks the catalog itself, in case the model shares a mistake.
+// These two ask the catalog itself, in case the model shares a mistake.
+test "a merge's survivor holds just what either category did, and no other loses an entry" (
+  seed: u64,
+) {
+  var rng = random.new(seed)
+  (before, _) = tangle(edit rng, 62)
+  name = rng.below(tangle_size)
+  for survivor in before.categories().filter(each => each != name) {
+    var after = copy before
+    after.merge_category(name, survivor) catch :lies_between(_) { continue }
+    expect pairs(after.all_entries()) == pairs(before.all_entries())
+
+    var either = pairs(before.entries_under(name) + before.entries_under(survivor))
+    either.dedup()
+    expect pairs(after.entries_under(survivor)) == either
+    for other in after.categories() {
+      expect before.entries_under(other).all(entry => after.is_entry_under(entry.key, other))
+    }
+  }
+}
+
 test "dissolving changes nothing that's under a remaining category" (seed: u64) {
   var rng = random.new(seed)
   (before, _) = tangle(edit rng, 62)

@@ -46,6 +46,23 @@ pub fn Model.rename_category(edit self, name: Int, new_name: Int) {
   }
 }
 
+pub fn Model.merge_category(edit self, name: Int, survivor: Int) {
+  @check_known([name, survivor])
+  if name == survivor { fail Problem<Int>.merged_into_itself(name) }
+  if @between(name, survivor).first() is some(third) { fail Problem<Int>.lies_between(third) }
+
+  @links.retain(link => link != (name, survivor) and link != (survivor, name))
+  for parent in @parents(name) { @links.push_unique((survivor, parent)) }
+  @replace(name, [survivor])
+}
+
+// The other categories that are beneath one of these two and above the other.
+pub fn Model.between(self, a: Int, b: Int) -> List<Int> {
+  beneath_a = @under(a).filter(third => @under(third).has(b))
+  beneath_b = @under(b).filter(third => @under(third).has(a))
+  (beneath_a + beneath_b).filter(third => third != a and third != b)
+}
+
 // Returns the keys of the entries that are left with no category, sorted.
 pub fn Model.dissolve_category(edit self, name: Int) -> List<Int> {
   @check_known([name])

@@ -8,6 +8,25 @@ pub fn Hierarchy.dissolve(edit self, category: Mark) {
   @remove(category)
 }
 
+// Returns a third category that's beneath one of these two and above the other, if there is one.
+pub fn Hierarchy.between(self, a: Mark, b: Mark) -> Mark? {
+  (lower, upper) = if @is_under(a, b) { (a, b) } else { (b, a) }
+  try @parents(lower).first_where(parent => parent != upper and @is_under(parent, upper))
+}
+
+// Removes a category, and gives its parents and children to another. None may be between the two.
+pub fn Hierarchy.merge(edit self, category: Mark, survivor: Mark) {
+  // These go first, so that the unlink takes nothing from any ancestor above the category.
+  for parent in copy @parents(category) {
+    if parent != survivor { _ = @link(survivor, parent) }
+  }
+
+  _ = @unlink(survivor, category)
+  _ = @link(category, survivor)
+  @pass_children(category, [survivor])
+  @remove(category)
+}
+
 // Puts some of a category's parents in its place, as parents of its children. Every other parent
 // has to be above one of those heirs, so that only the category's own ranges change.
 fn Hierarchy.pass_children(edit self, category: Mark, heirs: [Mark]) {
