@@ -16,6 +16,14 @@ pub type Entry<K> = entries.Entry<K>
 // The numbers from `first` to `last`, including both.
 pub type Range = ranges.Range
 
+// What `remove_branch` did. Neither list has repeats, or any particular order.
+pub data Removal<Name, K> {
+  // The categories that it removed.
+  categories: List<Name>,
+  // The keys of the entries that it left with no category.
+  unfiled: List<K>,
+}
+
 // Why a call was refused. A call that's refused changes nothing.
 pub type Problem<Name> =
   | unknown_category(Name)
@@ -213,6 +221,19 @@ pub fn Catalog.dissolve_category(edit self, name: Name) -> ignorable List<K> fai
   @marks.swap_remove(name)
   @names[mark] = none
   unfiled
+}
+
+// Removes a category, and each descendant whose parents all go. The other categories, and all the
+// entries, stay and lose only their links to those.
+pub fn Catalog.remove_branch(edit self, name: Name) -> ignorable Removal<Name, K>
+    fails Problem<Name> {
+  branch = @hierarchy.branch(@mark_of(name))
+  categories = branch.gone.map(mark => @name_of(mark))
+  unfiled = @entries.pass_on(Set.of(branch.gone), [], @hierarchy.numbering)
+  @hierarchy.remove_branch(branch)
+  for category in categories { @marks.swap_remove(category) }
+  for mark in branch.gone { @names[mark] = none }
+  Removal { categories, unfiled }
 }
 
 // Gives a category another parent. Returns false if it had that parent already.

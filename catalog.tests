@@ -333,9 +333,32 @@ test "dissolving a category that has no parents reports the entries that it leav
   expect_market_entries_and_numbers(catalog)
 }
 
-test "an unknown category can't be dissolved" {
+test "removing a branch spares a descendant that has another parent" {
+  var catalog = market()
+  removal = catalog.remove_branch("salad")
+  expect removal.categories.sorted() == ["greens", "salad"]
+  expect removal.unfiled.sorted() == ["crouton", "lettuce"]
+  expect catalog.parents("tomatoes") == ["fruit"] and catalog.categories_of("avocado") == ["fruit"]
+  expect catalog.parents("cherry") == ["tomatoes"]
+  expect catalog.total("food") == 142 and catalog.total("fruit") == 138
+  expect_market_entries_and_numbers(catalog)
+}
+
+test "removing a branch takes a descendant whose parents all go" {
+  var catalog = market()
+  catalog.link("cherry", "sale")
+  removal = catalog.remove_branch("food")
+  expect removal.categories.sorted() == ["food", "fruit", "greens", "salad", "tomatoes"]
+  expect removal.unfiled.sorted() == ["avocado", "crouton", "lettuce", "roma"]
+  expect catalog.parents("veg") == ["sale"] and catalog.parents("cherry") == ["sale"]
+  expect catalog.total("sale") == 154 and catalog.count("sale") == 3
+  expect_market_entries_and_numbers(catalog)
+}
+
+test "an unknown category can't be dissolved, or removed as a branch" {
   var catalog = market()
   expect catalog.dissolve_category("nuts") fails :unknown_category("nuts")
+  expect catalog.remove_branch("nuts") fails :unknown_category("nuts")
   expect catalog == market()
 }
 
@@ -349,20 +372,27 @@ type Edit =
   | rename_category(Int, Int)
   | merge_category(Int, Int)
   | dissolve_category(Int)
+  | remove_branch(Int)
   | put(Int, Int, List<Int>)
   | remove(Int)
   | set_amount(Int, Int)
   | file(Int, Int)
   | unfile(Int, Int)
 
-type Outcome = done | answered(Bool) | had(Int?) | unfiled(List<Int>) | refused(Problem<Int>)
+type Outcome =
+  | done
+  | answered(Bool)
+  | had(Int?)
+  | unfiled(List<Int>)
+  | removed(List<Int>, List<Int>)
+  | refused(Problem<Int>)
 
 // Names come from a small pool, so that edits often collide, and some name what isn't there.
 fn random_edit(edit rng: random.Rng, pool: Int) -> Edit {
   (a, b) = (rng.below(pool), rng.below(pool))
   names = List.filled_by(rng.below(4), _ => rng.below(pool))
   amount = [Int.min_value(), -1, 0, 1, rng.below(1000), Int.max_value()][rng.below(6)]
-  match rng.below(25) {
+  match rng.below(27) {
     0 | 1 => :link(a, b)
     2 | 3 => :put(a, amount, names)
     4 => :remove(a)
@@ -374,6 +404,7 @@ fn random_edit(edit rng: random.Rng, pool: Int) -> Edit {
     16 => :rename_category(a, b)
     17 => :dissolve_category(a)
     18 => :merge_category(a, b)
+    19 => :remove_branch(a)
     else => :add_category(a, names)
   }
 }
@@ -386,6 +417,10 @@ fn apply(edit catalog: Catalog<Int, Int>, change: Edit) -> Outcome {
     :rename_category(name, new_name) => catalog.rename_category(name, new_name)
     :merge_category(name, survivor) => catalog.merge_category(name, survivor)
     :dissolve_category(name) => return :unfiled(catalog.dissolve_category(name).sorted())
+    :remove_branch(name) => {
+      removal = catalog.remove_branch(name)
+      return :removed(removal.categories.sorted(), removal.unfiled.sorted())
+    }
     :unlink(child, parent) => return :answered(catalog.unlink(child, parent))
     :put(key, amount, categories) => catalog.put(key, amount, categories)
     :remove(key) => return :had(catalog.remove(key))
@@ -405,6 +440,10 @@ fn apply_to_model(edit model: Model, change: Edit) -> Outcome {
     :rename_category(name, new_name) => model.rename_category(name, new_name)
     :merge_category(name, survivor) => model.merge_category(name, survivor)
     :dissolve_category(name) => return :unfiled(model.dissolve_category(name))
+    :remove_branch(name) => {
+      (categories, keys) = model.remove_branch(name)
+      return :removed(categories, keys)
+    }
     :unlink(child, parent) => return :answered(model.unlink(child, parent))
     :put(key, amount, categories) => model.put(key, amount, categories)
     :remove(key) => return :had(model.remove(key))
@@ -612,12 +651,39 @@ test "a tangle agrees with the model as it's reorganized away" (seed: u64) {
   var (catalog, model) = tangle(edit rng, each(5, 62))
   while rng.choice(model.categories) is some(name) {
     other = model.categories[rng.below(model.categories.size)]
-    change: Edit = match rng.below(3) {
+    change: Edit = match rng.below(4) {
       0 => :dissolve_category(name)
+      1 => :remove_branch(name)
       else => :merge_category(name, other)
     }
 
     expect_same_outcome(edit catalog, edit model, change)
+    expect_same_categories(catalog, model)
+    expect_same_entries(catalog, model, tangle_size)
+  }
+}
+
+// Links that came late scatter a branch's numbers among those of the categories that stay. New
+// categories then take the marks and numbers that it gave up.
+test "any branch can be removed, wherever its numbers are" (seed: u64) {
+  var rng = random.new(seed)
+  var (whole, whole_model) = tangle(edit rng, 5)
+  for _ in 0..12 {
+    (child, parent) = (rng.below(tangle_size), rng.below(tangle_size))
+    if whole.parents(child).first() is some(first) {
+      expect_same_outcome(edit whole, edit whole_model, :unlink(child, first))
+    }
+
+    expect_same_outcome(edit whole, edit whole_model, :link(child, parent))
+  }
+
+  for name in 0..tangle_size {
+    var catalog = copy whole, model = copy whole_model
+    expect_same_outcome(edit catalog, edit model, :remove_branch(name))
+    for each in 0..tangle_size {
+      expect_same_outcome(edit catalog, edit model, :add_category(each, [rng.below(tangle_size)]))
+    }
+
     expect_same_categories(catalog, model)
     expect_same_entries(catalog, model, tangle_size)
   }

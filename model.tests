@@ -71,6 +71,21 @@ pub fn Model.dissolve_category(edit self, name: Int) -> List<Int> {
   filed.filter(key => @categories_of(key).is_empty())
 }
 
+// Returns the categories that were removed, and the keys that are left with none, both sorted.
+pub fn Model.remove_branch(edit self, name: Int) -> (List<Int>, List<Int>) {
+  @check_known([name])
+  filed = @filed_keys()
+  var gone: List<Int> = [name]
+  while @under(name)
+        .first_where(each => not gone.has(each) and @parents(each).all(parent => gone.has(parent)))
+      is some(next) {
+    gone.push(next)
+  }
+
+  for each in gone { @replace(each, []) }
+  (gone.sorted(), filed.filter(key => @categories_of(key).is_empty()))
+}
+
 pub fn Model.link(edit self, child: Int, parent: Int) -> Bool {
   @check_known([child, parent])
   if @under(child).has(parent) { fail Problem<Int>.would_loop(child, parent) }

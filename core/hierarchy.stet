@@ -8,7 +8,7 @@ import ./marks { replaced }
 import ./numbering { Bits, Mark, Numbering, bottom, count_grows, keeps_others, numbers_differ, top }
 import ./ranges { Ranges, covers_alike, is_rising, rank, rank_splits }
 
-part reorganizing, proofs/hierarchy
+part reorganizing, branches, proofs/hierarchy
 
 type Node {
   parents: List<Mark> = [],

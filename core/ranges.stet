@@ -67,6 +67,18 @@ pub fn Ranges.difference(self, other: Ranges, numbers: [Int]) -> Ranges {
   @overwritten(other, numbers, false)
 }
 
+// Returns this set with some bounds replaced by others, which mustn't change their order. Where two
+// then meet, a range is empty or touches the next, so both are dropped.
+pub fn Ranges.with_stand_ins(self, stand_ins: Map<Mark, Mark>) -> Ranges {
+  var bounds = List<Mark>()
+  for bound in @bounds {
+    stand_in = stand_ins.get(bound) else bound
+    if bounds.last() == stand_in { _ = bounds.pop() } else { bounds.push(stand_in) }
+  }
+
+  Ranges { bounds }
+}
+
 // Returns this set with all of the other's numbers put in, or with all of them left out. The bounds
 // between two of the other's ranges are copied without a look at their numbers.
 fn Ranges.overwritten(self, other: Ranges, numbers: [Int], is_included: Bool) -> Ranges {
