@@ -567,6 +567,34 @@ test "an edit spends no time on ancestors whose ranges stay the same" {
   expect catalog.ranges(-100_000).size == 1
 }
 
+// The survivor's ancestors cover the child already, so none of them has to be visited.
+test "a duplicate is quick to merge into the end of a deep chain" {
+  var catalog = Catalog<Int, Int>.new()
+  catalog.add_category(-100_000)
+  for name in -99_999..=0 { catalog.add_category(name, [name - 1]) }
+
+  for _ in 0..20_000 {
+    catalog.add_category(1)
+    catalog.link(0, 1)
+    catalog.merge_category(1, -1)
+  }
+
+  expect catalog.parents(0) == [-1] and catalog.ranges(-100_000).size == 1
+}
+
+// Going through the child's parents, or the entry's categories, for each one would take minutes.
+test "a wide branch is quick to remove, even if a child and an entry are under all of it" {
+  var catalog = Catalog<Int, Int>.of([-1, -2], [])
+  wide = List.filled_by(100_000, name => name)
+  for name in wide { catalog.add_category(name, [-1]) }
+  catalog.add_category(-3, [-2])
+  for name in wide { catalog.link(-3, name) }
+  catalog.put(0, 7, wide + [-3])
+
+  expect catalog.remove_branch(-1).categories.size == wide.size + 1
+  expect catalog.parents(-3) == [-2] and catalog.categories_of(0) == [-3] and catalog.total(-2) == 7
+}
+
 // No proof covers the sort that `of` uses. About half of these sets of links have a loop.
 test "a catalog is made from any links that have no loop, and keeps them all" (seed: u64) {
   var rng = random.new(seed), model = Model {}, names = List.filled_by(12, name => name)

@@ -22,13 +22,18 @@ pub fn Hierarchy.merge(edit self, category: Mark, survivor: Mark) {
   }
 
   _ = @unlink(survivor, category)
-  _ = @link(category, survivor)
+
+  // If the survivor has all the children already, its ancestors' ranges needn't change.
+  if @children(category).any(child => not @is_under(child, survivor)) {
+    _ = @link(category, survivor)
+  }
+
   @pass_children(category, [survivor])
   @remove(category)
 }
 
-// Puts some of a category's parents in its place, as parents of its children. Every other parent
-// has to be above one of those heirs, so that only the category's own ranges change.
+// Puts some heirs in a category's place, as parents of its children. Each heir has to be above all
+// the children, and each parent at or above an heir, so that only the category's own ranges change.
 fn Hierarchy.pass_children(edit self, category: Mark, heirs: [Mark]) {
   gone = Set.of([category])
   children = replace(edit @nodes[category].children, Set())

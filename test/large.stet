@@ -12,6 +12,7 @@ fn main() {
   chain(size)
   backward_chain(size)
   star(size)
+  for shape in Wide.all { reorganize(shape, size) }
 }
 
 // Each category has a random parent, and one in ten has two. So does each of three times as many
@@ -110,6 +111,87 @@ fn star(size: Int) {
   large.remove(0)
   timed("star: remove them", () => for name in 1..size { large.remove_category(name) })
   check(large, 0)
+}
+
+// How a wide category got its children. Those that were moved to it have numbers all over the
+// catalog. If it's the root, its branch is the whole catalog.
+type Wide = added | moved | root
+
+// Like `bushy`, but one category has a tenth of the others as children, and a sixth of the entries.
+fn with_wide_category(shape: Wide, size: Int, wide: Int) -> Large {
+  var rng = random.new(2), large = Large.new()
+  large.add_category(0)
+  for name in 1..size {
+    var parents = one_or_two(edit rng, name)
+    is_child = name > wide and name % 10 == 0
+    if is_child and shape != :moved { parents[0] = wide }
+    large.add_category(name, parents)
+    if is_child and shape == :moved and large.link(name, wide) { large.unlink(name, parents[0]) }
+  }
+
+  for key in 0..3 * size {
+    var categories = one_or_two(edit rng, size)
+    if key % 6 == 0 { categories[0] = wide }
+    large.put(key, rng.below(1000), categories)
+  }
+
+  large
+}
+
+fn reorganize(shape: Wide, size: Int) {
+  wide = if shape == :root { 0 } else { size / 200 }
+  large = with_wide_category(shape, size, wide)
+  child = large.children(wide).first_where(name => large.parents(name).size == 1)
+    else panic("a child has one parent")
+
+  edit_copy("{shape}: rename it", large, (edit copied) => copied.rename_category(wide, -1))
+  edit_copy(
+    "{shape}: merge it into a child",
+    large,
+    (edit copied) => copied.merge_category(wide, child),
+  )
+  if shape != :root {
+    edit_copy(
+      "{shape}: merge it into a stranger",
+      large,
+      (edit copied) => copied.merge_category(wide, wide + 1),
+    )
+  }
+
+  edit_copy("{shape}: dissolve it", large, (edit copied) => _ = copied.dissolve_category(wide))
+  edit_copy("{shape}: remove its branch", large, (edit copied) => _ = copied.remove_branch(wide))
+
+  // The newest categories have little under them. If each of these edits went through the whole
+  // catalog, they'd be well over the limit.
+  edit_copy("{shape}: 4,000 edits of small categories", large, (edit copied) => {
+    for name in reverse size - 4000..size {
+      survivor = if name % 10 == 0 { wide } else { name - 4000 }
+      match name % 4 {
+        0 => copied.merge_category(name, survivor) catch :lies_between(_) {}
+        1 => copied.rename_category(name, -name)
+        2 => _ = copied.dissolve_category(name)
+        else => _ = copied.remove_branch(name)
+      }
+    }
+  })
+}
+
+// Times some edits of a copy of a catalog, and then checks the copy's answers. The aim is a second
+// for 200,000 categories, and the limit leaves room for a slow machine.
+fn edit_copy<E>(what: Str, large: Large, change: fn(edit Large) fails E) {
+  var copied = copy large
+  start = Clock.monotonic()
+  timed(what, () => change(edit copied))
+  if Clock.monotonic() - start > 20us * large.categories().size { panic("{what}: too slow") }
+
+  names = copied.categories()
+  if copied.size() != large.size()
+      or copied.renumberings() != large.renumberings()
+      or names.any(name => large.has_category(name) and copied.number(name) != large.number(name)) {
+    panic("{what}: an entry was lost, or a number changed")
+  }
+
+  if names.filter(name => name > 0).min() is some(oldest) { check(copied, oldest) }
 }
 
 fn one_or_two(edit rng: random.Rng, limit: Int) -> List<Int> {
