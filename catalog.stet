@@ -5,10 +5,14 @@ pub module
 
 import graph
 import ./core/entries { Entries, follows_numbering }
-import ./core/hierarchy { Hierarchy, has_no_loop, ranges_are_exact }
+import ./core/hierarchy {
+  Hierarchy, dissolving_keeps_cover, has_no_loop, merging_joins_cover, ranges_are_exact,
+}
 import ./core/numbering { Mark, top }
 import ./core/ranges { are_apart }
 import ./core/subtotals { Tally }
+
+part core/proofs/catalog
 
 // An entry's `key` and `amount`.
 pub type Entry<K> = entries.Entry<K>
@@ -70,12 +74,38 @@ pub type Catalog<Name: Key + Copy + Owned, K: Key + Copy + Owned> {
       and @keeps_numbers_of(old self)
   }
   // An edit leaves alone whatever it isn't about.
-  claim every pub method except [add_category, remove_category] { @has_categories_of(old self) }
-  claim every pub method except [add_category, remove_category, link, unlink] {
-    @has_links_of(old self)
-  }
+  claim every pub method except [
+    add_category,
+    remove_category,
+    rename_category,
+    merge_category,
+    dissolve_category,
+    remove_branch,
+  ] { @has_categories_of(old self) }
+  claim every pub method except [
+    add_category,
+    remove_category,
+    link,
+    unlink,
+    rename_category,
+    merge_category,
+    dissolve_category,
+    remove_branch,
+  ] { @has_links_of(old self) }
+  claim every pub method except [
+    put,
+    set_amount,
+    file,
+    unfile,
+    remove,
+    rename_category,
+    merge_category,
+    dissolve_category,
+    remove_branch,
+  ] { @has_entries_of(old self) }
+  // No edit of the categories removes an entry from the map, or changes its amount.
   claim every pub method except [put, set_amount, file, unfile, remove] {
-    @has_entries_of(old self)
+    @has_amounts_of(old self)
   }
 
 pub fn Catalog.new() -> Catalog<Name, K> {
@@ -191,35 +221,94 @@ pub fn Catalog.remove_category(edit self, name: Name) fails Problem<Name> {
 
 // Gives a category another name, and frees its old one. It keeps its number, links and entries.
 pub fn Catalog.rename_category(edit self, name: Name, new_name: Name) fails Problem<Name> {
+  claim if fails or new_name == name { identical(self, old self) }
+  claim succeeds
+    == ((old self).has_category(name)
+      and (new_name == name or not (old self).has_category(new_name)))
+  claim if succeeds { @swaps_names(old self, name, new_name) }
+
   mark = @mark_of(name)
   if new_name == name { return }
   if @marks.has(new_name) { fail :duplicate_category(new_name) }
   @marks.swap_remove(name)
   @marks[new_name] = mark
   @names[mark] = new_name
+  prove every other: Name {
+    @marks.get(other) == (old @marks).get(swapped(other, name, new_name))
+  }
 }
 
 // Removes a category, and gives its children, direct entries and parents to the survivor. That
 // takes its place in their lists, and gains its parents after its own. A link between the two is
 // dropped.
 pub fn Catalog.merge_category(edit self, name: Name, survivor: Name) fails Problem<Name> {
+  claim if fails { identical(self, old self) }
+  claim succeeds
+    == ((old self).has_all([name, survivor])
+      and name != survivor
+      and every third: Name { not (old self).is_between(third, name, survivor) })
+  claim every third: Name {
+    if fails :lies_between(third) { (old self).is_between(third, name, survivor) }
+  }
+
+  claim if succeeds {
+    @drops_categories(old self, [name]) and @is_merged(old self, name, survivor)
+  }
+
+  // The survivor holds just what either did, and no remaining category loses an entry.
+  claim if succeeds {
+    every key: K {
+      @holds(survivor, key) == ((old self).holds(name, key) or (old self).holds(survivor, key))
+        and every other: Name {
+          if other != name and (old self).holds(other, key) { @holds(other, key) }
+        }
+    }
+  }
+
+  proof ranges_are_exact(@hierarchy)
   (mark, heir) = (@mark_of(name), @mark_of(survivor))
   if mark == heir { fail :merged_into_itself(name) }
   if @hierarchy.between(mark, heir) is some(third) { fail :lies_between(@name_of(third)) }
   _ = @entries.pass_on(Set.of([mark]), [heir], @hierarchy.numbering)
   @hierarchy.merge(mark, heir)
+  proof follows_numbering(@entries, old @hierarchy.numbering, @hierarchy.numbering)
   @marks.swap_remove(name)
   @names[mark] = none
+  prove every other: Name {
+    @marks.get(other) == if other == name { none } else { (old @marks).get(other) }
+  }
+
+  prove @is_merged(old self, name, survivor)
+  proof merging_loses_no_entry(old self, self, name, survivor)
 }
 
 // Removes a category, and passes its children and direct entries to all of its parents, which take
 // its place in their order. Returns the keys of the entries that this leaves with no category.
 pub fn Catalog.dissolve_category(edit self, name: Name) -> ignorable List<K> fails Problem<Name> {
+  claim if fails { identical(self, old self) }
+  claim succeeds == (old self).has_category(name)
+  claim if succeeds {
+    @drops_categories(old self, [name]) and @is_dissolved(old self, name)
+  }
+
+  claim if succeeds { @lists_unfiled(old self, result) }
+
+  // Each remaining category has the same categories and entries under it, and the same total.
+  claim if succeeds { @keeps_contents_but(old self, name) }
+
   mark = @mark_of(name)
   unfiled = @entries.pass_on(Set.of([mark]), @hierarchy.parents(mark), @hierarchy.numbering)
   @hierarchy.dissolve(mark)
+  proof follows_numbering(@entries, old @hierarchy.numbering, @hierarchy.numbering)
   @marks.swap_remove(name)
   @names[mark] = none
+  prove every other: Name {
+    @marks.get(other) == if other == name { none } else { (old @marks).get(other) }
+  }
+
+  prove @is_dissolved(old self, name)
+  proof dissolving_keeps_contents(old self, self, name)
+  proof reports_unfiled(old self, self, unfiled)
   unfiled
 }
 
@@ -458,9 +547,7 @@ pub fn Catalog.entries_under(self, category: Name) -> List<Entry<K>> fails Probl
 // The sum of the amounts of `entries_under`. It's an i128, so that it can't overflow.
 pub fn Catalog.total(self, category: Name) -> i128 fails Problem<Name> {
   claim succeeds == @has_category(category)
-  claim if succeeds {
-    result == @listed().sum(entry => if @holds(category, entry.key) { entry.amount } else { 0 })
-  }
+  claim if succeeds { result == @sum_under(category) }
 
   @tally(category).amount
 }
@@ -578,6 +665,10 @@ pub spec fn Catalog.has_entries_of(self, earlier: Catalog<Name, K>) -> Bool {
   every key: K { @has_entry_of(earlier, key) }
 }
 
+pub spec fn Catalog.has_amounts_of(self, earlier: Catalog<Name, K>) -> Bool {
+  identical(@listed(), earlier.listed()) and every key: K { @get(key) == earlier.get(key) }
+}
+
 pub spec fn Catalog.keeps_entries_but(self, earlier: Catalog<Name, K>, key: K) -> Bool {
   every other: K { other == key or @has_entry_of(earlier, other) }
 }
@@ -602,6 +693,103 @@ pub spec fn Catalog.keeps_numbers_of(self, earlier: Catalog<Name, K>) -> Bool {
   every name: Name {
     if @marks.has(name) and earlier.marks.has(name) { @number_of(name) == earlier.number_of(name) }
   }
+}
+
+// The two names have changed places, in every link and filing, and have taken their numbers along.
+pub spec fn Catalog.swaps_names(self, earlier: Catalog<Name, K>, a: Name, b: Name) -> Bool {
+  every name: Name {
+    was = swapped(name, a, b)
+    @marks.has(name) == earlier.marks.has(was)
+      and @number_of(name) == earlier.number_of(was)
+      and (every parent: Name {
+        @has_link(name, parent) == earlier.has_link(was, swapped(parent, a, b))
+      })
+      and every key: K { @is_filed(key, name) == earlier.is_filed(key, was) }
+  }
+}
+
+pub spec fn swapped<Name: Key + Copy + Owned>(name: Name, a: Name, b: Name) -> Name {
+  if name == a { b } else if name == b { a } else { name }
+}
+
+pub spec fn Catalog.drops_categories(self, earlier: Catalog<Name, K>, gone: [Name]) -> Bool {
+  every name: Name {
+    @marks.has(name) == (earlier.marks.has(name) and not gone.has(name))
+  }
+}
+
+// A third category is beneath one of two others, and above the other.
+pub spec fn Catalog.is_between(self, third: Name, a: Name, b: Name) -> Bool {
+  third != a
+    and third != b
+    and ((@reaches(a, third) and @reaches(third, b)) or (@reaches(b, third) and @reaches(third, a)))
+}
+
+// The survivor has the parents, children and direct entries of both, and all else is as it was.
+pub spec fn Catalog.is_merged(self, earlier: Catalog<Name, K>, name: Name, survivor: Name) -> Bool {
+  every upper: Name {
+    (every lower: Name {
+      @has_link(lower, upper)
+        == (lower != name
+          and upper != name
+          and lower != upper
+          and (earlier.has_link(lower, upper)
+            or (lower == survivor and earlier.has_link(name, upper))
+            or (upper == survivor and earlier.has_link(lower, name))))
+    })
+      and every key: K {
+        @is_filed(key, upper)
+          == (upper != name
+            and (earlier.is_filed(key, upper)
+              or (upper == survivor and earlier.is_filed(key, name))))
+      }
+  }
+}
+
+// Each of a category's parents has gained its children and direct entries, and all else is as it
+// was.
+pub spec fn Catalog.is_dissolved(self, earlier: Catalog<Name, K>, name: Name) -> Bool {
+  every upper: Name {
+    is_heir = earlier.has_link(name, upper)
+    (every lower: Name {
+      @has_link(lower, upper)
+        == (lower != name
+          and upper != name
+          and (earlier.has_link(lower, upper) or (is_heir and earlier.has_link(lower, name))))
+    })
+      and every key: K {
+        @is_filed(key, upper)
+          == (upper != name
+            and (earlier.is_filed(key, upper) or (is_heir and earlier.is_filed(key, name))))
+      }
+  }
+}
+
+pub spec fn Catalog.keeps_contents_but(self, earlier: Catalog<Name, K>, name: Name) -> Bool {
+  every upper: Name {
+    if upper != name {
+      (every lower: Name {
+        lower == name or @reaches(lower, upper) == earlier.reaches(lower, upper)
+      })
+        and (every key: K { @holds(upper, key) == earlier.holds(upper, key) })
+        and @sum_under(upper) == earlier.sum_under(upper)
+    }
+  }
+}
+
+pub spec fn Catalog.sum_under(self, category: Name) -> Int {
+  @listed().sum(entry => if @holds(category, entry.key) { entry.amount } else { 0 })
+}
+
+// These are the keys, each once, of the entries that had a category earlier and now have none.
+pub spec fn Catalog.lists_unfiled(self, earlier: Catalog<Name, K>, keys: [K]) -> Bool {
+  keys.all_distinct(key => key) and every key: K {
+    keys.has(key) == (earlier.has_a_category(key) and not @has_a_category(key))
+  }
+}
+
+pub spec fn Catalog.has_a_category(self, key: K) -> Bool {
+  any name: Name { @is_filed(key, name) }
 }
 
 // The number just below one parent's is taken, or with no parents, the highest number is.

@@ -3,7 +3,7 @@
 // An entry's first category is its home, and any others are extras. Each entry has just one home,
 // so the homes in some ranges add up with nothing counted twice, and without a look at any entry.
 // Only the extras in those ranges are visited, to find the entries whose homes are elsewhere.
-import ./marks { replaced }
+import ./marks { is_replaced, replaced }
 import ./numbering { Mark, Numbering }
 import ./ranges { Ranges }
 import ./shelves { Id, Shelves, has_place }
@@ -197,14 +197,41 @@ pub fn Entries.unfile(edit self, key: K, category: Mark, numbering: Numbering) -
 // Files the entries of some categories that are going under their heirs instead. Returns the keys
 // of those that this leaves with no category.
 pub fn Entries.pass_on(edit self, gone: Set<Mark>, heirs: [Mark], numbering: Numbering) -> List<K> {
-  var unfiled = List<K>()
-  for id in @ids_filed_in(gone) {
-    categories = replaced(@filings.value_at(id).categories, gone, heirs)
-    @refile(id, categories, numbering)
-    if categories.is_empty() { unfiled.push(@filings.key_at(id)) }
+  spec is_sound = (old self).is_valid(numbering)
+    and numbering.is_valid()
+    and every heir in heirs { numbering.has(heir) }
+  claim if is_sound { @is_valid(numbering) and @keeps_amounts_of(old self) }
+  claim if is_sound {
+    @is_passed_on(old self, gone, heirs) and @lists_unfiled(old self, result)
   }
 
-  unfiled
+  ids = @ids_filed_in(gone).into_list()
+  for done, id in ids {
+    invariant if is_sound {
+      @is_valid(numbering) and @is_passing_on(old self, gone, heirs, ids[..done])
+    }
+
+    spec before = self
+    categories = replaced(@filings.value_at(id).categories, gone, heirs)
+    proof if is_sound { files_under_marks(self, id, numbering) }
+    prove if is_sound {
+      every category in categories { numbering.has(category) }
+    }
+
+    @refile(id, categories, numbering)
+    prove if is_sound { not ids[..done].has(id) }
+    proof if is_sound {
+      passes_one_more(old self, before, self, gone, heirs, ids[..done], id)
+    }
+  }
+
+  unfiled = ids.filter(id => @filings.value_at(id).categories.is_empty())
+  keys: List<K> = unfiled.map(id => @filings.key_at(id))
+  proof if is_sound {
+    passing_on_is_complete(old self, self, gone, heirs, ids, unfiled, keys)
+  }
+
+  keys
 }
 
 pub fn Entries.tally_in(self, ranges: Ranges, numbering: Numbering) -> Tally {
@@ -281,8 +308,21 @@ fn Entries.visitors_in(self, ranges: Ranges, numbering: Numbering) -> Set<Id> {
 
 // The entries that are directly in any of these categories.
 fn Entries.ids_filed_in(self, categories: Set<Mark>) -> Set<Id> {
+  claim if @is_shelved() {
+    every id: Id {
+      result.has(id) == any category in @filing(id).categories { categories.has(category) }
+    }
+  }
+
   var ids = Set<Id>()
   for category in categories {
+    invariant if @is_shelved() {
+      every id: Id {
+        ids.has(id)
+          == any each in @filing(id).categories { categories.has(each) and not _rest.has(each) }
+      }
+    }
+
     ids.extend(@homes.ids_at(category))
     ids.extend(@extras.ids_at(category))
   }
@@ -316,8 +356,33 @@ fn Entries.file_by_id(edit self, id: Id, category: Mark, numbering: Numbering) -
 }
 
 fn Entries.refile(edit self, id: Id, categories: [Mark], numbering: Numbering) {
+  spec is_sound = (old self).is_valid(numbering)
+    and numbering.is_valid()
+    and every category in categories { numbering.has(category) }
+  claim if is_sound {
+    @is_valid(numbering) and @refiles(old self, id, @filing(id).categories)
+  }
+
+  claim if is_sound {
+    every category: Mark {
+      @filing(id).categories.has(category) == categories.has(category)
+    }
+  }
+
   @unfile_everywhere(id, numbering)
-  for category in categories { _ = @file_by_id(id, category, numbering) }
+  for done, category in categories {
+    invariant if is_sound {
+      @is_valid(numbering) and @refiles(old self, id, @filing(id).categories)
+    }
+
+    invariant if is_sound {
+      every each: Mark {
+        @filing(id).categories.has(each) == categories[..done].has(each)
+      }
+    }
+
+    _ = @file_by_id(id, category, numbering)
+  }
 }
 
 fn Entries.unfile_everywhere(edit self, id: Id, numbering: Numbering) {
@@ -350,6 +415,37 @@ fn Entries.unfile_everywhere(edit self, id: Id, numbering: Numbering) {
 
 pub spec fn Entries.is_filed(self, key: K, category: Mark) -> Bool {
   @filings.get(key) is some(filing) and filing.categories.has(category)
+}
+
+pub spec fn Entries.keeps_amounts_of(self, earlier: Entries<K>) -> Bool {
+  identical(@listed(), earlier.listed()) and every key: K { @amount(key) == earlier.amount(key) }
+}
+
+pub spec fn Entries.is_passed_on(
+  self,
+  earlier: Entries<K>,
+  gone: Set<Mark>,
+  heirs: [Mark],
+) -> Bool {
+  every key: K {
+    every category: Mark {
+      @is_filed(key, category)
+        == ((earlier.is_filed(key, category) and not gone.has(category))
+          or (heirs.has(category)
+            and any each: Mark { gone.has(each) and earlier.is_filed(key, each) }))
+    }
+  }
+}
+
+// These are the keys, each once, of the entries that had a category earlier and now have none.
+pub spec fn Entries.lists_unfiled(self, earlier: Entries<K>, keys: [K]) -> Bool {
+  keys.all_distinct(key => key) and every key: K {
+    keys.has(key) == (earlier.has_a_category(key) and not @has_a_category(key))
+  }
+}
+
+pub spec fn Entries.has_a_category(self, key: K) -> Bool {
+  any category: Mark { @is_filed(key, category) }
 }
 
 // Whether any of an entry's categories is in these ranges.

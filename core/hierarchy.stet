@@ -4,11 +4,11 @@
 // its ranges are the blocks of itself and its descendants. A new category goes in the gap of one of
 // its parents, so the numbers are in the postorder of the tree that those parents make, and all the
 // ancestors along that tree cover the new category already. Only other links add ranges.
-import ./marks { replaced }
+import ./marks { is_replaced, replaced }
 import ./numbering { Bits, Mark, Numbering, bottom, count_grows, keeps_others, numbers_differ, top }
 import ./ranges { Ranges, covers_alike, is_rising, rank, rank_splits }
 
-part reorganizing, branches, proofs/hierarchy
+part reorganizing, branches, proofs/hierarchy, proofs/reorganizing
 
 type Node {
   parents: List<Mark> = [],

@@ -29,6 +29,8 @@ pub fn Shelves.uses(self, category: Mark) -> Bool {
 }
 
 pub fn Shelves.ids_at(self, category: Mark) -> List<Id> {
+  claim every id: Id { result.has(id) == @has(category, id) }
+
   shelf = @ids.get(category) else return []
   shelf.keys()
 }

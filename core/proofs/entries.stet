@@ -135,6 +135,112 @@ proof fn relabeling_is_valid<K: Key + Copy + Owned>(
   prove after.is_added_up()
 }
 
+// Passing entries on.
+
+// The entries that are done have been passed on, and the Map is otherwise as it was earlier.
+spec fn Entries.is_passing_on(
+  self,
+  earlier: Entries<K>,
+  gone: Set<Mark>,
+  heirs: [Mark],
+  done: [Id],
+) -> Bool {
+  (rows, was) = (@filings.entry_list(), earlier.filings.entry_list())
+  rows.size == was.size
+    and (every at in 0..rows.size {
+      identical(rows[at].key, was[at].key) and rows[at].value.amount == was[at].value.amount
+    })
+    and every id: Id {
+      if done.has(id) {
+        is_replaced(@filing(id).categories, earlier.filing(id).categories, gone, heirs)
+      } else {
+        @filing(id).categories == earlier.filing(id).categories
+      }
+    }
+}
+
+proof fn files_under_marks<K: Key + Copy + Owned>(
+  entries: Entries<K>,
+  id: Id,
+  numbering: Numbering,
+) {
+  require entries.is_valid(numbering), numbering.is_valid()
+  claim every category in entries.filing(id).categories { numbering.has(category) } by {
+    if entries.homes.has(category, id) {
+      has_place(entries.homes, category, numbering)
+    } else {
+      prove entries.extras.has(category, id)
+      has_place(entries.extras, category, numbering)
+    }
+  }
+}
+
+proof fn passes_one_more<K: Key + Copy + Owned>(
+  earlier: Entries<K>,
+  before: Entries<K>,
+  after: Entries<K>,
+  gone: Set<Mark>,
+  heirs: [Mark],
+  done: [Id],
+  id: Id,
+) {
+  require before.is_passing_on(earlier, gone, heirs, done), not done.has(id)
+  require after.refiles(before, id, after.filing(id).categories)
+  require is_replaced(after.filing(id).categories, before.filing(id).categories, gone, heirs)
+  claim after.is_passing_on(earlier, gone, heirs, done + [id])
+
+  prove every other: Id {
+    other == id or identical(after.filing(other), before.filing(other))
+  }
+}
+
+proof fn passing_on_is_complete<K: Key + Copy + Owned>(
+  earlier: Entries<K>,
+  after: Entries<K>,
+  gone: Set<Mark>,
+  heirs: [Mark],
+  ids: [Id],
+  unfiled: [Id],
+  keys: [K],
+) {
+  rows = after.filings.entry_list()
+
+  require after.is_passing_on(earlier, gone, heirs, ids)
+  require every id: Id {
+    ids.has(id) == any category in earlier.filing(id).categories { gone.has(category) }
+  }
+
+  require unfiled.all_distinct(id => id)
+  require every id: Id {
+    unfiled.has(id) == (ids.has(id) and after.filing(id).categories.size == 0)
+  }
+
+  require keys.size == unfiled.size,
+    every at, id in unfiled { id < rows.size and identical(keys[at], rows[id].key) }
+
+  claim after.keeps_amounts_of(earlier)
+  claim after.is_passed_on(earlier, gone, heirs)
+  claim after.lists_unfiled(earlier, keys)
+
+  prove every key: K { after.filings.position(key) == earlier.filings.position(key) }
+  prove every id: Id {
+    is_replaced(after.filing(id).categories, earlier.filing(id).categories, gone, heirs)
+  }
+
+  prove every key: K {
+    keys.has(key) == (earlier.has_a_category(key) and not after.has_a_category(key))
+  } by {
+    if after.filings.position(key) is some(at) {
+      (was, now) = (earlier.filing(at).categories, after.filing(at).categories)
+      prove keys.has(key) == unfiled.has(Id(at))
+      prove if was.size > 0 { earlier.is_filed(key, was[0]) }
+      prove if now.size > 0 { after.is_filed(key, now[0]) }
+      prove earlier.has_a_category(key) == (was.size > 0)
+        and after.has_a_category(key) == (now.size > 0)
+    }
+  }
+}
+
 // A renumbering, or the removal of a category that has no entries, needn't touch the entries.
 pub proof fn follows_numbering<K: Key + Copy + Owned>(
   entries: Entries<K>,
