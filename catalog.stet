@@ -6,7 +6,8 @@ pub module
 import graph
 import ./core/entries { Entries, follows_numbering }
 import ./core/hierarchy {
-  Hierarchy, dissolving_keeps_cover, has_no_loop, merging_joins_cover, ranges_are_exact,
+  Hierarchy, branch_follows_links, dissolving_keeps_cover, has_no_loop, merging_joins_cover,
+  ranges_are_exact,
 }
 import ./core/numbering { Mark, top }
 import ./core/ranges { are_apart }
@@ -316,12 +317,57 @@ pub fn Catalog.dissolve_category(edit self, name: Name) -> ignorable List<K> fai
 // entries, stay and lose only their links to those.
 pub fn Catalog.remove_branch(edit self, name: Name) -> ignorable Removal<Name, K>
     fails Problem<Name> {
+  claim if fails { identical(self, old self) }
+  claim succeeds == (old self).has_category(name)
+  claim if succeeds { (old self).is_branch(name, result.categories) }
+  claim if succeeds {
+    @drops_categories(old self, result.categories) and @drops_links_of(old self, result.categories)
+  }
+
+  claim if succeeds { @lists_unfiled(old self, result.unfiled) }
+
   branch = @hierarchy.branch(@mark_of(name))
+  proof branch_follows_links(@hierarchy, branch)
   categories = branch.gone.map(mark => @name_of(mark))
-  unfiled = @entries.pass_on(Set.of(branch.gone), [], @hierarchy.numbering)
+  prove every other: Name {
+    categories.has(other) == (@marks.get(other) is some(mark) and branch.gone.has(mark))
+  }
+
+  prove categories.all_distinct(category => category)
+  proof names_branch(self, name, branch.root, branch.gone, categories)
+  gone = Set.of(branch.gone)
+  prove every mark: Mark { gone.has(mark) == branch.gone.has(mark) }
+  unfiled = @entries.pass_on(gone, [], @hierarchy.numbering)
+  prove every key: K {
+    every mark: Mark {
+      @entries.is_filed(key, mark)
+        == ((old @entries).is_filed(key, mark) and not branch.gone.has(mark))
+    }
+  }
+
   @hierarchy.remove_branch(branch)
-  for category in categories { @marks.swap_remove(category) }
-  for mark in branch.gone { @names[mark] = none }
+  proof follows_numbering(@entries, old @hierarchy.numbering, @hierarchy.numbering)
+  for done, category in categories {
+    invariant every other: Name {
+      @marks.get(other)
+        == if categories[..done].has(other) { none } else { (old @marks).get(other) }
+    }
+
+    @marks.swap_remove(category)
+  }
+
+  for done, mark in branch.gone {
+    invariant @names.size == old @names.size and every other: Mark {
+      if other < @names.size and not branch.gone.has(other) {
+        identical(@names[other], (old @names)[other])
+      }
+    }
+
+    @names[mark] = none
+  }
+
+  prove @names_match_marks() and @files_under_categories()
+  proof reports_unfiled(old self, self, unfiled)
   Removal { categories, unfiled }
 }
 
@@ -761,6 +807,31 @@ pub spec fn Catalog.is_dissolved(self, earlier: Catalog<Name, K>, name: Name) ->
         @is_filed(key, upper)
           == (upper != name
             and (earlier.is_filed(key, upper) or (is_heir and earlier.is_filed(key, name))))
+      }
+  }
+}
+
+// These are, each once, the root and every category that has parents which are all among them. With
+// no loops, only one set of categories is like that.
+pub spec fn Catalog.is_branch(self, root: Name, names: [Name]) -> Bool {
+  names.all_distinct(name => name) and every name: Name {
+    names.has(name)
+      == (name == root
+        or ((any parent: Name { @has_link(name, parent) }) and every parent: Name {
+          if @has_link(name, parent) { names.has(parent) }
+        }))
+  }
+}
+
+// This has the links and filings that it had earlier, except for those of these categories.
+pub spec fn Catalog.drops_links_of(self, earlier: Catalog<Name, K>, gone: [Name]) -> Bool {
+  every upper: Name {
+    (every lower: Name {
+      @has_link(lower, upper)
+        == (earlier.has_link(lower, upper) and not gone.has(lower) and not gone.has(upper))
+    })
+      and every key: K {
+        @is_filed(key, upper) == (earlier.is_filed(key, upper) and not gone.has(upper))
       }
   }
 }

@@ -5,7 +5,7 @@
 part of hierarchy
 
 pub type Branch {
-  root: Mark,
+  pub readonly root: Mark,
   // The root, and each descendant whose parents all go, in the order of their numbers.
   pub readonly gone: List<Mark>,
   // The other descendants, and the links from outside that keep them.
@@ -14,10 +14,19 @@ pub type Branch {
 }
 
 pub fn Hierarchy.branch(self, root: Mark) -> Branch {
+  claim result.root == root
+  claim if @is_valid() and @has(root) { @has_branch(result) }
+
   entrances = @links_from_outside(root).filter(link => link.child != root)
   reached = @ranges_of_all(entrances.map(link => link.child))
   numbers = @numbering.numbers
   under = @all_under(root)
+  prove if @is_valid() {
+    every mark in under {
+      reached.covers_mark(numbers, mark) == any link in entrances { @is_covered(mark, link.child) }
+    }
+  }
+
   Branch {
     root,
     gone: under.filter(mark => not reached.has(numbers, numbers[mark])),
@@ -27,26 +36,115 @@ pub fn Hierarchy.branch(self, root: Mark) -> Branch {
 }
 
 pub fn Hierarchy.remove_branch(edit self, branch: Branch) {
+  claim @drops_marks(old self, branch.gone)
+
+  spec is_sound = (old self).is_valid() and (old self).has_branch(branch)
+  claim if is_sound { @is_valid() and @drops_links_of(old self, branch.gone) }
+
+  proof if is_sound { branch_is_closed(self, branch) }
   stand_ins = @stand_ins(branch.gone)
-  for category, ranges in @mended_ranges(branch, stand_ins) { @nodes[category].ranges = ranges }
-  for parent in copy @parents(branch.root) { @nodes[parent].children.swap_remove(branch.root) }
-  for child in branch.kept {
+  mended = @mended_ranges(branch, stand_ins)
+  for category, ranges in mended {
+    invariant @nodes.size == (old self).nodes.size and every mark: Mark {
+      if mark < @nodes.size {
+        (node, was) = (@nodes[mark], (old self).nodes[mark])
+        node.parents == was.parents
+          and identical(node.children, was.children)
+          and identical(
+            node.ranges,
+            if mended.has(mark) and not _rest.has(mark) { mended[mark] } else { was.ranges },
+          )
+      }
+    }
+
+    @nodes[category].ranges = ranges
+  }
+
+  spec with_ranges = self
+  parents = copy @parents(branch.root)
+  for done, parent in parents {
+    invariant @nodes.size == with_ranges.nodes.size and every mark: Mark {
+      if mark < @nodes.size {
+        (node, was) = (@nodes[mark], with_ranges.nodes[mark])
+        node.parents == was.parents and identical(node.ranges, was.ranges) and every child: Mark {
+          node.children.has(child)
+            == (was.children.has(child)
+              and not (child == branch.root and parents[..done].has(mark)))
+        }
+      }
+    }
+
+    @nodes[parent].children.swap_remove(branch.root)
+  }
+
+  spec detached = self
+  for done, child in branch.kept {
+    invariant @nodes.size == detached.nodes.size and every mark: Mark {
+      if mark < @nodes.size {
+        (node, was) = (@nodes[mark], detached.nodes[mark])
+        identical(node.children, was.children)
+          and identical(node.ranges, was.ranges)
+          and every parent: Mark {
+            node.parents.has(parent)
+              == (was.parents.has(parent)
+                and not (stand_ins.has(parent) and branch.kept[..done].has(mark)))
+          }
+      }
+    }
+
     @nodes[child].parents.retain(parent => not stand_ins.has(parent))
   }
 
-  for mark in branch.gone {
+  prove if is_sound {
+    every mark: Mark {
+      if mark < @nodes.size and not branch.gone.has(mark) {
+        (old self).is_node_after(branch, mark, @nodes[mark])
+      }
+    }
+  }
+
+  spec unlinked = self
+  for done, mark in branch.gone {
+    invariant @drops_marks(old self, branch.gone[..done])
+    invariant if is_sound { @numbering.is_valid() }
+    invariant @nodes.size == unlinked.nodes.size and every each: Mark {
+      if each < @nodes.size {
+        identical(
+          @nodes[each],
+          if branch.gone[..done].has(each) { Node {} } else { unlinked.nodes[each] },
+        )
+      }
+    }
+
     @numbering.remove(mark)
     @nodes[mark] = Node {}
   }
 
   @size -= branch.gone.size
+  proof if is_sound { removing_branch_is_exact(old self, self, branch) }
 }
 
 // Gives each mark that goes the nearest one below it that stays, which replaces it as a bound.
 fn Hierarchy.stand_ins(self, gone: [Mark]) -> Map<Mark, Mark> {
+  spec is_sound = @numbering.is_valid()
+    and is_rising(gone, @numbering.numbers)
+    and every mark in gone { @has(mark) }
+  claim if is_sound { @are_stand_ins(result, gone) }
+
   var stand_ins = Map<Mark, Mark>()
-  for mark in gone {
+  for done, mark in gone {
+    invariant every each: Mark { stand_ins.has(each) == gone[..done].has(each) }
+    invariant if is_sound {
+      every each: Mark {
+        if stand_ins.get(each) is some(stand_in) { @stands_in(stand_in, each, gone) }
+      }
+    }
+
     previous = @numbering.previous(mark)
+    prove if is_sound {
+      @numbering.is_just_before(previous, mark) and stand_ins.has(previous) == gone.has(previous)
+    }
+
     stand_ins[mark] = stand_ins.get(previous) else previous
   }
 
@@ -56,16 +154,34 @@ fn Hierarchy.stand_ins(self, gone: [Mark]) -> Map<Mark, Mark> {
 // Returns new ranges for each category that needs them. Those are above the branch, or above a
 // category that inherits some of its numbers. The search stops at one whose ranges stay the same.
 fn Hierarchy.mended_ranges(self, branch: Branch, stand_ins: Map<Mark, Mark>) -> Map<Mark, Ranges> {
+  spec is_sound = @is_valid() and @has_branch(branch) and @are_stand_ins(stand_ins, branch.gone)
+  claim if is_sound {
+    every category: Mark {
+      if @stays(branch, category) {
+        @are_ranges_after(branch, category, result.get(category) else @nodes[category].ranges)
+      } else {
+        not result.has(category)
+      }
+    }
+  }
+
   var mended = Map<Mark, Ranges>()
   var waiting = branch.gone.map(mark => @numbering.next(mark))
   waiting.extend(@parents(branch.root))
   while waiting.pop() is some(category) {
+    invariant if is_sound { @is_mending(branch, mended, waiting) }
+
+    spec (before, rest) = (mended, waiting)
     if stand_ins.has(category) or mended.has(category) { continue }
     ranges = @ranges_after(category, branch, stand_ins)
     if ranges != @ranges(category) { waiting.extend(@parents(category)) }
     mended[category] = ranges
+    proof if is_sound {
+      mends_one_more(self, branch, before, mended, category, rest, waiting)
+    }
   }
 
+  proof if is_sound { mends_all(self, branch, mended, waiting) }
   mended
 }
 
@@ -75,6 +191,83 @@ fn Hierarchy.ranges_after(
   branch: Branch,
   stand_ins: Map<Mark, Mark>,
 ) -> Ranges {
-  if not @is_under(branch.root, category) { return @ranges(category).with_stand_ins(stand_ins) }
-  @ranges_left(category, branch.root, branch.entrances).with_stand_ins(stand_ins)
+  spec is_sound = @is_valid()
+    and @has_branch(branch)
+    and @are_stand_ins(stand_ins, branch.gone)
+    and @stays(branch, category)
+  claim if is_sound { @are_ranges_after(branch, category, result) }
+
+  if not @is_under(branch.root, category) {
+    proof if is_sound {
+      stand_ins_cover_alike(self, branch.gone, stand_ins, @ranges(category).bounds)
+    }
+
+    return @ranges(category).with_stand_ins(stand_ins)
+  }
+
+  prove if is_sound {
+    every link in branch.entrances { @has(link.parent) }
+  } by {
+    prove every link in branch.entrances { branch.entrances.has(link) }
+  }
+
+  left = @ranges_left(category, branch.root, branch.entrances)
+  proof if is_sound {
+    stand_ins_cover_alike(self, branch.gone, stand_ins, left.bounds)
+  }
+
+  left.with_stand_ins(stand_ins)
+}
+
+// The claims above are written in terms of these.
+
+pub spec fn Hierarchy.has_branch(self, branch: Branch) -> Bool {
+  @has(branch.root)
+    and is_rising(branch.gone, @numbering.numbers)
+    and (every link: Link {
+      branch.entrances.has(link)
+        == (link.child != branch.root and @enters(branch.root, link.child, link.parent))
+    })
+    and every mark: Mark {
+      branch.gone.has(mark)
+          == (@is_covered(mark, branch.root)
+            and not any link in branch.entrances { @is_covered(mark, link.child) })
+        and branch.kept.has(mark) == (@is_covered(mark, branch.root) and not branch.gone.has(mark))
+    }
+}
+
+// This has the links that it had earlier, except for those to or from these categories.
+pub spec fn Hierarchy.drops_links_of(self, earlier: Hierarchy, gone: [Mark]) -> Bool {
+  every a: Mark {
+    every b: Mark {
+      @has_link(a, b) == (earlier.has_link(a, b) and not gone.has(a) and not gone.has(b))
+    }
+  }
+}
+
+pub spec fn Hierarchy.has_only_parents_in(self, child: Mark, marks: [Mark]) -> Bool {
+  (any parent: Mark { @has_link(child, parent) }) and every parent: Mark {
+    if @has_link(child, parent) { marks.has(parent) }
+  }
+}
+
+// What goes is the root, and each category that has parents which all go.
+pub proof fn branch_follows_links(hierarchy: Hierarchy, branch: Branch) {
+  require hierarchy.is_valid(), hierarchy.has_branch(branch)
+  claim branch.gone.all_distinct(mark => mark) and every mark in branch.gone { hierarchy.has(mark) }
+  claim every mark: Mark {
+    branch.gone.has(mark)
+      == (mark == branch.root or hierarchy.has_only_parents_in(mark, branch.gone))
+  } by {
+    branch_is_closed(hierarchy, branch)
+    each_link_is_covered(hierarchy)
+    prove hierarchy.follows_links(mark)
+    if hierarchy.has_only_parents_in(mark, branch.gone) {
+      prove hierarchy.is_covered(mark, branch.root)
+      prove every link in branch.entrances { not hierarchy.is_covered(mark, link.child) } by {
+        prove hierarchy.enters(branch.root, link.child, link.parent)
+        prove link.child != mark and not hierarchy.covers_a_parent(mark, link.child)
+      }
+    }
+  }
 }

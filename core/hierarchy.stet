@@ -6,9 +6,9 @@
 // ancestors along that tree cover the new category already. Only other links add ranges.
 import ./marks { is_replaced, replaced }
 import ./numbering { Bits, Mark, Numbering, bottom, count_grows, keeps_others, numbers_differ, top }
-import ./ranges { Ranges, covers_alike, is_rising, rank, rank_splits }
+import ./ranges { Ranges, covers_alike, is_rising, rank, rank_splits, stood_in }
 
-part reorganizing, branches, proofs/hierarchy, proofs/reorganizing
+part reorganizing, branches, proofs/hierarchy, proofs/reorganizing, proofs/branches
 
 type Node {
   parents: List<Mark> = [],

@@ -70,8 +70,12 @@ pub fn Ranges.difference(self, other: Ranges, numbers: [Int]) -> Ranges {
 // Returns this set with some bounds replaced by others, which mustn't change their order. Where two
 // then meet, a range is empty or touches the next, so both are dropped.
 pub fn Ranges.with_stand_ins(self, stand_ins: Map<Mark, Mark>) -> Ranges {
+  claim result.bounds == stood_in(@bounds, stand_ins)
+
   var bounds = List<Mark>()
-  for bound in @bounds {
+  for done, bound in @bounds {
+    invariant bounds == stood_in(@bounds[..done], stand_ins)
+
     stand_in = stand_ins.get(bound) else bound
     if bounds.last() == stand_in { _ = bounds.pop() } else { bounds.push(stand_in) }
   }
@@ -166,4 +170,11 @@ pub spec fn splits(marks: [Mark], numbers: [Int], number: Int, count: Int) -> Bo
 
 pub spec fn Ranges.covers_mark(self, numbers: [Int], mark: Mark) -> Bool {
   mark < numbers.size and @covers(numbers, numbers[mark])
+}
+
+pub spec fn stood_in(bounds: [Mark], stand_ins: Map<Mark, Mark>) -> [Mark] {
+  last = bounds.last() else return []
+  rest = stood_in(bounds[..bounds.size - 1], stand_ins)
+  stand_in = stand_ins.get(last) else last
+  if rest.last() == stand_in { rest[..rest.size - 1] } else { rest + [stand_in] }
 }

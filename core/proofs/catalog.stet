@@ -102,6 +102,38 @@ proof fn reaches_by_a_parent<Name: Key + Copy + Owned, K: Key + Copy + Owned>(
   ranges_are_exact(catalog.hierarchy)
 }
 
+proof fn names_branch<Name: Key + Copy + Owned, K: Key + Copy + Owned>(
+  catalog: Catalog<Name, K>,
+  name: Name,
+  root: Mark,
+  gone: [Mark],
+  names: [Name],
+) {
+  hierarchy = catalog.hierarchy
+
+  require catalog.marks.get(name) == root, names.all_distinct(each => each)
+  require every mark: Mark {
+    gone.has(mark) == (mark == root or hierarchy.has_only_parents_in(mark, gone))
+  }
+
+  require every each: Name {
+    names.has(each) == (catalog.marks.get(each) is some(mark) and gone.has(mark))
+  }
+
+  claim catalog.is_branch(name, names)
+
+  prove every child: Name {
+    every parent: Mark {
+      if catalog.marks.get(child) is some(mark) and hierarchy.has_link(mark, parent) {
+        parent < catalog.names.size
+          and catalog.names[parent] is some(each)
+          and catalog.has_link(child, each)
+          and names.has(each) == gone.has(parent)
+      }
+    }
+  }
+}
+
 proof fn reports_unfiled<Name: Key + Copy + Owned, K: Key + Copy + Owned>(
   earlier: Catalog<Name, K>,
   after: Catalog<Name, K>,
