@@ -234,9 +234,6 @@ pub fn Catalog.rename_category(edit self, name: Name, new_name: Name) fails Prob
   @marks.swap_remove(name)
   @marks[new_name] = mark
   @names[mark] = new_name
-  prove every other: Name {
-    @marks.get(other) == (old @marks).get(swapped(other, name, new_name))
-  }
 }
 
 // Removes a category, and gives its children, direct entries and parents to the survivor. That

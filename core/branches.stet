@@ -141,10 +141,6 @@ fn Hierarchy.stand_ins(self, gone: [Mark]) -> Map<Mark, Mark> {
     }
 
     previous = @numbering.previous(mark)
-    prove if is_sound {
-      @numbering.is_just_before(previous, mark) and stand_ins.has(previous) == gone.has(previous)
-    }
-
     stand_ins[mark] = stand_ins.get(previous) else previous
   }
 
@@ -260,10 +256,7 @@ pub proof fn branch_follows_links(hierarchy: Hierarchy, branch: Branch) {
       == (mark == branch.root or hierarchy.has_only_parents_in(mark, branch.gone))
   } by {
     branch_is_closed(hierarchy, branch)
-    each_link_is_covered(hierarchy)
-    prove hierarchy.follows_links(mark)
     if hierarchy.has_only_parents_in(mark, branch.gone) {
-      prove hierarchy.is_covered(mark, branch.root)
       prove every link in branch.entrances { not hierarchy.is_covered(mark, link.child) } by {
         prove hierarchy.enters(branch.root, link.child, link.parent)
         prove link.child != mark and not hierarchy.covers_a_parent(mark, link.child)

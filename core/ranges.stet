@@ -73,9 +73,7 @@ pub fn Ranges.with_stand_ins(self, stand_ins: Map<Mark, Mark>) -> Ranges {
   claim result.bounds == stood_in(@bounds, stand_ins)
 
   var bounds = List<Mark>()
-  for done, bound in @bounds {
-    invariant bounds == stood_in(@bounds[..done], stand_ins)
-
+  for bound in @bounds {
     stand_in = stand_ins.get(bound) else bound
     if bounds.last() == stand_in { _ = bounds.pop() } else { bounds.push(stand_in) }
   }

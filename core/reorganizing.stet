@@ -47,7 +47,6 @@ pub fn Hierarchy.merge(edit self, category: Mark, survivor: Mark) {
   spec freed = self
   if @children(category).any(child => not @is_under(child, survivor)) {
     _ = @link(category, survivor)
-    prove if is_sound { @adds_links(freed, category, [survivor]) }
   } else {
     prove if is_sound {
       every child: Mark {
@@ -148,10 +147,6 @@ fn Hierarchy.pass_children(edit self, category: Mark, heirs: [Mark]) {
     }
 
     @nodes[heir].children.add_all(children)
-  }
-
-  prove if is_sound {
-    @passes_links(old self, category, heirs) and @has_ranges_of(old self)
   }
 
   prove if is_sound { @is_well_formed() }

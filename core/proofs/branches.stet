@@ -20,7 +20,6 @@ proof fn branch_is_closed(hierarchy: Hierarchy, branch: Branch) {
   } by {
     each_link_is_covered(hierarchy)
     prove hierarchy.is_covered(child, child) and hierarchy.is_covered(child, parent)
-    if child != branch.root { prove not branch.entrances.has(Link { child, parent }) }
   }
 
   claim every child: Mark {
@@ -31,11 +30,8 @@ proof fn branch_is_closed(hierarchy: Hierarchy, branch: Branch) {
     }
   }
 
-  each_link_is_covered(hierarchy)
   prove every link in branch.entrances {
     link.child != branch.root and hierarchy.is_covered(link.child, branch.root)
-  } by {
-    prove branch.entrances.has(link)
   }
 }
 
@@ -66,9 +62,7 @@ proof fn cover_after_shrinks(hierarchy: Hierarchy, branch: Branch) {
 
   branch_is_closed(hierarchy, branch)
   each_link_is_covered(hierarchy)
-  prove every link in branch.entrances { hierarchy.is_covered(link.child, link.parent) } by {
-    prove branch.entrances.has(link)
-  }
+  prove every link in branch.entrances { hierarchy.is_covered(link.child, link.parent) }
 }
 
 proof fn cover_after_follows_links(
@@ -91,9 +85,7 @@ proof fn cover_after_follows_links(
   branch_is_closed(hierarchy, branch)
   each_link_is_covered(hierarchy)
   prove hierarchy.follows_links(mark)
-  prove every link in branch.entrances { hierarchy.enters(root, link.child, link.parent) } by {
-    prove branch.entrances.has(link)
-  }
+  prove every link in branch.entrances { hierarchy.enters(root, link.child, link.parent) }
 
   if not hierarchy.is_covered(root, ancestor) {
     // A route up from what goes would pass through the root.
@@ -120,23 +112,7 @@ proof fn cover_after_follows_links(
         }
       }
     } by {
-      if link.child == mark {
-        prove not branch.gone.has(link.parent)
-          and hierarchy.is_covered_after(branch, link.parent, ancestor)
-      } else {
-        prove hierarchy.covers_a_parent(mark, link.child)
-      }
-    }
-
-    prove every parent: Mark {
-      if hierarchy.has_link(mark, parent) and hierarchy.is_covered_after(branch, parent, ancestor) {
-        hierarchy.is_covered_after(branch, mark, ancestor)
-      }
-    } by {
-      prove hierarchy.is_covered(mark, mark) and hierarchy.is_covered(mark, parent)
-      if not hierarchy.is_covered(parent, root) {
-        prove branch.entrances.has(Link { child: mark, parent })
-      }
+      prove link.child == mark or hierarchy.covers_a_parent(mark, link.child)
     }
   } else {
     prove every parent: Mark {
@@ -257,8 +233,6 @@ proof fn stand_ins_cover_alike(
       step = Int(numbers[last] < numbers[mark])
       prove (numbers[stand_in] < numbers[mark]) == (numbers[last] < numbers[mark])
       prove rank(bounds, numbers, numbers[mark]) == rank(earlier, numbers, numbers[mark]) + step
-      prove rank(out, numbers, numbers[mark])
-        == rank(rest, numbers, numbers[mark]) + if rest.last() == stand_in { -step } else { step }
     }
   }
 }
@@ -329,16 +303,12 @@ proof fn mends_one_more(
     other == category or identical(after.get(other), before.get(other))
   }
 
-  require if waiting == rest + hierarchy.parents(category) {
-    true
-  } else {
-    waiting == rest and not hierarchy.needs_mending(branch, category)
-  }
-
+  require waiting == rest + hierarchy.parents(category)
+    or (waiting == rest and not hierarchy.needs_mending(branch, category))
   claim hierarchy.is_mending(branch, after, waiting)
 }
 
-// A category that needs mending is above a heir or the root, by a route on which they all need it.
+// A category that needs mending is above an heir or the root, by a route on which they all need it.
 proof fn mends_all(
   hierarchy: Hierarchy,
   branch: Branch,
@@ -368,7 +338,6 @@ proof fn mends_all(
     prove every mark in branch.gone { not hierarchy.nodes[category].ranges.bounds.has(mark) } by {
       branch_is_closed(hierarchy, branch)
       next = hierarchy.numbering.next(mark)
-      prove hierarchy.numbering.is_just_before(mark, next)
       if hierarchy.is_covered(mark, category) != hierarchy.is_covered(next, category) {
         finds_what_ends_at(hierarchy, branch, mended, waiting, mark, next, category)
       }
@@ -395,7 +364,6 @@ proof fn finds_what_loses(
     or hierarchy.is_covered_after(branch, mark, ancestor)
 
   branch_is_closed(hierarchy, branch)
-  cover_after_shrinks(hierarchy, branch)
   cover_after_passes_up(hierarchy, branch, mark)
   prove every other: Mark {
     if hierarchy.is_covered(mark, other) and not hierarchy.is_covered_after(branch, mark, other) {
@@ -515,7 +483,6 @@ proof fn removing_branch_is_exact(earlier: Hierarchy, after: Hierarchy, branch: 
   }
 
   prove after.is_well_formed()
-  prove after.is_antisymmetric()
   prove every mark: Mark {
     every ancestor: Mark {
       if ancestor != mark {
@@ -538,9 +505,5 @@ proof fn covers_something(hierarchy: Hierarchy, ranges: Ranges) {
 
   claim if ranges.bounds.size > 0 {
     hierarchy.numbering.has(ranges.bounds[1]) and ranges.covers_mark(numbers, ranges.bounds[1])
-  }
-
-  if ranges.bounds.size > 0 {
-    rank_splits(ranges.bounds, numbers, numbers[ranges.bounds[1]])
   }
 }

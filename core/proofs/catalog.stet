@@ -46,9 +46,7 @@ proof fn merging_loses_no_entry<Name: Key + Copy + Owned, K: Key + Copy + Owned>
     )
   }
 
-  prove earlier.reaches(name, name) and earlier.reaches(survivor, survivor) by {
-    ranges_are_exact(earlier.hierarchy)
-  }
+  prove earlier.reaches(name, name) and earlier.reaches(survivor, survivor)
 
   prove every key: K {
     after.is_filed(key, survivor)

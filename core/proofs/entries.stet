@@ -166,12 +166,9 @@ proof fn files_under_marks<K: Key + Copy + Owned>(
 ) {
   require entries.is_valid(numbering), numbering.is_valid()
   claim every category in entries.filing(id).categories { numbering.has(category) } by {
-    if entries.homes.has(category, id) {
-      has_place(entries.homes, category, numbering)
-    } else {
-      prove entries.extras.has(category, id)
-      has_place(entries.extras, category, numbering)
-    }
+    // An entry is on one of the category's two shelves, and only a mark in use has a shelf.
+    shelves = if entries.homes.has(category, id) { entries.homes } else { entries.extras }
+    has_place(shelves, category, numbering)
   }
 }
 
@@ -188,10 +185,6 @@ proof fn passes_one_more<K: Key + Copy + Owned>(
   require after.refiles(before, id, after.filing(id).categories)
   require is_replaced(after.filing(id).categories, before.filing(id).categories, gone, heirs)
   claim after.is_passing_on(earlier, gone, heirs, done + [id])
-
-  prove every other: Id {
-    other == id or identical(after.filing(other), before.filing(other))
-  }
 }
 
 proof fn passing_on_is_complete<K: Key + Copy + Owned>(
@@ -223,20 +216,14 @@ proof fn passing_on_is_complete<K: Key + Copy + Owned>(
   claim after.lists_unfiled(earlier, keys)
 
   prove every key: K { after.filings.position(key) == earlier.filings.position(key) }
-  prove every id: Id {
-    is_replaced(after.filing(id).categories, earlier.filing(id).categories, gone, heirs)
-  }
 
   prove every key: K {
     keys.has(key) == (earlier.has_a_category(key) and not after.has_a_category(key))
   } by {
     if after.filings.position(key) is some(at) {
       (was, now) = (earlier.filing(at).categories, after.filing(at).categories)
-      prove keys.has(key) == unfiled.has(Id(at))
       prove if was.size > 0 { earlier.is_filed(key, was[0]) }
       prove if now.size > 0 { after.is_filed(key, now[0]) }
-      prove earlier.has_a_category(key) == (was.size > 0)
-        and after.has_a_category(key) == (now.size > 0)
     }
   }
 }

@@ -7,8 +7,6 @@ proof fn each_link_is_covered(hierarchy: Hierarchy) {
       if hierarchy.has_link(child, parent) { hierarchy.is_covered(child, parent) }
     }
   }
-
-  links_are_covered(hierarchy, top)
 }
 
 // Passing a category's children on.
@@ -48,8 +46,6 @@ proof fn block_covers_one(hierarchy: Hierarchy, category: Mark) {
     if numbering.has(mark) {
       block.covers_mark(numbering.numbers, mark) == (mark == category)
     }
-  } by {
-    rank_splits(block.bounds, numbering.numbers, numbering.number(mark))
   }
 }
 
@@ -76,7 +72,6 @@ proof fn passing_is_exact(earlier: Hierarchy, after: Hierarchy, category: Mark, 
     }
   } by {
     prove earlier.follows_links(mark) and earlier.follows_links(category)
-    each_link_is_covered(earlier)
     prove every parent: Mark {
       if after.has_link(mark, parent) { parent != category and earlier.is_covered(mark, parent) }
     }
