@@ -582,6 +582,21 @@ test "a duplicate is quick to merge into the end of a deep chain" {
   expect catalog.parents(0) == [-1] and catalog.ranges(-100_000).size == 1
 }
 
+// This would go over the time limit if each merge visited the survivor's descendants.
+test "a small category is quick to merge into its large child, or to dissolve above it" {
+  var catalog = Catalog<Int, Int>.new()
+  catalog.add_category(0)
+  for name in 1..100_000 { catalog.add_category(name, [name / 2]) }
+
+  for round in 0..20_000 {
+    catalog.add_category(-1)
+    catalog.link(0, -1)
+    if round % 2 == 0 { catalog.merge_category(-1, 0) } else { catalog.dissolve_category(-1) }
+  }
+
+  expect catalog.parents(0).is_empty() and catalog.categories_under(0).size == 100_000
+}
+
 // Going through the child's parents, or the entry's categories, for each one would take minutes.
 test "a wide branch is quick to remove, even if a child and an entry are under all of it" {
   var catalog = Catalog<Int, Int>.of([-1, -2], [])

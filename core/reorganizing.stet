@@ -37,10 +37,9 @@ pub fn Hierarchy.merge(edit self, category: Mark, survivor: Mark) {
   spec is_sound = (old self).is_valid() and (old self).can_merge(category, survivor)
   claim if is_sound { @is_valid() and @is_merged(old self, category, survivor) }
 
-  // These go first, so that the unlink takes nothing from any ancestor above the category.
   @link_to_parents_of(category, survivor)
   spec linked = self
-  _ = @unlink(survivor, category)
+  @drop_child(category, survivor)
   proof if is_sound { frees_survivor(old self, linked, self, category, survivor) }
 
   // If the survivor has all the children already, its ancestors' ranges needn't change.
@@ -103,6 +102,38 @@ fn Hierarchy.link_to_parents_of(edit self, category: Mark, survivor: Mark) {
 
     _ = @link(survivor, parent)
   }
+}
+
+// Removes any link to a category from a child that has all of its parents too. Only the category's
+// own ranges change, so unlike `unlink`, this needn't visit the child's descendants.
+fn Hierarchy.drop_child(edit self, category: Mark, child: Mark) {
+  claim identical(@numbering, old @numbering)
+
+  spec is_sound = (old self).is_valid() and (old self).has_parents_of(child, category)
+  claim if is_sound { @is_valid() and @drops_links(old self, child, [category]) }
+
+  if not @children(category).has(child) { return }
+  @nodes[category].children.swap_remove(child)
+  @nodes[child].parents.retain(parent => parent != category)
+  prove if is_sound {
+    @drops_links(old self, child, [category]) and @has_ranges_of(old self) and @is_well_formed()
+  }
+
+  children = @children(category).keys()
+  prove every other: Mark { children.has(other) == @nodes[category].children.has(other) }
+  prove if is_sound {
+    every other: Mark {
+      @has_link(other, category) == @nodes[category].children.has(other)
+    }
+  }
+
+  prove if is_sound {
+    every other: Mark { children.has(other) == @has_link(other, category) }
+  }
+
+  proof if is_sound { block_covers_one(self, category) }
+  @set_ranges(category, @ranges_of_all(children).union(@block(category), @numbering.numbers))
+  proof if is_sound { dropping_is_exact(old self, self, category, child, children) }
 }
 
 // Puts some heirs in a category's place, as parents of its children. Each heir has to be above all

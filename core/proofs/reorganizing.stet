@@ -132,6 +132,117 @@ spec fn Hierarchy.is_freed(self, earlier: Hierarchy, category: Mark, survivor: M
   }
 }
 
+spec fn Hierarchy.has_parents_of(self, child: Mark, category: Mark) -> Bool {
+  every parent: Mark {
+    if @has_link(category, parent) { parent == child or @has_link(child, parent) }
+  }
+}
+
+proof fn dropping_is_exact(
+  earlier: Hierarchy,
+  after: Hierarchy,
+  category: Mark,
+  child: Mark,
+  children: [Mark],
+) {
+  require earlier.is_valid(),
+    earlier.has_link(child, category),
+    earlier.has_parents_of(child, category)
+  require after.is_well_formed(),
+    identical(after.numbering, earlier.numbering),
+    after.drops_links(earlier, child, [category])
+  require every other: Mark { children.has(other) == after.has_link(other, category) }
+  require every mark: Mark {
+    every ancestor: Mark {
+      ancestor == category or after.is_covered(mark, ancestor) == earlier.is_covered(mark, ancestor)
+    }
+  }
+
+  require every mark: Mark {
+    after.is_covered(mark, category)
+      == (mark == category or any other in children { earlier.is_covered(mark, other) })
+  }
+
+  claim after.is_valid()
+
+  each_link_is_covered(earlier)
+  prove every other in children {
+    after.has_link(other, category) and earlier.is_covered(other, category)
+  } by {
+    prove children.has(other)
+  }
+
+  prove every mark: Mark {
+    if after.is_covered(mark, category) { earlier.is_covered(mark, category) }
+  }
+
+  prove every mark: Mark {
+    every ancestor: Mark {
+      if ancestor != mark {
+        after.is_covered(mark, ancestor) == after.covers_a_parent(mark, ancestor)
+      }
+    }
+  } by {
+    prove earlier.follows_links(mark)
+    if ancestor == category {
+      // A route to the category is a link to it, or starts with a link toward one of its children.
+      prove every other in children {
+        if earlier.is_covered(mark, other) { after.covers_a_parent(mark, category) }
+      } by {
+        if mark == other {
+          prove after.has_link(mark, category) and after.is_covered(category, category)
+        } else {
+          prove earlier.covers_a_parent(mark, other)
+          prove every parent: Mark {
+            if earlier.has_link(mark, parent) and earlier.is_covered(parent, other) {
+              after.has_link(mark, parent) and after.is_covered(parent, category)
+            }
+          } by {
+            prove earlier.has_link(other, category) and not earlier.is_covered(category, other)
+          }
+        }
+      }
+
+      prove every parent: Mark {
+        if after.has_link(mark, parent) and after.is_covered(parent, category) {
+          after.is_covered(mark, category)
+        }
+      } by {
+        prove earlier.is_covered(mark, mark) and earlier.is_covered(mark, parent)
+        prove parent != category or children.has(mark)
+      }
+    } else {
+      // The child doesn't need the category to reach what's above it.
+      prove earlier.follows_links(category)
+      prove every parent: Mark {
+        if earlier.has_link(category, parent) {
+          after.has_link(child, parent) and parent != category
+        }
+      } by {
+        prove earlier.is_covered(category, parent)
+          and earlier.is_covered(child, category)
+          and child != category
+      }
+
+      prove every parent: Mark {
+        if earlier.has_link(mark, parent) and earlier.is_covered(parent, ancestor) {
+          after.covers_a_parent(mark, ancestor)
+        }
+      } by {
+        if mark == child and parent == category {
+          prove earlier.covers_a_parent(category, ancestor)
+        } else {
+          prove after.has_link(mark, parent) and after.is_covered(parent, ancestor)
+        }
+      }
+
+      prove after.covers_a_parent(mark, ancestor) == earlier.covers_a_parent(mark, ancestor)
+    }
+  }
+
+  links_give_order(after)
+}
+
 // With nothing between them, the survivor can only have been under the category by a direct link.
 proof fn frees_survivor(
   earlier: Hierarchy,
