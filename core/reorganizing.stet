@@ -121,11 +121,6 @@ fn Hierarchy.drop_child(edit self, category: Mark, child: Mark) {
 
   children = @children(category).keys()
   prove every other: Mark { children.has(other) == @nodes[category].children.has(other) }
-  prove if is_sound {
-    every other: Mark {
-      @has_link(other, category) == @nodes[category].children.has(other)
-    }
-  }
 
   prove if is_sound {
     every other: Mark { children.has(other) == @has_link(other, category) }

@@ -18,7 +18,6 @@ proof fn branch_is_closed(hierarchy: Hierarchy, branch: Branch) {
       }
     }
   } by {
-    each_link_is_covered(hierarchy)
     prove hierarchy.is_covered(child, child) and hierarchy.is_covered(child, parent)
   }
 
@@ -223,8 +222,6 @@ proof fn stand_ins_cover_alike(
     (rest, stand_in) = (stood_in(earlier, stand_ins), stand_ins.get(last) else last)
     prove hierarchy.stands_in(stand_in, last, gone)
     prove every bound in rest { numbers[bound] <= numbers[stand_in] }
-    numbers_differ(numbering)
-    prove out + [stand_in] == rest or out == rest + [stand_in]
     prove every mark: Mark {
       if numbering.has(mark) and not gone.has(mark) {
         rank(out, numbers, numbers[mark]) % 2 == rank(bounds, numbers, numbers[mark]) % 2

@@ -168,12 +168,6 @@ proof fn dropping_is_exact(
   each_link_is_covered(earlier)
   prove every other in children {
     after.has_link(other, category) and earlier.is_covered(other, category)
-  } by {
-    prove children.has(other)
-  }
-
-  prove every mark: Mark {
-    if after.is_covered(mark, category) { earlier.is_covered(mark, category) }
   }
 
   prove every mark: Mark {
@@ -183,15 +177,12 @@ proof fn dropping_is_exact(
       }
     }
   } by {
-    prove earlier.follows_links(mark)
     if ancestor == category {
       // A route to the category is a link to it, or starts with a link toward one of its children.
       prove every other in children {
         if earlier.is_covered(mark, other) { after.covers_a_parent(mark, category) }
       } by {
-        if mark == other {
-          prove after.has_link(mark, category) and after.is_covered(category, category)
-        } else {
+        if mark != other {
           prove earlier.covers_a_parent(mark, other)
           prove every parent: Mark {
             if earlier.has_link(mark, parent) and earlier.is_covered(parent, other) {
@@ -222,18 +213,6 @@ proof fn dropping_is_exact(
         prove earlier.is_covered(category, parent)
           and earlier.is_covered(child, category)
           and child != category
-      }
-
-      prove every parent: Mark {
-        if earlier.has_link(mark, parent) and earlier.is_covered(parent, ancestor) {
-          after.covers_a_parent(mark, ancestor)
-        }
-      } by {
-        if mark == child and parent == category {
-          prove earlier.covers_a_parent(category, ancestor)
-        } else {
-          prove after.has_link(mark, parent) and after.is_covered(parent, ancestor)
-        }
       }
 
       prove after.covers_a_parent(mark, ancestor) == earlier.covers_a_parent(mark, ancestor)
