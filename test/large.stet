@@ -191,7 +191,11 @@ fn edit_copy<E>(what: Str, large: Large, change: fn(edit Large) fails E) {
     panic("{what}: an entry was lost, or a number changed")
   }
 
-  if names.filter(name => name > 0).min() is some(oldest) { check(copied, oldest) }
+  // The widest category's ancestors have the most to change, and its oldest child the most to keep.
+  wide = large.categories().max_by(name => large.children(name).size) else panic("there's a root")
+  for name in [large.parents(wide).first(), large.children(wide).min()] {
+    if name is some(near) and copied.has_category(near) { check(copied, near) }
+  }
 }
 
 fn one_or_two(edit rng: random.Rng, limit: Int) -> List<Int> {
