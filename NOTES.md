@@ -1,7 +1,10 @@
 # Notes
 
 ## Open questions
-None.
+1. When a branch is removed, does a category count as small if it has few children, but one of them
+   stays and has much of the catalog under it? For now it doesn't. The edit visits every descendant, as
+   an unlink of that child does, which takes about 0.1 s for 200,000. The alternative is to work out each
+   ancestor's ranges from its children, which would be slow under a wide ancestor instead.
 
 ## Rules that must always hold
 1. An entry is listed and counted once under a category, however many routes lead to it, and none
