@@ -1,16 +1,16 @@
 # Notes
 
 ## Open questions
-1. When a branch is removed, does a category count as small if it has few children, but one of them
-   stays and has much of the catalog under it? For now it doesn't. The edit visits every descendant, as
-   an unlink of that child does, which takes about 0.1 s for 200,000. The alternative is to work out each
-   ancestor's ranges from its children, which would be slow under a wide ancestor instead.
+1. What should happen to a path that would form a loop? The ticket on paths doesn't say. For now all of
+   it is refused, by rules 3 and 6. That includes a name that comes twice in a row, as in
+   books > books, which would put a category under itself. The alternative there is to skip the repeat.
 
 ## Rules that must always hold
 1. An entry is listed and counted once under a category, however many routes lead to it, and none
    that's beneath the category is left out.
 2. After every edit, a category's ranges cover exactly itself and its descendants.
-3. A link is refused if it would form a loop, and no other link between two categories is.
+3. A link is refused if it would form a loop, and no other link between two categories is. The same
+   goes for a path, whose links are judged together.
 4. No category's number changes unless a gap has run out. So a link never renumbers, even where that
    would make the lists of ranges shorter.
 5. A total is exact, however large the amounts are.
@@ -22,6 +22,10 @@
    and no remaining category has lost an entry.
 9. Dissolving changes no remaining category's entries under it or its total, nor which remaining
    categories are under which.
+10. Once a path has been added, each of its categories is directly under the one before it, and adding
+    it again changes nothing.
+11. Adding a path takes nothing away. Every category keeps its parents in their order, and every entry
+    keeps its amount and its categories.
 
 ## Other rules
 - Entries and links can be removed. `remove_category` needs the category to be empty.
@@ -55,5 +59,15 @@
   else keeps its order, since callers treat the first as the main one.
 - In a cross-linked catalog of 200,000 categories and 600,000 entries, reorganizing a category with
   20,000 children and 100,000 direct entries takes about a second at most. Reorganizing a small one
-  doesn't go through the whole catalog.
+  doesn't go through the whole catalog, but removing a branch may visit all of its descendants, even
+  those that stay.
+- A path lists names from the top down. Adding it creates each name that isn't a category, and returns
+  those in the path's order. An empty path does nothing.
+- A path reuses a category wherever it is. That gains the name before it as its last parent, even if
+  it reaches that one by another route, unless it has that parent already.
+- A path's first name gains no parent. If it's new, it goes at the top.
+- A path would form a loop if a name comes twice, or is already above one that comes before it. The
+  refusal names the first link, from the top, that would close a loop.
+- A tree that's loaded from its full paths, in any order, has one range for each category. For 200,000
+  categories, about six deep, that takes a few seconds at most.
 - Linking late, and unlinking in a very deep or dense catalog, may be slow.
