@@ -69,7 +69,7 @@ pub type Catalog<Name: Key + Copy + Owned, K: Key + Copy + Owned> {
   // The shelves and subtotals match the entries, in the order of the present numbers.
   claim @entries.is_valid(@hierarchy.numbering) and @files_under_categories()
   // Only a new category can cause a renumbering.
-  claim every pub method except [add_category] {
+  claim every pub method except [add_category, add_path] {
     @hierarchy.numbering.numbers == (old self).hierarchy.numbering.numbers
       and @renumberings() == (old self).renumberings()
       and @keeps_numbers_of(old self)
@@ -77,6 +77,7 @@ pub type Catalog<Name: Key + Copy + Owned, K: Key + Copy + Owned> {
   // An edit leaves alone whatever it isn't about.
   claim every pub method except [
     add_category,
+    add_path,
     remove_category,
     rename_category,
     merge_category,
@@ -85,6 +86,7 @@ pub type Catalog<Name: Key + Copy + Owned, K: Key + Copy + Owned> {
   ] { @has_categories_of(old self) }
   claim every pub method except [
     add_category,
+    add_path,
     remove_category,
     link,
     unlink,
@@ -195,6 +197,26 @@ pub fn Catalog.add_category(edit self, name: Name, parents: [Name] = []) fails P
   }
 
   prove every other: Name { (old @marks).get(other) != mark }
+}
+
+// Puts each name directly under the one before it, and adds those that aren't categories yet.
+// Returns the names that it added, in the path's order. If the path would form a loop, none of it
+// is added.
+pub fn Catalog.add_path(edit self, path: [Name]) -> ignorable List<Name> fails Problem<Name> {
+  if @find_loop(path) is some(at) { fail :would_loop(path[at], path[at - 1]) }
+
+  // A new category gets its parent as it's added, so that it costs its ancestors no range.
+  var created = List<Name>()
+  for at, name in path {
+    if not @marks.has(name) {
+      @add_category(name, path[..at].last_items(1))
+      created.push(name)
+    } else if at > 0 {
+      @link(name, path[at - 1])
+    }
+  }
+
+  created
 }
 
 // Removes a category that has no children and no entries, along with its links to its parents.
@@ -635,6 +657,24 @@ pub fn Catalog.ranges(self, category: Name) -> List<Range> fails Problem<Name> {
 
 // How many times a new category has found its gap used up, so that others had to be renumbered.
 pub fn Catalog.renumberings(self) -> Int { @hierarchy.numbering.renumberings }
+
+// Returns where a path first has a name that came earlier in it, or is above one that did.
+fn Catalog.find_loop(self, path: [Name]) -> Size? {
+  // Whatever is above one of the categories so far is above one of the lowest, so only those are
+  // kept. Along links that are there already, that's a single one, however long the path is.
+  var lowest = List<Mark>(), new_names = Set<Name>()
+  for at, name in path {
+    if @marks.get(name) is some(mark) {
+      if lowest.any(earlier => @hierarchy.is_under(earlier, mark)) { return at }
+      lowest.retain(earlier => not @hierarchy.is_under(mark, earlier))
+      lowest.push(mark)
+    } else if not new_names.add(name) {
+      return at
+    }
+  }
+
+  none
+}
 
 fn Catalog.tally(self, category: Name) -> Tally {
   proof if @marks.get(category) is some(mark) { finds_what_is_held(self, category, mark) }

@@ -362,10 +362,103 @@ test "an unknown category can't be dissolved, or removed as a branch" {
   expect catalog == market()
 }
 
+// Adding a path. These cases start from the market, less two of its entries.
+
+fn grocer() -> Catalog<Text, Text> {
+  var catalog = market()
+  for key in ["crouton", "spare"] { catalog.remove(key) }
+  catalog
+}
+
+test "the grocer's totals count each entry once" {
+  catalog = grocer()
+  names = ["food", "sale", "fruit", "salad", "veg", "tomatoes", "greens", "cherry"]
+  expect names.map(name => catalog.total(name)) == [157, 54, 138, 153, 4, 130, 15, 100]
+}
+
+test "a path creates the categories that are missing, and a second time changes nothing" {
+  var catalog = grocer()
+  path: List<Text> = ["food", "fruit", "citrus", "lemons"]
+  expect catalog.add_path(path) == ["citrus", "lemons"]
+  expect catalog.parents("citrus") == ["fruit"] and catalog.parents("lemons") == ["citrus"]
+  catalog.put("meyer", 6, ["lemons"])
+  expect catalog.total("fruit") == 144 and catalog.total("food") == 163
+
+  before = copy catalog
+  expect catalog.add_path(path).is_empty() and catalog == before
+}
+
+test "a path's first name gains no parent" {
+  var catalog = grocer()
+  expect catalog.add_path(["drinks", "juice"]) == ["drinks", "juice"]
+  expect catalog.parents("drinks").is_empty() and catalog.parents("juice") == ["drinks"]
+  expect catalog.add_path(["toys"]) == ["toys"] and catalog.parents("toys").is_empty()
+
+  before = copy catalog
+  expect catalog.add_path(["tomatoes"]).is_empty() and catalog == before
+  expect catalog.add_path([]).is_empty() and catalog == before
+}
+
+test "a category on a path gains its new parent after those that it has" {
+  var catalog = grocer()
+  expect catalog.add_path(["food", "veg", "tomatoes"]).is_empty()
+  expect catalog.parents("tomatoes") == ["salad", "fruit", "veg"]
+  expect catalog.parents("veg") == ["food", "sale"]
+  expect ["veg", "sale", "food"].map(name => catalog.total(name)) == [134, 184, 157]
+  expect catalog.count("food") == 5
+}
+
+test "a path can put a new category above one that's there" {
+  var catalog = grocer()
+  expect catalog.add_path(["sale", "summer", "salad", "herbs"]) == ["summer", "herbs"]
+  expect catalog.parents("summer") == ["sale"] and catalog.parents("herbs") == ["salad"]
+  expect catalog.parents("salad") == ["food", "summer"]
+  expect ["summer", "herbs", "sale"].map(name => catalog.total(name)) == [153, 0, 207]
+  expect catalog.count("sale") == 6
+}
+
+test "a path links a category to an ancestor that it reaches already" {
+  var catalog = grocer()
+  expect catalog.add_path(["shop", "food", "cherry"]) == ["shop"]
+  expect catalog.parents("food") == ["shop"] and catalog.parents("cherry") == ["tomatoes", "food"]
+  expect catalog.total("shop") == 157 and catalog.count("shop") == 5
+}
+
+test "a path creates a name that a rename has freed" {
+  var catalog = grocer()
+  catalog.rename_category("greens", "leaves")
+  expect catalog.add_path(["salad", "greens"]) == ["greens"]
+  expect catalog.parents("greens") == ["salad"] and catalog.total("greens") == 0
+  expect catalog.parents("salad") == ["food"] and catalog.total("leaves") == 15
+}
+
+fn refusal_of_path(path: [Text]) -> Problem<Text>? {
+  var catalog = grocer()
+  _ = catalog.add_path(path) catch problem {
+    expect catalog == grocer()
+    return problem
+  }
+
+  none
+}
+
+// In the second and third, no link would form a loop without the ones before it.
+test refusal_of_path {
+  ["shop", "cherry", "food"]              => :would_loop("food", "cherry")
+  ["tomatoes", "heirloom", "fruit"]       => :would_loop("fruit", "heirloom")
+  ["cherry", "sale", "veg", "salad"]      => :would_loop("salad", "veg")
+  ["food", "fruit", "citrus", "food"]     => :would_loop("food", "citrus")
+  ["food", "food"]                        => :would_loop("food", "food")
+  ["toys", "toys"]                        => :would_loop("toys", "toys")
+  ["toys", "games", "toys", "games"]      => :would_loop("toys", "games")
+  ["greens", "veg", "tomatoes", "cherry"] => none
+}
+
 // The rest compares a catalog with the model, after each of a run of edits.
 
 type Edit =
   | add_category(Int, List<Int>)
+  | add_path(List<Int>)
   | link(Int, Int)
   | unlink(Int, Int)
   | remove_category(Int)
@@ -383,6 +476,7 @@ type Outcome =
   | done
   | answered(Bool)
   | had(Int?)
+  | created(List<Int>)
   | unfiled(List<Int>)
   | removed(List<Int>, List<Int>)
   | refused(Problem<Int>)
@@ -392,7 +486,7 @@ fn random_edit(edit rng: random.Rng, pool: Int) -> Edit {
   (a, b) = (rng.below(pool), rng.below(pool))
   names = List.filled_by(rng.below(4), _ => rng.below(pool))
   amount = [Int.min_value(), -1, 0, 1, rng.below(1000), Int.max_value()][rng.below(6)]
-  match rng.below(27) {
+  match rng.below(29) {
     0 | 1 => :link(a, b)
     2 | 3 => :put(a, amount, names)
     4 => :remove(a)
@@ -405,6 +499,7 @@ fn random_edit(edit rng: random.Rng, pool: Int) -> Edit {
     17 => :dissolve_category(a)
     18 => :merge_category(a, b)
     19 => :remove_branch(a)
+    20 | 21 => :add_path(names)
     else => :add_category(a, names)
   }
 }
@@ -412,6 +507,7 @@ fn random_edit(edit rng: random.Rng, pool: Int) -> Edit {
 fn apply(edit catalog: Catalog<Int, Int>, change: Edit) -> Outcome {
   match change {
     :add_category(name, parents) => catalog.add_category(name, parents)
+    :add_path(path) => return :created(catalog.add_path(path))
     :link(child, parent) => return :answered(catalog.link(child, parent))
     :remove_category(name) => catalog.remove_category(name)
     :rename_category(name, new_name) => catalog.rename_category(name, new_name)
@@ -435,6 +531,7 @@ fn apply(edit catalog: Catalog<Int, Int>, change: Edit) -> Outcome {
 fn apply_to_model(edit model: Model, change: Edit) -> Outcome {
   match change {
     :add_category(name, parents) => model.add_category(name, parents)
+    :add_path(path) => return :created(model.add_path(path))
     :link(child, parent) => return :answered(model.link(child, parent))
     :remove_category(name) => model.remove_category(name)
     :rename_category(name, new_name) => model.rename_category(name, new_name)
@@ -530,9 +627,33 @@ fn expect_no_needless_renumbering(
     return
   }
 
+  if change is :add_path(path) {
+    expect after == with_path_by_hand(before, path)
+    return
+  }
+
   :add_category(name, _) = change else panic("only a new category needs a number")
   next = after.hierarchy.numbering.next(after.mark_of(name))
   expect before.hierarchy.numbering.gap(next) == 0
+}
+
+// Adds a path a name at a time, and checks that no step renumbers without need.
+fn with_path_by_hand(start: Catalog<Int, Int>, path: [Int]) -> Catalog<Int, Int> {
+  var catalog = copy start
+  for at, name in path {
+    before = copy catalog
+    change: Edit = match (catalog.has_category(name), at) {
+      (true, 0) => continue
+      (true, _) => :link(name, path[at - 1])
+      (false, 0) => :add_category(name, [])
+      (false, _) => :add_category(name, [path[at - 1]])
+    }
+
+    _ = apply(edit catalog, change)
+    expect_no_needless_renumbering(before, catalog, change)
+  }
+
+  catalog
 }
 
 // With 5 bits, there are so few numbers that gaps keep running out.
@@ -560,7 +681,11 @@ test "an edit spends no time on ancestors whose ranges stay the same" {
   for _ in 0..200_000 {
     var change = random_edit(edit rng, 8)
     if edit change is :add_category(_, parents) { parents.push(-1) }
-    _ = apply(edit catalog, change) catch problem { :refused(problem) }
+    if edit change is :add_path(path) { path.insert(0, -1) }
+    outcome = apply(edit catalog, change) catch problem { :refused(problem) }
+    if outcome is :created(names) {
+      for name in names { catalog.link(name, -1) }
+    }
   }
 
   expect catalog.categories_under(-100_000).size == catalog.categories().size
@@ -766,5 +891,43 @@ test "dissolving changes nothing that's under a remaining category" (seed: u64) 
       expect after.categories_under(other)
         == before.categories_under(other).filter(each => each != name)
     }
+  }
+}
+
+// The runs of random edits have only short paths. Some of these names are new, and some repeat.
+fn random_path(edit rng: random.Rng) -> List<Int> {
+  List.filled_by(rng.below(8), _ => rng.below(tangle_size + 8))
+}
+
+// It takes 6 bits to number all those names, and gaps still run out.
+test "a tangle agrees with the model as paths are added to it" (seed: u64) {
+  var rng = random.new(seed)
+  var (catalog, model) = tangle(edit rng, each(6, 62))
+  for _ in 0..20 {
+    expect_same_outcome(edit catalog, edit model, :add_path(random_path(edit rng)))
+    expect_same_categories(catalog, model)
+  }
+
+  expect_same_entries(catalog, model, tangle_size)
+}
+
+// This asks the catalog itself, in case the model shares a mistake.
+test "a path that's added is all there, and has taken nothing away" (seed: u64) {
+  var rng = random.new(seed)
+  (before, _) = tangle(edit rng, each(6, 62))
+  for _ in 0..20 {
+    path = random_path(edit rng)
+    var after = copy before
+    _ = after.add_path(path) catch :would_loop(_, _) { continue }
+    for at in 1..path.size { expect after.parents(path[at]).has(path[at - 1]) }
+    for name in before.categories() {
+      expect after.parents(name).first_items(before.parents(name).size) == before.parents(name)
+    }
+
+    expect pairs(after.all_entries()) == pairs(before.all_entries())
+    for key in 0..tangle_size { expect after.categories_of(key) == before.categories_of(key) }
+
+    var again = copy after
+    expect again.add_path(path).is_empty() and again == after
   }
 }

@@ -16,6 +16,17 @@ pub fn Model.add_category(edit self, name: Int, parents: [Int]) {
   for parent in parents { @links.push_unique((name, parent)) }
 }
 
+// Tries the path on a copy, a link at a time, and keeps the copy if none was refused.
+pub fn Model.add_path(edit self, path: [Int]) -> List<Int> {
+  var tried = copy self
+  for name in path { tried.categories.push_unique(name) }
+  for at in 1..path.size { _ = tried.link(path[at], path[at - 1]) }
+
+  created = path.filter(name => not @categories.has(name))
+  self = tried
+  created
+}
+
 pub fn Model.remove_category(edit self, name: Int) {
   @check_known([name])
   if @under(name) != [name] or not @keys_under(name).is_empty() {
