@@ -117,6 +117,19 @@ test "a tree that's given in any order gets one range for each category" (seed: 
   expect names.all(name => rebuilt.ranges(name).size == 1)
 }
 
+// With 8 bits, the catalog is renumbered as it grows.
+test "trees that are loaded from their paths, in any order, get one range for each category" (
+  seed: u64,
+) {
+  var rng = random.new(seed), catalog = Catalog<Int, Int> { hierarchy: Hierarchy.new(each(8, 62)) }
+  var paths: List<List<Int>> = [[0], [1], [2]]
+  for name in 3..100 { paths.push(paths[rng.below(name)] + [name]) }
+  rng.shuffle(edit paths)
+  for path in paths { catalog.add_path(path) }
+  expect catalog.categories().size == 100
+  expect catalog.categories().all(name => catalog.ranges(name).size == 1)
+}
+
 fn expect_short_ranges(catalog: Catalog<Int, Int>) {
   for name in catalog.categories() {
     cross_linked = catalog.categories_under(name).count(each => catalog.parents(each).size > 1)
@@ -452,6 +465,18 @@ test refusal_of_path {
   ["toys", "toys"]                        => :would_loop("toys", "toys")
   ["toys", "games", "toys", "games"]      => :would_loop("toys", "games")
   ["greens", "veg", "tomatoes", "cherry"] => none
+}
+
+// This would go over the time limit if the search for a loop tried each pair of names.
+test "a very long path is quick to add, to add again, to add steps to and to refuse" {
+  var catalog = Catalog<Int, Int>.new()
+  evens = List.filled_by(100_000, at => 2 * at)
+  expect catalog.add_path(evens) == evens and catalog.add_path(evens).is_empty()
+  expect catalog.add_path(evens + [-1, 0]) fails :would_loop(0, -1)
+
+  all = List.filled_by(2 * evens.size, name => name)
+  expect catalog.add_path(all) == evens.map(name => name + 1)
+  expect catalog.parents(2) == [0, 1] and catalog.categories_under(0).size == all.size
 }
 
 // The rest compares a catalog with the model, after each of a run of edits.

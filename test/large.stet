@@ -12,6 +12,7 @@ fn main() {
   chain(size)
   backward_chain(size)
   star(size)
+  from_paths(size) catch problem { panic("a tree's path was refused: {problem}") }
   for shape in Wide.all { reorganize(shape, size) }
 }
 
@@ -111,6 +112,35 @@ fn star(size: Int) {
   large.remove(0)
   timed("star: remove them", () => for name in 1..size { large.remove_category(name) })
   check(large, 0)
+}
+
+// A tree that's loaded from a path for each category, in a random order. With 200,000 categories,
+// it's six deep. The names are Texts, as a supplier's would be.
+fn from_paths(size: Int) {
+  fanout = 8
+  var rng = random.new(3), paths = List<List<Text>>()
+  for at in 0..size {
+    above: List<Text> = if at < fanout { [] } else { paths[at / fanout - 1] }
+    paths.push(above + ["subject {at}"])
+  }
+
+  rng.shuffle(edit paths)
+  var large = Catalog<Text, Int>.new(), created = 0
+  start = Clock.monotonic()
+  timed("paths: load {size} categories", () => {
+    for path in paths { created += large.add_path(path).size }
+  })
+
+  if Clock.monotonic() - start > 25us * size { panic("paths: too slow") }
+  if created != size { panic("paths: {created} categories were reported as new") }
+  for path in paths {
+    name = path[path.size - 1]
+    if large.parents(name) != path[..path.size - 1].last_items(1) or large.ranges(name).size != 1 {
+      panic("paths: {name} has the wrong parents, or several ranges")
+    }
+  }
+
+  Console.print("paths: {large.renumberings()} renumberings")
 }
 
 // How a wide category got its children. Those that were moved to it have numbers all over the
