@@ -6,14 +6,14 @@ pub module
 import graph
 import ./core/entries { Entries, follows_numbering }
 import ./core/hierarchy {
-  Hierarchy, branch_follows_links, dissolving_keeps_cover, has_no_loop, merging_joins_cover,
-  ranges_are_exact,
+  Hierarchy, branch_follows_links, dissolving_keeps_cover, has_no_loop, holds_above,
+  merging_joins_cover, ranges_are_exact,
 }
 import ./core/numbering { Mark, top }
 import ./core/ranges { are_apart }
 import ./core/subtotals { Tally }
 
-part core/proofs/catalog
+part core/proofs/catalog, core/proofs/paths
 
 // An entry's `key` and `amount`.
 pub type Entry<K> = entries.Entry<K>
@@ -180,6 +180,7 @@ pub fn Catalog.add_category(edit self, name: Name, parents: [Name] = []) fails P
   }
 
   // No other category's number changes, unless there was no spare one where this one goes.
+  claim @renumberings() >= (old self).renumberings()
   claim if @renumberings() == (old self).renumberings() {
     @keeps_numbers_of(old self)
   } else {
@@ -203,15 +204,47 @@ pub fn Catalog.add_category(edit self, name: Name, parents: [Name] = []) fails P
 // Returns the names that it added, in the path's order. If the path would form a loop, none of it
 // is added.
 pub fn Catalog.add_path(edit self, path: [Name]) -> ignorable List<Name> fails Problem<Name> {
+  claim if fails { identical(self, old self) }
+  claim fails == any at in 0..path.size { (old self).closes_loop(path, at) }
+  claim if succeeds {
+    result == path.filter(name => not (old self).has_category(name))
+  }
+
+  claim if succeeds { @adds_path(old self, path, path.size) }
+
+  // Once a path has been added it's all there, and adding one that's all there changes nothing.
+  claim if succeeds { @has_path(path) }
+  claim if (old self).has_path(path) { succeeds and identical(self, old self) }
+
+  // No number changes, unless a new category has counted a renumbering.
+  claim if @renumberings() == (old self).renumberings() {
+    @keeps_numbers_of(old self)
+  } else {
+    not (old self).has_all(path)
+  }
+
+  proof if @has_path(path) { path_has_no_loop(self, path) }
   if @find_loop(path) is some(at) { fail :would_loop(path[at], path[at - 1]) }
 
   // A new category gets its parent as it's added, so that it costs its ancestors no range.
   var created = List<Name>()
   for at, name in path {
+    invariant @adds_path(old self, path, at)
+      and @has_entries_of(old self)
+      and @has_amounts_of(old self)
+    invariant created == path[..at].filter(each => not (old self).has_category(each))
+    invariant if (old self).has_path(path) { identical(self, old self) }
+    invariant if @renumberings() == (old self).renumberings() {
+      @keeps_numbers_of(old self)
+    } else {
+      @renumberings() > (old self).renumberings() and not (old self).has_all(path)
+    }
+
     if not @marks.has(name) {
       @add_category(name, path[..at].last_items(1))
       created.push(name)
     } else if at > 0 {
+      proof next_link_is_safe(old self, self, path, at)
       @link(name, path[at - 1])
     }
   }
@@ -660,10 +693,33 @@ pub fn Catalog.renumberings(self) -> Int { @hierarchy.numbering.renumberings }
 
 // Returns where a path first has a name that came earlier in it, or is above one that did.
 fn Catalog.find_loop(self, path: [Name]) -> Size? {
+  claim if result is some(at) {
+    0 < at < path.size and @closes_loop(path, at)
+  } else {
+    every at in 0..path.size { not @closes_loop(path, at) }
+  }
+
+  proof ranges_are_exact(@hierarchy)
+
   // Whatever is above one of the categories so far is above one of the lowest, so only those are
   // kept. Along links that are there already, that's a single one, however long the path is.
   var lowest = List<Mark>(), new_names = Set<Name>()
   for at, name in path {
+    invariant every earlier in 0..at { not @closes_loop(path, earlier) }
+    invariant every other: Name {
+      new_names.has(other) == (path[..at].has(other) and not @marks.has(other))
+    }
+
+    invariant every mark in lowest {
+      any earlier in 0..at { @marks.get(path[earlier]) == mark }
+    }
+
+    invariant every earlier in 0..at {
+      if @marks.get(path[earlier]) is some(upper) {
+        any mark in lowest { @hierarchy.is_covered(mark, upper) }
+      }
+    }
+
     if @marks.get(name) is some(mark) {
       if lowest.any(earlier => @hierarchy.is_under(earlier, mark)) { return at }
       lowest.retain(earlier => not @hierarchy.is_under(mark, earlier))
@@ -776,6 +832,32 @@ pub spec fn Catalog.keeps_numbers_of(self, earlier: Catalog<Name, K>) -> Bool {
   every name: Name {
     if @marks.has(name) and earlier.marks.has(name) { @number_of(name) == earlier.number_of(name) }
   }
+}
+
+// Each name is a category, and is directly under the one before it.
+pub spec fn Catalog.has_path(self, path: [Name]) -> Bool {
+  @has_all(path) and every at in 1..path.size { @has_link(path[at], path[at - 1]) }
+}
+
+// This has what it had earlier, and the categories and links of a path's first `count` names.
+pub spec fn Catalog.adds_path(self, earlier: Catalog<Name, K>, path: [Name], count: Int) -> Bool {
+  0 <= count <= path.size and every a: Name {
+    @marks.has(a) == (earlier.marks.has(a) or any at in 0..count { path[at] == a })
+      and every b: Name {
+        @has_link(a, b)
+          == (earlier.has_link(a, b) or any at in 1..count { path[at] == a and path[at - 1] == b })
+      }
+  }
+}
+
+// The path would put this one of its names beneath itself, or beneath one of its descendants.
+pub spec fn Catalog.closes_loop(self, path: [Name], at: Int) -> Bool {
+  0 <= at < path.size and @is_above_any(path[at], path, at)
+}
+
+// A name is one of a path's first `count`, or is above one of them.
+pub spec fn Catalog.is_above_any(self, name: Name, path: [Name], count: Int) -> Bool {
+  count <= path.size and any at in 0..count { path[at] == name or @reaches(path[at], name) }
 }
 
 // The two names have changed places, in every link and filing, and have taken their numbers along.

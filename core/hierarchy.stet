@@ -82,6 +82,7 @@ pub fn Hierarchy.all_under(self, category: Mark) -> List<Mark> {
 }
 
 pub fn Hierarchy.add(edit self, parents: [Mark]) -> Mark {
+  claim @numbering.renumberings >= old @numbering.renumberings
   claim if @numbering.renumberings == old @numbering.renumberings {
     keeps_others(old @numbering.numbers, @numbering.numbers, result)
   }

@@ -83,7 +83,12 @@ spec fn Hierarchy.is_above(self, other: Int, mark: Mark) -> Bool {
 
 // What's true of a category, and passes from each child to its parents, is true of all that cover
 // it. This is the one induction along the links, and it ends because a parent has fewer ancestors.
-proof fn holds_above(hierarchy: Hierarchy, mark: Mark, ancestor: Mark, holds: fn(Mark) -> Bool) {
+pub proof fn holds_above(
+  hierarchy: Hierarchy,
+  mark: Mark,
+  ancestor: Mark,
+  holds: fn(Mark) -> Bool,
+) {
   require hierarchy.is_well_formed(), hierarchy.is_antisymmetric()
   require every other: Mark {
     if hierarchy.is_covered(mark, other) { hierarchy.follows_links(other) }
