@@ -179,6 +179,8 @@ pub fn Catalog.add_category(edit self, name: Name, parents: [Name] = []) fails P
     }
   }
 
+  claim @keeps_orders_of(old self)
+
   // No other category's number changes, unless there was no spare one where this one goes.
   claim @renumberings() >= (old self).renumberings()
   claim if @renumberings() == (old self).renumberings() {
@@ -216,6 +218,9 @@ pub fn Catalog.add_path(edit self, path: [Name]) -> ignorable List<Name> fails P
   claim if succeeds { @has_path(path) }
   claim if (old self).has_path(path) { succeeds and identical(self, old self) }
 
+  // It takes nothing away, and a parent that's gained comes after the others.
+  claim @keeps_orders_of(old self)
+
   // No number changes, unless a new category has counted a renumbering.
   claim if @renumberings() == (old self).renumberings() {
     @keeps_numbers_of(old self)
@@ -232,6 +237,7 @@ pub fn Catalog.add_path(edit self, path: [Name]) -> ignorable List<Name> fails P
     invariant @adds_path(old self, path, at)
       and @has_entries_of(old self)
       and @has_amounts_of(old self)
+    invariant @keeps_orders_of(old self)
     invariant created == path[..at].filter(each => not (old self).has_category(each))
     invariant if (old self).has_path(path) { identical(self, old self) }
     invariant if @renumberings() == (old self).renumberings() {
@@ -427,6 +433,8 @@ pub fn Catalog.remove_branch(edit self, name: Name) -> ignorable Removal<Name, K
 pub fn Catalog.link(edit self, child: Name, parent: Name) -> ignorable Bool fails Problem<Name> {
   claim if fails { identical(self, old self) }
 
+  claim @keeps_orders_of(old self)
+
   // A link between two categories is refused just when it would form a loop.
   claim succeeds == ((old self).has_all([child, parent]) and not (old self).reaches(parent, child))
   claim if (old self).reaches(parent, child) { fails :would_loop(child, parent) }
@@ -475,6 +483,14 @@ pub fn Catalog.parents(self, category: Name) -> List<Name> fails Problem<Name> {
   claim succeeds == @has_category(category)
   claim if succeeds {
     every name: Name { result.has(name) == @has_link(category, name) }
+  }
+
+  claim if succeeds {
+    every at: Int {
+      every name: Name {
+        (result.get(at) == some(name)) == @has_parent_at(category, at, name)
+      }
+    }
   }
 
   @hierarchy.parents(@mark_of(category)).map(mark => @name_of(mark))
@@ -605,6 +621,12 @@ pub fn Catalog.categories_of(self, key: K) -> List<Name>? {
   claim (result is none) == (@get(key) is none)
   claim if result is some(names) {
     every name: Name { names.has(name) == @is_filed(key, name) }
+  }
+
+  claim if result is some(names) {
+    every at: Int {
+      every name: Name { (names.get(at) == some(name)) == @is_filed_at(key, at, name) }
+    }
   }
 
   (try @entries.categories(key)).map(mark => @name_of(mark))
@@ -831,6 +853,32 @@ pub spec fn Catalog.has_links_of(self, earlier: Catalog<Name, K>) -> Bool {
 pub spec fn Catalog.keeps_numbers_of(self, earlier: Catalog<Name, K>) -> Bool {
   every name: Name {
     if @marks.has(name) and earlier.marks.has(name) { @number_of(name) == earlier.number_of(name) }
+  }
+}
+
+// What `parents` has at this position.
+pub spec fn Catalog.has_parent_at(self, child: Name, at: Int, parent: Name) -> Bool {
+  @marks.get(child) is some(lower)
+    and @marks.get(parent) is some(upper)
+    and @hierarchy.has_parent_at(lower, at, upper)
+}
+
+// What `categories_of` has at this position.
+pub spec fn Catalog.is_filed_at(self, key: K, at: Int, category: Name) -> Bool {
+  @marks.get(category) is some(mark) and @entries.is_filed_at(key, at, mark)
+}
+
+// Each category's parents, and each entry's categories, begin with those that it had, in order.
+pub spec fn Catalog.keeps_orders_of(self, earlier: Catalog<Name, K>) -> Bool {
+  every at: Int {
+    every upper: Name {
+      (every lower: Name {
+        if earlier.has_parent_at(lower, at, upper) { @has_parent_at(lower, at, upper) }
+      })
+        and every key: K {
+          if earlier.is_filed_at(key, at, upper) { @is_filed_at(key, at, upper) }
+        }
+    }
   }
 }
 

@@ -417,6 +417,10 @@ pub spec fn Entries.is_filed(self, key: K, category: Mark) -> Bool {
   @filings.get(key) is some(filing) and filing.categories.has(category)
 }
 
+pub spec fn Entries.is_filed_at(self, key: K, at: Int, category: Mark) -> Bool {
+  @filings.get(key) is some(filing) and filing.categories.get(at) == category
+}
+
 pub spec fn Entries.keeps_amounts_of(self, earlier: Entries<K>) -> Bool {
   identical(@listed(), earlier.listed()) and every key: K { @amount(key) == earlier.amount(key) }
 }

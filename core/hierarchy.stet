@@ -93,7 +93,10 @@ pub fn Hierarchy.add(edit self, parents: [Mark]) -> Mark {
     @has(result) and every mark: Mark { (old self).has(mark) == (@has(mark) and mark != result) }
   }
 
-  claim if is_sound { @adds_links(old self, result, parents) }
+  claim if is_sound {
+    @adds_links(old self, result, parents) and @keeps_parents_of(old self)
+  }
+
   claim if is_sound and @numbering.renumberings != old @numbering.renumberings {
     (old self).lacks_room_under(parents) and (old @numbering).is_full_at(@numbering.next(result))
   }
@@ -113,6 +116,7 @@ pub fn Hierarchy.add(edit self, parents: [Mark]) -> Mark {
   // A new category has no descendants, so it can't be on a loop.
   for done, parent in parents {
     invariant if is_sound { @is_placing(old self, category, host, parents[..done]) }
+    invariant if is_sound { @keeps_parents_of(old self) }
 
     spec before = self
     _ = @link(category, parent)
@@ -178,6 +182,7 @@ pub fn Hierarchy.remove(edit self, category: Mark) {
 pub fn Hierarchy.link(edit self, child: Mark, parent: Mark) -> LinkOutcome {
   claim (result == :would_loop) == (old self).is_under(parent, child)
   claim result == :linked or identical(self, old self)
+  claim @keeps_parents_of(old self)
   claim identical(@numbering, old @numbering)
   claim if (old self).is_valid() and (old self).has(child) and (old self).has(parent) {
     @is_valid()
@@ -232,6 +237,8 @@ pub fn Hierarchy.unlink(edit self, child: Mark, parent: Mark) -> Bool {
 // Adds a child's ranges to a parent and its ancestors. It passes over one that covers the child,
 // since that covers all of those ranges already, as its own ancestors then do.
 fn Hierarchy.cover(edit self, child: Mark, parent: Mark) {
+  claim @keeps_parents_of(old self)
+
   spec is_sound = (old self).is_valid_but_for(child)
     and (old self).has(child)
     and (old self).has(parent)
@@ -244,6 +251,7 @@ fn Hierarchy.cover(edit self, child: Mark, parent: Mark) {
   var waiting: List<Mark> = [parent]
   while waiting.pop() is some(ancestor) {
     invariant if is_sound { @is_well_formed() and @has_links_of(old self) }
+    invariant @keeps_parents_of(old self)
     invariant if is_sound { @is_covering(old self, child, parent, waiting) }
 
     if @is_under(child, ancestor) { continue }
@@ -344,6 +352,8 @@ fn Hierarchy.ranges_left(self, ancestor: Mark, category: Mark, entrances: [Link]
 }
 
 fn Hierarchy.set_ranges(edit self, category: Mark, take ranges: Ranges) {
+  claim @keeps_parents_of(old self)
+
   spec is_sound =
     (old self).is_well_formed() and (old self).has(category) and (old self).can_hold(old ranges)
   claim if is_sound { @is_well_formed() and @has_links_of(old self) }
@@ -431,6 +441,21 @@ pub spec fn Hierarchy.has(self, mark: Mark) -> Bool {
 
 pub spec fn Hierarchy.has_link(self, child: Mark, parent: Mark) -> Bool {
   child < @nodes.size and @nodes[child].parents.has(parent)
+}
+
+pub spec fn Hierarchy.has_parent_at(self, child: Mark, at: Int, parent: Mark) -> Bool {
+  child < @nodes.size and @nodes[child].parents.get(at) == parent
+}
+
+// Each category's parents begin with those that it had earlier, in the same order.
+pub spec fn Hierarchy.keeps_parents_of(self, earlier: Hierarchy) -> Bool {
+  every child: Mark {
+    every at: Int {
+      every parent: Mark {
+        if earlier.has_parent_at(child, at, parent) { @has_parent_at(child, at, parent) }
+      }
+    }
+  }
 }
 
 pub spec data Route { marks: List<Mark> }
