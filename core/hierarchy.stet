@@ -251,7 +251,6 @@ fn Hierarchy.cover(edit self, child: Mark, parent: Mark) {
   var waiting: List<Mark> = [parent]
   while waiting.pop() is some(ancestor) {
     invariant if is_sound { @is_well_formed() and @has_links_of(old self) }
-    invariant @keeps_parents_of(old self)
     invariant if is_sound { @is_covering(old self, child, parent, waiting) }
 
     if @is_under(child, ancestor) { continue }

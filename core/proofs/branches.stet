@@ -228,7 +228,6 @@ proof fn stand_ins_cover_alike(
       }
     } by {
       step = Int(numbers[last] < numbers[mark])
-      prove (numbers[stand_in] < numbers[mark]) == (numbers[last] < numbers[mark])
       prove rank(bounds, numbers, numbers[mark]) == rank(earlier, numbers, numbers[mark]) + step
     }
   }

@@ -230,7 +230,6 @@ proof fn steps_along_range(
   claim hierarchy.lists_up_to(category, found + [next], next)
 
   numbering = hierarchy.numbering
-  prove numbering.has(bounds[2 * pair + 1])
   rank_splits(bounds, numbering.numbers, numbering.number(next))
 }
 

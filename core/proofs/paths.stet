@@ -39,7 +39,6 @@ proof fn path_has_no_loop<Name: Key + Copy + Owned, K: Key + Copy + Owned>(
     }
   } by {
     path_leads_up(catalog, path, at - 1, earlier)
-    reaches_along_links(catalog)
     never_has_a_loop(catalog, path[at], path[at - 1])
   }
 }

@@ -188,8 +188,6 @@ proof fn dropping_is_exact(
             if earlier.has_link(mark, parent) and earlier.is_covered(parent, other) {
               after.has_link(mark, parent) and after.is_covered(parent, category)
             }
-          } by {
-            prove earlier.has_link(other, category) and not earlier.is_covered(category, other)
           }
         }
       }
