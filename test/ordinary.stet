@@ -13,6 +13,7 @@ const sale = -1
 
 fn main() {
   for is_shuffled in [false, true] { on_sale(is_shuffled) }
+  for seed in 0..6 { with_shared_parents(seed) }
 }
 
 // Every other leaf of a tree is also on sale.
@@ -38,9 +39,42 @@ fn on_sale(is_shuffled: Bool) {
   }
 }
 
-// Category 0 is at the top, and each has eight children. The leaves are those from size / 8 up.
-fn tree(size: Int) -> List<Row> {
-  List.filled_by(size, name => Row { name, parents: if name == 0 { [] } else { [(name - 1) / 8] } })
+// However many categories share a parent, and wherever their numbers fall in its ranges, loading
+// takes time in step with the categories and ranges that it makes.
+fn with_shared_parents(seed: Int) {
+  size = 400_000
+  var rng = random.new(u64(seed))
+  (fanout, shared_count, depth) = (2 + rng.below(15), 1 + rng.below(3), 1 + rng.below(3))
+  var rows = tree(size, fanout), shared_rows = List<Row>()
+
+  // The shared parents are -1, -2 and so on, and each is at the end of a chain of its own.
+  for last in 1..=shared_count {
+    shared_rows.append(chain(List.filled_by(depth, step => -last - 10 * step).reversed()))
+  }
+
+  first_leaf = size / fanout + 1
+  for edit row in rows[first_leaf..] {
+    if rng.below(2) == 0 { row.parents.push(-1 - rng.below(shared_count)) }
+  }
+
+  if seed % 3 == 1 { rows[first_leaf..].reverse() }
+  if seed % 3 == 2 { rng.shuffle(edit rows[first_leaf..]) }
+  rows = shared_rows + rows
+
+  start = Clock.monotonic()
+  large = if seed % 2 == 0 { added_from(rows) } else { added_by_paths(rows) }
+  took = Clock.monotonic() - start
+  ranges = range_counts(large).sum()
+  Console.print("shared parents {seed}: {ranges} ranges in {took.ms()} ms")
+  if took > 4us * (size + ranges) { panic("shared parents {seed}: too slow") }
+}
+
+// Category 0 is at the top, and the others fill the levels beneath it in order.
+fn tree(size: Int, fanout: Int = 8) -> List<Row> {
+  List.filled_by(size, name => Row {
+    name,
+    parents: if name == 0 { [] } else { [(name - 1) / fanout] },
+  })
 }
 
 fn chain(names: [Int]) -> List<Row> {
@@ -53,9 +87,24 @@ fn added_from(rows: [Row]) -> Large {
   large
 }
 
+// Each parent after a category's first is linked by a path of its own.
+fn added_by_paths(rows: [Row]) -> Large {
+  var large = Large.new()
+  for row in rows {
+    if row.parents.is_empty() { large.add_path([row.name]) }
+    for parent in row.parents { large.add_path([parent, row.name]) }
+  }
+
+  large
+}
+
 fn made_from(rows: [Row]) -> Large {
   links = rows.flat_map(row => row.parents.map(parent => (row.name, parent)))
   Large.of(rows.map(row => row.name), links)
+}
+
+fn range_counts(large: Large) -> List<Int> {
+  large.categories().map(name => large.ranges(name).size)
 }
 
 fn check(what: Str, is_right: Bool) {
