@@ -6,7 +6,8 @@
 // ancestors along that tree cover the new category already. Only other links add ranges.
 import ./marks { is_replaced, replaced }
 import ./numbering { Bits, Mark, Numbering, bottom, count_grows, keeps_others, numbers_differ, top }
-import ./ranges { Ranges, covers_alike, is_rising, rank, rank_splits, stood_in }
+import ./ranges { Ranges, covers_alike, rank_splits, stood_in }
+import ./rope { is_rising, rank }
 
 part reorganizing, branches, proofs/hierarchy, proofs/reorganizing, proofs/branches
 

@@ -3,6 +3,7 @@
 // A range's ends are marks, whose numbers are looked up in the `numbers` that each call is given.
 // A renumbering keeps the marks in order, so it doesn't have to touch any ranges.
 import ./numbering { Mark }
+import ./rope { is_rising, rank }
 
 part proofs/ranges
 
@@ -147,16 +148,6 @@ pub spec fn are_apart(ranges: [Range]) -> Bool {
 
 pub spec fn Ranges.covers(self, numbers: [Int], number: Int) -> Bool {
   rank(@bounds, numbers, number) % 2 == 1
-}
-
-pub spec fn is_rising(marks: [Mark], numbers: [Int]) -> Bool {
-  (every mark in marks { mark < numbers.size }) and every j in 0..marks.size {
-    every i in 0..j { numbers[marks[i]] < numbers[marks[j]] }
-  }
-}
-
-pub spec fn rank(marks: [Mark], numbers: [Int], number: Int) -> Int {
-  marks.count(mark => mark < numbers.size and numbers[mark] < number)
 }
 
 // The first `count` marks are below the number, and the rest aren't.

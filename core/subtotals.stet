@@ -3,7 +3,8 @@
 // It's an AVL tree in the order of the marks' numbers, where each node also keeps the sum of its
 // subtree. A renumbering keeps that order, so it doesn't have to touch the tree.
 import ./numbering { Mark, Numbering }
-import ./ranges { Ranges, count_below, rank, rank_splits }
+import ./ranges { Ranges, count_below, rank_splits }
+import ./rope { rank }
 
 part proofs/subtotals
 
