@@ -170,7 +170,7 @@ fn Hierarchy.mended_ranges(self, branch: Branch, stand_ins: Map<Mark, Mark>) -> 
     spec (before, rest) = (mended, waiting)
     if stand_ins.has(category) or mended.has(category) { continue }
     ranges = @ranges_after(category, branch, stand_ins)
-    if ranges != @ranges(category) { waiting.extend(@parents(category)) }
+    if not ranges.has_bounds_of(@ranges(category)) { waiting.extend(@parents(category)) }
     mended[category] = ranges
     proof if is_sound {
       mends_one_more(self, branch, before, mended, category, rest, waiting)
@@ -195,7 +195,7 @@ fn Hierarchy.ranges_after(
 
   if not @is_under(branch.root, category) {
     proof if is_sound {
-      stand_ins_cover_alike(self, branch.gone, stand_ins, @ranges(category).bounds)
+      stand_ins_cover_alike(self, branch.gone, stand_ins, @ranges(category).bounds())
     }
 
     return @ranges(category).with_stand_ins(stand_ins)
@@ -207,9 +207,11 @@ fn Hierarchy.ranges_after(
     prove every link in branch.entrances { branch.entrances.has(link) }
   }
 
-  left = @ranges_left(category, branch.root, branch.entrances)
+  var left = copy @ranges(category)
+  left.overwrite(@ranges(branch.root), @numbering.numbers, false)
+  left.overwrite(@ranges_kept(category, branch.entrances), @numbering.numbers, true)
   proof if is_sound {
-    stand_ins_cover_alike(self, branch.gone, stand_ins, left.bounds)
+    stand_ins_cover_alike(self, branch.gone, stand_ins, left.bounds())
   }
 
   left.with_stand_ins(stand_ins)

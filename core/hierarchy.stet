@@ -57,17 +57,18 @@ pub fn Hierarchy.all_under(self, category: Mark) -> List<Mark> {
       and every mark: Mark { result.has(mark) == @is_covered(mark, category) }
   }
 
-  bounds = @ranges(category).bounds
+  spec bounds = @ranges(category).bounds()
   var found = List<Mark>()
-  for pair in 0..bounds.size / 2 {
+  for pair in 0..@ranges(category).count() {
     // All that's covered has been found, as far as the end of the range before this one.
     invariant if is_sound {
       if pair == 0 { found.size == 0 } else { @lists_up_to(category, found, bounds[2 * pair - 1]) }
     }
 
-    var mark = bounds[2 * pair]
+    (after, last) = @ranges(category).pair(pair)
+    var mark = after
     proof if is_sound { skips_to_range(self, category, found, pair) }
-    while mark != bounds[2 * pair + 1] {
+    while mark != last {
       invariant if is_sound {
         @is_in_range(category, pair, mark) and @lists_up_to(category, found, mark)
       }
@@ -256,7 +257,7 @@ fn Hierarchy.cover(edit self, child: Mark, parent: Mark) {
 
     if @is_under(child, ancestor) { continue }
     spec (before, rest) = (self, waiting)
-    @set_ranges(ancestor, @ranges(ancestor).union(added, @numbering.numbers))
+    @overwrite_ranges(ancestor, added, true)
     waiting.extend(@parents(ancestor))
     prove if is_sound {
       every mark: Mark {
@@ -285,6 +286,7 @@ fn Hierarchy.uncover(edit self, category: Mark, take former_parents: List<Mark>)
   // No route to the parent of one of these passes through the category, so the ranges that cover
   // such a parent are right to, even while the rest are being mended.
   entrances = @links_from_outside(category)
+  lost = copy @ranges(category)
 
   spec former = former_parents
   var waiting = former_parents
@@ -310,7 +312,9 @@ fn Hierarchy.uncover(edit self, category: Mark, take former_parents: List<Mark>)
       leaves_what_stays(old self, self, category, ancestor, entrances)
     }
 
-    @set_ranges(ancestor, @ranges_left(ancestor, category, entrances))
+    kept = @ranges_kept(ancestor, entrances)
+    @overwrite_ranges(ancestor, lost, false)
+    @overwrite_ranges(ancestor, kept, true)
     waiting.extend(@parents(ancestor))
     proof if is_sound {
       uncovers_one_more(old self, before, self, category, former, ancestor, left, waiting)
@@ -322,14 +326,15 @@ fn Hierarchy.uncover(edit self, category: Mark, take former_parents: List<Mark>)
   }
 }
 
-// An ancestor's ranges, less what's under a category and isn't reached through another entrance.
-fn Hierarchy.ranges_left(self, ancestor: Mark, category: Mark, entrances: [Link]) -> Ranges {
+// The ranges that an ancestor reaches through these links.
+fn Hierarchy.ranges_kept(self, ancestor: Mark, entrances: [Link]) -> Ranges {
   spec is_sound = @is_well_formed() and every link in entrances { @has(link.parent) }
   claim if is_sound {
     @can_hold(result) and every mark: Mark {
       if @numbering.has(mark) {
-        result.covers_mark(@numbering.numbers, mark)
-          == @is_left(ancestor, category, entrances, mark)
+        result.covers_mark(@numbering.numbers, mark) == any link in entrances {
+          @is_covered(link.parent, ancestor) and @is_covered(mark, link.child)
+        }
       }
     }
   }
@@ -347,8 +352,32 @@ fn Hierarchy.ranges_left(self, ancestor: Mark, category: Mark, entrances: [Link]
     }
   }
 
-  rest = @ranges(ancestor).difference(@ranges(category), @numbering.numbers)
-  rest.union(@ranges_of_all(kept), @numbering.numbers)
+  @ranges_of_all(kept)
+}
+
+// Puts some ranges in a category's own, or leaves them out, without copying its list.
+fn Hierarchy.overwrite_ranges(edit self, category: Mark, ranges: Ranges, is_included: Bool) {
+  claim @keeps_parents_of(old self)
+
+  spec is_sound =
+    (old self).is_well_formed() and (old self).has(category) and (old self).can_hold(ranges)
+  claim if is_sound { @is_well_formed() and @has_links_of(old self) }
+  claim if is_sound {
+    every mark: Mark {
+      every other: Mark {
+        @is_covered(mark, other)
+          == if other == category
+              and @numbering.has(mark)
+              and ranges.covers_mark(@numbering.numbers, mark) {
+                is_included
+              } else {
+                (old self).is_covered(mark, other)
+              }
+      }
+    }
+  }
+
+  @nodes[category].ranges.overwrite(ranges, @numbering.numbers, is_included)
 }
 
 fn Hierarchy.set_ranges(edit self, category: Mark, take ranges: Ranges) {
@@ -424,6 +453,7 @@ fn Hierarchy.ranges_of_all(self, categories: [Mark]) -> Ranges {
 
   if categories.is_empty() { return Ranges.empty() }
   if categories is [only] { return @ranges(only) }
+  if categories is [a, b] { return @ranges(a).union(@ranges(b), @numbering.numbers) }
   half = categories.size / 2
   @ranges_of_all(categories[..half]).union(@ranges_of_all(categories[half..]), @numbering.numbers)
 }

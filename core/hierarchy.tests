@@ -1,4 +1,4 @@
-fn Hierarchy.range_count(self, category: Mark) -> Int { @ranges(category).bounds.size / 2 }
+fn Hierarchy.range_count(self, category: Mark) -> Int { @ranges(category).count() }
 
 test "each category of a tree has one range, however often it's renumbered" (picks: List<u8>) {
   var hierarchy = Hierarchy.new(12)

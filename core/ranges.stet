@@ -3,26 +3,57 @@
 // A range's ends are marks, whose numbers are looked up in the `numbers` that each call is given.
 // A renumbering keeps the marks in order, so it doesn't have to touch any ranges.
 import ./numbering { Mark }
-import ./rope { is_rising, rank }
+import ./rope { Rope, is_rising, rank }
 
 part proofs/ranges
+
+// About how many ranges can be copied in the time that it takes to splice one in.
+const ranges_copied_per_splice = 64
 
 // The numbers from `first` to `last`, including both.
 pub data Range { first: Int, last: Int }
 
 // The bounds go in pairs. A range starts just above the number of one, and ends at that of the
 // next. So a number is in the set if an odd count of the bounds are below it.
-pub type Ranges { pub readonly bounds: List<Mark> }
+pub type Ranges { rope: Rope }
 
-pub fn Ranges.empty() -> Ranges { Ranges { bounds: [] } }
+pub fn Ranges.empty() -> Ranges {
+  claim result.bounds().size == 0
+
+  Ranges { rope: Rope.of([]) }
+}
 
 // The numbers that are above `after`'s, up to and including `last`'s.
-pub fn Ranges.between(after: Mark, last: Mark) -> Ranges { Ranges { bounds: [after, last] } }
+pub fn Ranges.between(after: Mark, last: Mark) -> Ranges {
+  claim result.bounds() == [after, last]
+
+  Ranges { rope: Rope.of([after, last]) }
+}
+
+// How many ranges there are.
+pub fn Ranges.count(self) -> Size { @rope.size() / 2 }
+
+// The bound that a range starts just above, and the one that it ends at.
+pub fn Ranges.pair(self, at: Size) -> (Mark, Mark) { (@rope.get(2 * at), @rope.get(2 * at + 1)) }
 
 pub fn Ranges.has(self, numbers: [Int], number: Int) -> Bool {
   claim if @is_valid(numbers) { result == @covers(numbers, number) }
 
-  count_below(@bounds, numbers, number) % 2 == 1
+  // Nearly all lists are in one piece, and this is the commonest call.
+  if @rope.only_piece() is some(bounds) { return count_below(bounds, numbers, number) % 2 == 1 }
+  @count_below(0, @rope.size(), numbers, number) % 2 == 1
+}
+
+// How many bounds have a number below this one, given that it's from `low` to `high`.
+pub fn Ranges.count_below(self, low: Size, high: Size, numbers: [Int], number: Int) -> Size {
+  @rope.count_below(low, high, numbers, number)
+}
+
+// Two ropes with the same marks may be cut in different places, so `==` can't tell this.
+pub fn Ranges.has_bounds_of(self, other: Ranges) -> Bool {
+  claim result == (@bounds() == other.bounds())
+
+  @rope.size() == other.rope.size() and (@rope == other.rope or @rope.list() == other.rope.list())
 }
 
 pub fn Ranges.list(self, numbers: [Int]) -> List<Range> {
@@ -33,10 +64,12 @@ pub fn Ranges.list(self, numbers: [Int]) -> List<Range> {
   }
 
   claim if @is_valid(numbers) { are_apart(result) }
+  claim result.size == @count()
 
-  ranges = List.filled_by(@bounds.size / 2, at => Range {
-    first: numbers[@bounds[2 * at]] + 1,
-    last: numbers[@bounds[2 * at + 1]],
+  bounds = @rope.list()
+  ranges = List.filled_by(bounds.size / 2, at => Range {
+    first: numbers[bounds[2 * at]] + 1,
+    last: numbers[bounds[2 * at + 1]],
   })
 
   proof if @is_valid(numbers) { pairs_cover(self, numbers, ranges) }
@@ -44,69 +77,94 @@ pub fn Ranges.list(self, numbers: [Int]) -> List<Range> {
 }
 
 pub fn Ranges.union(self, other: Ranges, numbers: [Int]) -> Ranges {
-  claim if @is_valid(numbers) and other.is_valid(numbers) {
-    result.is_valid(numbers) and every number: Int {
-      result.covers(numbers, number) == (@covers(numbers, number) or other.covers(numbers, number))
-    }
-  }
-
-  claim every bound in result.bounds { @bounds.has(bound) or other.bounds.has(bound) }
+  claim result.is_overwritten(self, other, numbers, true)
 
   @overwritten(other, numbers, true)
 }
 
-pub fn Ranges.difference(self, other: Ranges, numbers: [Int]) -> Ranges {
-  claim if @is_valid(numbers) and other.is_valid(numbers) {
-    result.is_valid(numbers) and every number: Int {
-      result.covers(numbers, number)
-        == (@covers(numbers, number) and not other.covers(numbers, number))
-    }
+// Puts all of the other's numbers in this set, or leaves all of them out. Its cost goes by how many
+// ranges the other has, however many this has.
+pub fn Ranges.overwrite(edit self, other: Ranges, numbers: [Int], is_included: Bool) {
+  claim @is_overwritten(old self, other, numbers, is_included)
+
+  if other.count() > 1 + @count() / ranges_copied_per_splice {
+    self = @overwritten(other, numbers, is_included)
+    return
   }
 
-  claim every bound in result.bounds { @bounds.has(bound) or other.bounds.has(bound) }
+  spec are_valid = (old self).is_valid(numbers) and other.is_valid(numbers)
+  for pair in 0..other.count() {
+    invariant every bound in @bounds() {
+      (old self).bounds().has(bound) or other.bounds().has(bound)
+    }
 
-  @overwritten(other, numbers, false)
+    invariant if are_valid {
+      @has_pairs_written(old self, other, numbers, is_included, pair)
+    }
+
+    spec before = self
+    (after, last) = other.pair(pair)
+    @overwrite_one(after, last, numbers, is_included)
+    proof if are_valid {
+      writes_one_more(old self, before, self, other, numbers, is_included, pair)
+    }
+  }
+}
+
+fn Ranges.overwrite_one(edit self, after: Mark, last: Mark, numbers: [Int], is_included: Bool) {
+  spec is_sound = (old self).is_valid(numbers) and is_rising([after, last], numbers)
+  claim if is_sound { @has_written(old self, after, last, numbers, is_included) }
+  claim every bound in @bounds() {
+    (old self).bounds().has(bound) or bound == after or bound == last
+  }
+
+  start = @count_below(0, @rope.size(), numbers, numbers[after])
+  end = @count_below(0, @rope.size(), numbers, numbers[last] + 1)
+
+  // An end of the range is only a bound if the numbers just outside it are on the other side.
+  (needs_after, needs_last) = ((start % 2 == 1) != is_included, (end % 2 == 1) != is_included)
+  ends = [after, last]
+  @rope.splice(start, end, ends[Int(not needs_after)..1 + Int(needs_last)])
+  proof if is_sound {
+    splicing_writes(old self, self, after, last, numbers, is_included, start, end)
+  }
 }
 
 // Returns this set with some bounds replaced by others, which mustn't change their order. Where two
 // then meet, a range is empty or touches the next, so both are dropped.
 pub fn Ranges.with_stand_ins(self, stand_ins: Map<Mark, Mark>) -> Ranges {
-  claim result.bounds == stood_in(@bounds, stand_ins)
+  claim result.bounds() == stood_in(@bounds(), stand_ins)
 
   var bounds = List<Mark>()
-  for bound in @bounds {
+  bounds.reserve(@rope.size())
+  for bound in @rope.list() {
     stand_in = stand_ins.get(bound) else bound
     if bounds.last() == stand_in { _ = bounds.pop() } else { bounds.push(stand_in) }
   }
 
-  Ranges { bounds }
+  Ranges { rope: Rope.of(bounds) }
 }
 
 // Returns this set with all of the other's numbers put in, or with all of them left out. The bounds
 // between two of the other's ranges are copied without a look at their numbers.
 fn Ranges.overwritten(self, other: Ranges, numbers: [Int], is_included: Bool) -> Ranges {
-  claim if @is_valid(numbers) and other.is_valid(numbers) {
-    result.is_valid(numbers) and every number: Int {
-      result.covers(numbers, number)
-        == if other.covers(numbers, number) { is_included } else { @covers(numbers, number) }
-    }
-  }
-
-  claim every bound in result.bounds { @bounds.has(bound) or other.bounds.has(bound) }
+  claim result.is_overwritten(self, other, numbers, is_included)
 
   spec are_valid = @is_valid(numbers) and other.is_valid(numbers)
+  own: [Mark] = @rope.only_piece() else @rope.list()
+  others: [Mark] = other.rope.only_piece() else other.rope.list()
   var bounds = List<Mark>(), done = 0
-  bounds.reserve(@bounds.size + other.bounds.size)
-  for pair in 0..other.bounds.size / 2 {
+  bounds.reserve(own.size + others.size)
+  for pair in 0..others.size / 2 {
     invariant if are_valid {
       is_written(self, other, numbers, is_included, bounds, done, pair)
     }
 
-    (after, last) = (other.bounds[2 * pair], other.bounds[2 * pair + 1])
-    start = done + count_below(@bounds[done..], numbers, numbers[after])
-    end = start + count_below(@bounds[start..], numbers, numbers[last] + 1)
+    (after, last) = (others[2 * pair], others[2 * pair + 1])
+    start = done + count_below(own[done..], numbers, numbers[after])
+    end = start + count_below(own[start..], numbers, numbers[last] + 1)
     spec earlier = bounds
-    bounds.extend(@bounds[done..start])
+    bounds.extend(own[done..start])
 
     // An end of the range is only a bound if the numbers just outside it are on the other side.
     if (start % 2 == 1) != is_included { bounds.push(after) }
@@ -121,12 +179,12 @@ fn Ranges.overwritten(self, other: Ranges, numbers: [Int], is_included: Bool) ->
   }
 
   proof if are_valid { write_rest(self, other, numbers, is_included, bounds, done) }
-  bounds.extend(@bounds[done..])
-  Ranges { bounds }
+  bounds.extend(own[done..])
+  Ranges { rope: Rope.of(bounds) }
 }
 
 // How many of some sorted marks have a number below this one.
-pub fn count_below(marks: [Mark], numbers: [Int], number: Int) -> Size {
+fn count_below(marks: [Mark], numbers: [Int], number: Int) -> Size {
   claim result <= marks.size
   claim if is_rising(marks, numbers) {
     splits(marks, numbers, number, result) and result == rank(marks, numbers, number)
@@ -135,9 +193,34 @@ pub fn count_below(marks: [Mark], numbers: [Int], number: Int) -> Size {
   marks.partition_point(mark => numbers[mark] < number)
 }
 
+// The claims above are written in terms of these.
+
+pub spec fn Ranges.bounds(self) -> [Mark] { @rope.marks() }
+
+// This is the earlier set with all of the other's numbers put in, or with all of them left out.
+pub spec fn Ranges.is_overwritten(
+  self,
+  earlier: Ranges,
+  other: Ranges,
+  numbers: [Int],
+  is_included: Bool,
+) -> Bool {
+  (every bound in @bounds() { earlier.bounds().has(bound) or other.bounds().has(bound) })
+    and if earlier.is_valid(numbers) and other.is_valid(numbers) {
+      @is_valid(numbers) and every number: Int {
+        @covers(numbers, number)
+          == if other.covers(numbers, number) {
+            is_included
+          } else {
+            earlier.covers(numbers, number)
+          }
+      }
+    }
+}
+
 // No range is empty, and none overlaps or touches the next, so the list is as short as it can be.
 pub spec fn Ranges.is_valid(self, numbers: [Int]) -> Bool {
-  @bounds.size % 2 == 0 and is_rising(@bounds, numbers)
+  @bounds().size % 2 == 0 and is_rising(@bounds(), numbers)
 }
 
 pub spec fn are_apart(ranges: [Range]) -> Bool {
@@ -147,7 +230,7 @@ pub spec fn are_apart(ranges: [Range]) -> Bool {
 }
 
 pub spec fn Ranges.covers(self, numbers: [Int], number: Int) -> Bool {
-  rank(@bounds, numbers, number) % 2 == 1
+  rank(@bounds(), numbers, number) % 2 == 1
 }
 
 // The first `count` marks are below the number, and the rest aren't.

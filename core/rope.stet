@@ -9,17 +9,15 @@ const longest_piece = 1024
 
 pub type Rope = piece(List<Mark>) | fork(Box<Fork>)
 
-type Fork { left: Rope, right: Rope, size: Size, first_on_right: Mark }
-  claim @size == @left.marks().size + @right.marks().size
-  claim @right.marks().get(0) == @first_on_right
+// The right side starts at `middle`, with `middle_mark`.
+type Fork { left: Rope, right: Rope, size: Size, middle: Size, middle_mark: Mark }
+  claim @middle == @left.marks().size and @size == @middle + @right.marks().size
+  claim @right.marks().get(0) == @middle_mark
 
-pub fn Rope.of(marks: [Mark]) -> Rope {
-  claim result.marks() == marks
-  decreases marks.size
+pub fn Rope.of(take marks: List<Mark>) -> Rope {
+  claim result.marks() == old marks
 
-  if marks.size <= longest_piece { return :piece(marks) }
-  half = marks.size / 2
-  fork_of(Rope.of(marks[..half]), Rope.of(marks[half..]))
+  if marks.size <= longest_piece { :piece(marks) } else { cut_up(marks) }
 }
 
 pub fn Rope.size(self) -> Size {
@@ -36,11 +34,20 @@ pub fn Rope.get(self, at: Size) -> Mark {
 
   match self {
     :piece(marks) => marks[at]
-    :fork(fork) => {
-      middle = fork.left.size()
-      if at < middle { fork.left.get(at) } else { fork.right.get(at - middle) }
+    :fork(fork) => if at < fork.middle {
+      fork.left.get(at)
+    } else {
+      fork.right.get(at - fork.middle)
     }
   }
+}
+
+// Lends the marks if they're all in one piece, which spares a caller the copy that `list` makes.
+pub fn Rope.only_piece(self) -> [Mark]? {
+  claim if result is some(marks) { marks == @marks() }
+
+  :piece(marks) = self else return none
+  marks
 }
 
 pub fn Rope.list(self) -> List<Mark> {
@@ -57,44 +64,54 @@ pub fn Rope.splice(edit self, start: Size, end: Size, others: [Mark]) {
   require start <= end <= @size()
   claim @marks() == (old self).marks()[..start] + others + (old self).marks()[end..]
 
-  if edit self is :piece(marks) {
-    marks.replace_range(start, end, copy others)
-    if marks.size > longest_piece { self = Rope.of(marks) }
-    return
-  }
+  match edit self {
+    :piece(marks) => {
+      splice_list(edit marks, start, end, others)
+      if marks.size > longest_piece { self = cut_up(marks) }
+    }
+    :fork(fork) => {
+      middle = fork.middle
+      if start >= middle {
+        fork.right.splice(start - middle, end - middle, others)
+      } else {
+        fork.left.splice(start, min(end, middle), others)
+        if end > middle { fork.right.splice(0, end - middle, []) }
+      }
 
-  :fork(fork) = replace(edit self, :piece([])) else panic("a rope is a piece or a fork")
-  var (left, right) = (fork.left, fork.right)
-  middle = left.size()
-  if start >= middle {
-    right.splice(start - middle, end - middle, others)
-  } else {
-    left.splice(start, min(end, middle), others)
-    if end > middle { right.splice(0, end - middle, []) }
-  }
-
-  self = if are_even(left.size(), right.size()) {
-    fork_of(left, right)
-  } else {
-    Rope.of(left.list() + right.list())
+      if are_even(fork.left.size(), fork.right.size()) {
+        fork.middle = fork.left.size()
+        fork.size = fork.middle + fork.right.size()
+        if start <= middle <= end { fork.middle_mark = fork.right.get(0) }
+      } else {
+        self = Rope.of(fork.left.list() + fork.right.list())
+      }
+    }
   }
 }
 
 // How many marks have a number below this one. They have to be in the order of their numbers, and
 // the answer has to be from `low` to `high`.
 pub fn Rope.count_below(self, low: Size, high: Size, numbers: [Int], number: Int) -> Size {
-  claim if is_rising(@marks(), numbers) and low <= rank(@marks(), numbers, number) <= high {
-    result == rank(@marks(), numbers, number)
-  }
+  spec below = rank(@marks(), numbers, number)
+  spec is_sound = is_rising(@marks(), numbers) and low <= below <= high
+  claim if is_sound { result == below }
 
-  match self {
-    :piece(marks) => low + marks[low..high].partition_point(mark => numbers[mark] < number)
-    :fork(fork) => {
-      middle = fork.left.size()
-      if numbers[fork.first_on_right] < number {
-        middle + fork.right.count_below(max(low - middle, 0), high - middle, numbers, number)
+  var rest: read Rope = self, skipped = 0
+  loop {
+    invariant if is_sound {
+      is_rising(rest.marks(), numbers) and below == skipped + rank(rest.marks(), numbers, number)
+    }
+
+    match rest {
+      :piece(marks) => {
+        (first, end) = (max(low - skipped, 0), min(high - skipped, marks.size))
+        return skipped + first + marks[first..end].partition_point(mark => numbers[mark] < number)
+      }
+      :fork(fork) => if numbers[fork.middle_mark] < number {
+        skipped += fork.middle
+        rest = fork.right
       } else {
-        fork.left.count_below(low, min(high, middle), numbers, number)
+        rest = fork.left
       }
     }
   }
@@ -112,9 +129,28 @@ fn Rope.add_to(self, edit all: List<Mark>) {
   }
 }
 
-fn fork_of(take left: Rope, take right: Rope) -> Rope {
-  (size, first_on_right) = (left.size() + right.size(), right.get(0))
-  :fork(Box.of(Fork { left, right, size, first_on_right }))
+// This is `replace_range` for a few marks, which needn't be put in a List first.
+fn splice_list(edit marks: List<Mark>, start: Size, end: Size, others: [Mark]) {
+  require start <= end <= marks.size
+  claim marks == (old marks)[..start] + others + (old marks)[end..]
+
+  for done, mark in others {
+    invariant marks == (old marks)[..start] + others[..done] + (old marks)[min(start + done, end)..]
+
+    if start + done < end { marks[start + done] = mark } else { marks.insert(start + done, mark) }
+  }
+
+  if start + others.size < end { marks.remove_range(start + others.size, end) }
+}
+
+fn cut_up(marks: [Mark]) -> Rope {
+  claim result.marks() == marks
+  decreases marks.size
+
+  if marks.size <= longest_piece { return :piece(marks) }
+  middle = marks.size / 2
+  (left, right) = (cut_up(marks[..middle]), cut_up(marks[middle..]))
+  :fork(Box.of(Fork { left, right, size: marks.size, middle, middle_mark: marks[middle] }))
 }
 
 // Whether two sides are worth keeping apart, and neither is over three times the other.

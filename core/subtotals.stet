@@ -3,7 +3,7 @@
 // It's an AVL tree in the order of the marks' numbers, where each node also keeps the sum of its
 // subtree. A renumbering keeps that order, so it doesn't have to touch the tree.
 import ./numbering { Mark, Numbering }
-import ./ranges { Ranges, count_below, rank_splits }
+import ./ranges { Ranges, rank_splits }
 import ./rope { rank }
 
 part proofs/subtotals
@@ -85,7 +85,7 @@ pub fn Subtotals.sum_in(self, ranges: Ranges, numbers: [Int]) -> Tally {
     result.amount == @amount_in(ranges, numbers) and result.count == @count_in(ranges, numbers)
   }
 
-  @sum_within(ranges, 0, ranges.bounds.size, numbers)
+  @sum_within(ranges, 0, 2 * ranges.count(), numbers)
 }
 
 // The bounds before `low` are below all of this subtree, and those from `high` on are below none of
@@ -103,7 +103,7 @@ fn Subtotals.sum_within(self, ranges: Ranges, low: Size, high: Size, numbers: [I
   }
 
   node = @root else return Tally {}
-  middle = low + count_below(ranges.bounds[low..high], numbers, numbers[node.mark])
+  middle = ranges.count_below(low, high, numbers, numbers[node.mark])
   proof if is_sound {
     sides_lie_within(self, node, ranges, low, middle, high, numbers)
   }
@@ -120,7 +120,7 @@ pub fn Subtotals.marks_in(self, ranges: Ranges, numbers: [Int]) -> List<Mark> {
   }
 
   var found = List<Mark>()
-  @find_within(ranges, 0, ranges.bounds.size, numbers, edit found)
+  @find_within(ranges, 0, 2 * ranges.count(), numbers, edit found)
   found
 }
 
@@ -139,7 +139,7 @@ fn Subtotals.find_within(
 
   if low == high and low % 2 == 0 { return }
   node = @root else return
-  middle = low + count_below(ranges.bounds[low..high], numbers, numbers[node.mark])
+  middle = ranges.count_below(low, high, numbers, numbers[node.mark])
   proof if is_sound {
     sides_lie_within(self, node, ranges, low, middle, high, numbers)
   }

@@ -238,7 +238,7 @@ proof fn stand_ins_cover_alike(
 spec fn Hierarchy.are_ranges_after(self, branch: Branch, category: Mark, ranges: Ranges) -> Bool {
   opaque
   @can_hold(ranges)
-    and (every bound in ranges.bounds { not branch.gone.has(bound) })
+    and (every bound in ranges.bounds() { not branch.gone.has(bound) })
     and every mark: Mark {
       if @stays(branch, mark) {
         ranges.covers_mark(@numbering.numbers, mark) == @is_covered_after(branch, mark, category)
@@ -331,7 +331,7 @@ proof fn mends_all(
       }
     }
 
-    prove every mark in branch.gone { not hierarchy.nodes[category].ranges.bounds.has(mark) } by {
+    prove every mark in branch.gone { not hierarchy.nodes[category].ranges.bounds().has(mark) } by {
       branch_is_closed(hierarchy, branch)
       next = hierarchy.numbering.next(mark)
       if hierarchy.is_covered(mark, category) != hierarchy.is_covered(next, category) {
@@ -406,7 +406,7 @@ proof fn finds_what_ends_at(
     ranges = hierarchy.nodes[other].ranges
     prove hierarchy.is_covered(mark, other) != hierarchy.is_covered(next, other)
       and hierarchy.can_hold(ranges)
-    if not ranges.bounds.has(mark) {
+    if not ranges.bounds().has(mark) {
       covers_alike(
         ranges,
         numbering.numbers,
@@ -431,7 +431,7 @@ spec fn Hierarchy.is_node_after(self, branch: Branch, mark: Mark, node: Node) ->
   (if @numbering.has(mark) {
     @are_ranges_after(branch, mark, node.ranges)
   } else {
-    node.ranges.bounds.size == 0
+    node.ranges.bounds().size == 0
   })
     and every other: Mark {
       node.parents.has(other) == (@has_link(mark, other) and not branch.gone.has(other))
@@ -470,7 +470,7 @@ proof fn removing_branch_is_exact(earlier: Hierarchy, after: Hierarchy, branch: 
   prove every mark: Mark {
     if mark < after.nodes.size {
       after.can_hold(after.nodes[mark].ranges)
-        and (after.has(mark) or after.nodes[mark].ranges.bounds.size == 0)
+        and (after.has(mark) or after.nodes[mark].ranges.bounds().size == 0)
     }
   } by {
     if earlier.stays(branch, mark) and not earlier.has(mark) {
@@ -499,7 +499,7 @@ proof fn covers_something(hierarchy: Hierarchy, ranges: Ranges) {
 
   require hierarchy.can_hold(ranges)
 
-  claim if ranges.bounds.size > 0 {
-    hierarchy.numbering.has(ranges.bounds[1]) and ranges.covers_mark(numbers, ranges.bounds[1])
+  claim if ranges.bounds().size > 0 {
+    hierarchy.numbering.has(ranges.bounds()[1]) and ranges.covers_mark(numbers, ranges.bounds()[1])
   }
 }

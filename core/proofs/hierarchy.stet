@@ -8,7 +8,7 @@ pub spec fn Hierarchy.is_well_formed(self) -> Bool {
     })
     and (every mark: Mark {
       if mark < @nodes.size {
-        @can_hold(@nodes[mark].ranges) and (@has(mark) or @nodes[mark].ranges.bounds.size == 0)
+        @can_hold(@nodes[mark].ranges) and (@has(mark) or @nodes[mark].ranges.bounds().size == 0)
       }
     })
     and every child: Mark {
@@ -20,7 +20,7 @@ pub spec fn Hierarchy.is_well_formed(self) -> Bool {
 }
 
 spec fn Hierarchy.can_hold(self, ranges: Ranges) -> Bool {
-  ranges.is_valid(@numbering.numbers) and every bound in ranges.bounds { @numbering.has(bound) }
+  ranges.is_valid(@numbering.numbers) and every bound in ranges.bounds() { @numbering.has(bound) }
 }
 
 // Covering is a partial order on the categories.
@@ -177,7 +177,7 @@ spec fn Hierarchy.lists_up_to(self, category: Mark, found: [Mark], last: Mark) -
 
 spec fn Hierarchy.is_in_range(self, category: Mark, pair: Int, mark: Mark) -> Bool {
   if category >= @nodes.size { return false }
-  bounds = @nodes[category].ranges.bounds
+  bounds = @nodes[category].ranges.bounds()
   0 <= pair
     and 2 * pair + 1 < bounds.size
     and @numbering.has(mark)
@@ -189,7 +189,7 @@ spec fn Hierarchy.is_in_range(self, category: Mark, pair: Int, mark: Mark) -> Bo
 proof fn skips_to_range(hierarchy: Hierarchy, category: Mark, found: [Mark], pair: Int) {
   require hierarchy.is_well_formed(), category < hierarchy.nodes.size
 
-  bounds = hierarchy.nodes[category].ranges.bounds
+  bounds = hierarchy.nodes[category].ranges.bounds()
 
   require 0 <= pair, 2 * pair + 1 < bounds.size
   require if pair == 0 {
@@ -221,7 +221,7 @@ proof fn steps_along_range(
 ) {
   require hierarchy.is_well_formed(), hierarchy.is_in_range(category, pair, mark)
 
-  bounds = hierarchy.nodes[category].ranges.bounds
+  bounds = hierarchy.nodes[category].ranges.bounds()
 
   require mark != bounds[2 * pair + 1], hierarchy.lists_up_to(category, found, mark)
 
@@ -236,7 +236,7 @@ proof fn steps_along_range(
 proof fn lists_all(hierarchy: Hierarchy, category: Mark, found: [Mark]) {
   require hierarchy.is_well_formed(), category < hierarchy.nodes.size
 
-  bounds = hierarchy.nodes[category].ranges.bounds
+  bounds = hierarchy.nodes[category].ranges.bounds()
 
   require if bounds.size == 0 {
     found.size == 0
@@ -434,7 +434,7 @@ proof fn starts_beside_host(earlier: Hierarchy, after: Hierarchy, category: Mark
       } else {
         after.nodes[mark].parents.size == 0
           and after.nodes[mark].children.size == 0
-          and after.nodes[mark].ranges.bounds
+          and after.nodes[mark].ranges.bounds()
             == if mark == category { [numbering.previous(mark), mark] } else { [] }
       }
     }
@@ -451,7 +451,7 @@ proof fn starts_beside_host(earlier: Hierarchy, after: Hierarchy, category: Mark
 
   prove after.is_well_formed()
   prove every mark: Mark { after.is_covered(mark, category) == (mark == category) } by {
-    rank_splits(after.nodes[category].ranges.bounds, numbering.numbers, numbering.number(mark))
+    rank_splits(after.nodes[category].ranges.bounds(), numbering.numbers, numbering.number(mark))
   }
 
   // No bound comes between the new category and its host.
@@ -916,12 +916,12 @@ proof fn is_no_bound(hierarchy: Hierarchy, ranges: Ranges, mark: Mark, next: Mar
   require hierarchy.can_hold(ranges), numbering.is_just_before(mark, next)
   require ranges.covers_mark(numbering.numbers, mark) == ranges.covers_mark(numbering.numbers, next)
 
-  claim not ranges.bounds.has(mark)
+  claim not ranges.bounds().has(mark)
 
-  rank_splits(ranges.bounds, numbering.numbers, numbering.number(mark))
-  rank_splits(ranges.bounds, numbering.numbers, numbering.number(next))
-  if ranges.bounds.find(mark) is some(at) {
-    prove rank(ranges.bounds, numbering.numbers, numbering.number(mark)) == at
+  rank_splits(ranges.bounds(), numbering.numbers, numbering.number(mark))
+  rank_splits(ranges.bounds(), numbering.numbers, numbering.number(next))
+  if ranges.bounds().find(mark) is some(at) {
+    prove rank(ranges.bounds(), numbering.numbers, numbering.number(mark)) == at
   }
 }
 

@@ -24,8 +24,8 @@ spec fn is_in_order(items: [Item], numbers: [Int]) -> Bool {
 
 // Each of the tree's marks has from `low` to `high` of the bounds below it.
 spec fn Subtotals.lies_within(self, ranges: Ranges, low: Int, high: Int, numbers: [Int]) -> Bool {
-  0 <= low <= high <= ranges.bounds.size and every item in @items() {
-    item.mark < numbers.size and low <= rank(ranges.bounds, numbers, numbers[item.mark]) <= high
+  0 <= low <= high <= ranges.bounds().size and every item in @items() {
+    item.mark < numbers.size and low <= rank(ranges.bounds(), numbers, numbers[item.mark]) <= high
   }
 }
 
@@ -43,8 +43,7 @@ proof fn sides_lie_within(
     ranges.is_valid(numbers),
     tree.lies_within(ranges, low, high, numbers)
   require node.mark < numbers.size
-  require middle == low + rank(ranges.bounds[low..high], numbers, numbers[node.mark])
-  claim middle == rank(ranges.bounds, numbers, numbers[node.mark])
+  require middle == rank(ranges.bounds(), numbers, numbers[node.mark])
   claim node.left.is_valid(numbers) and node.right.is_valid(numbers)
   claim node.left.lies_within(ranges, low, middle, numbers)
   claim node.right.lies_within(ranges, middle, high, numbers)
