@@ -14,6 +14,10 @@ const sale = -1
 fn main() {
   for is_shuffled in [false, true] { on_sale(is_shuffled) }
   for seed in 0..6 { with_shared_parents(seed) }
+  for is_swapped in [false, true] {
+    used_copy(is_swapped)
+    two_chains(is_swapped)
+  }
 }
 
 // Every other leaf of a tree is also on sale.
@@ -67,6 +71,47 @@ fn with_shared_parents(seed: Int) {
   ranges = range_counts(large).sum()
   Console.print("shared parents {seed}: {ranges} ranges in {took.ms()} ms")
   if took > 4us * (size + ranges) { panic("shared parents {seed}: too slow") }
+}
+
+// A tree, and a used copy of it. Each used category is also under the one that it's a copy of.
+fn used_copy(is_swapped: Bool) {
+  size = 500_000
+  var rows = tree(size)
+  rows.push(Row { name: size, parents: [0] })
+  for name in 1..size {
+    rows.push(Row { name: size + name, parents: pair(name, size + (name - 1) / 8, is_swapped) })
+  }
+
+  what = if is_swapped { "used copy, swapped" } else { "used copy" }
+  var large = timed("{what}: add", 5s, () => added_from(rows))
+  check(what, range_counts(large).all(count => count <= 2))
+  check(what, large.parents(size + 9) == if is_swapped { [size + 1, 9] } else { [9, size + 1] })
+  for leaf in size / 8..size {
+    large.put(leaf, 1, [leaf])
+    large.put(size + leaf, 1, [size + leaf])
+  }
+
+  check(what, large.total(0) == 875_000 and large.total(size) == 437_500)
+}
+
+// Each step of a second chain is also under the same step of the first.
+fn two_chains(is_swapped: Bool) {
+  size = 10_000
+  what = if is_swapped { "two chains, swapped" } else { "two chains" }
+  var large = Large.new()
+  timed("{what}: add", 1s, () => {
+    large.add_path(List.filled_by(size, step => step))
+    large.add_category(size, [0])
+    for step in 1..size {
+      large.add_category(size + step, pair(step, size + step - 1, is_swapped))
+    }
+  })
+
+  check(what, range_counts(large).all(count => count <= 2))
+}
+
+fn pair(a: Int, b: Int, is_swapped: Bool) -> List<Int> {
+  if is_swapped { [b, a] } else { [a, b] }
 }
 
 // Category 0 is at the top, and the others fill the levels beneath it in order.
