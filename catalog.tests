@@ -150,6 +150,47 @@ test "only a descendant with several parents costs a category another range" (se
   expect_short_ranges(catalog.rebuilt())
 }
 
+fn range_counts(catalog: Catalog<Int, Int>) -> List<Int> {
+  catalog.categories().sorted().map(name => catalog.ranges(name).size)
+}
+
+// Two catalogs get the same edits, but one has each new category's parents shuffled. Removals free
+// marks for reuse, and links make the catalogs differ from what their additions alone would give.
+test "the order of a new category's parents is kept, and makes no difference to the ranges" (
+  seed: u64,
+) {
+  var rng = random.new(seed), catalog = Catalog<Int, Int> { hierarchy: Hierarchy.new(each(7, 62)) }
+  var twin = copy catalog
+  for name in 0..40 {
+    var parents = catalog.categories().filter(_ => rng.below(name) < 3)
+    catalog.add_category(name, parents)
+    rng.shuffle(edit parents)
+    twin.add_category(name, parents)
+    expect twin.parents(name) == parents
+
+    change = random_edit(edit rng, name + 1)
+    if change is not :add_category(_, _) | :add_path(_) | :rename_category(_, _) {
+      _ = apply(edit catalog, change) catch _ {}
+      _ = apply(edit twin, change) catch _ {}
+    }
+
+    expect range_counts(twin) == range_counts(catalog)
+  }
+
+  expect range_counts(twin.rebuilt()) == range_counts(catalog.rebuilt())
+}
+
+test "the order of the links that a catalog is made from makes no difference to the ranges" (
+  seed: u64,
+) {
+  var rng = random.new(seed), names = List.filled_by(30, name => name)
+  var links = List.filled_by(60, at => (1 + at / 2 % 29, rng.below(1 + at / 2 % 29)))
+  rng.shuffle(edit names)
+  catalog = Catalog<Int, Int>.of(names, links)
+  rng.shuffle(edit links)
+  expect range_counts(Catalog<Int, Int>.of(names, links)) == range_counts(catalog)
+}
+
 test "a catalog isn't made from links that are wrong" {
   expect Catalog<Int, Int>.of([1, 2, 1], []) fails :duplicate_category(1)
   expect Catalog<Int, Int>.of([1, 2], [each((3, 1), (1, 3))]) fails :unknown_category(3)
