@@ -133,14 +133,21 @@ pub fn Catalog.of(categories: [Name], links: [(Name, Name)]) -> Catalog<Name, K>
     parents[child].push(parent)
   }
 
-  var catalog = Catalog<Name, K>.new()
-  match graph.dependency_order(categories, links) {
-    :sorted(parents_first) => for name in parents_first {
-      catalog.add_category(name, parents[name])
-    }
+  parents_first = match graph.dependency_order(categories, links) {
+    :sorted(names) => names
     :cycle(names) => fail :would_loop(names[0], names[1 % names.size])
   }
 
+  // That order depends on the order of the links, which mustn't change the numbers. So the
+  // categories are added a level at a time instead.
+  var levels = Map<Name, Int>()
+  for name in parents_first {
+    levels[name] = parents[name].map(parent => levels[parent] + 1).max() else 0
+  }
+
+  var in_order = copy categories, catalog = Catalog<Name, K>.new()
+  in_order.sort_by_int(name => levels[name])
+  for name in in_order { catalog.add_category(name, parents[name]) }
   catalog
 }
 

@@ -15,7 +15,7 @@ test "a category is under each of its parents, and is listed once" {
   catalog = groceries()
   expect catalog.is_under("tomatoes", "fruit") and catalog.is_under("tomatoes", "salad")
   expect not catalog.is_under("fruit", "salad") and not catalog.is_under("food", "fruit")
-  expect catalog.categories_under("food") == ["tomatoes", "fruit", "salad", "food"]
+  expect catalog.categories_under("food") == ["fruit", "tomatoes", "salad", "food"]
   expect catalog.parents("tomatoes") == ["fruit", "salad"]
 }
 
@@ -47,10 +47,10 @@ test "after an unlink, a category keeps just what it still reaches another way" 
   catalog.add_category("cherry", ["tomatoes"])
   catalog.add_category("plum", ["tomatoes", "fruit"])
   expect catalog.unlink("tomatoes", "fruit") and not catalog.unlink("tomatoes", "fruit")
-  expect catalog.categories_under("fruit") == ["plum", "fruit"]
+  expect catalog.categories_under("fruit") == ["fruit", "plum"]
   expect catalog.categories_under("food").size == 6
   expect catalog.unlink("tomatoes", "salad")
-  expect catalog.categories_under("food") == ["plum", "fruit", "salad", "food"]
+  expect catalog.categories_under("food") == ["fruit", "plum", "salad", "food"]
   expect catalog.link("fruit", "cherry")
 }
 

@@ -2,8 +2,8 @@
 //
 // A category is a mark. It owns its number and the gap below it, which together are its block, and
 // its ranges are the blocks of itself and its descendants. A new category goes in the gap of one of
-// its parents, so the numbers are in the postorder of the tree that those parents make, and all the
-// ancestors along that tree cover the new category already. Only other links add ranges.
+// its parents, which is its host. So the numbers are in the postorder of the tree that the hosts
+// make, and the host's ancestors cover the new category already. Only other links add ranges.
 import ./marks { is_replaced, replaced }
 import ./numbering { Bits, Mark, Numbering, bottom, count_grows, keeps_others, numbers_differ, top }
 import ./ranges { Ranges, covers_alike, rank_splits, stood_in }
@@ -15,8 +15,9 @@ type Node {
   parents: List<Mark> = [],
   children: Set<Mark> = Set(),
   ranges: Ranges = Ranges.empty(),
-  // How far down the spanning tree the category was put. It only guides the choice of a gap.
-  depth: Int = 0,
+  // How many categories it was under when it was added, as far as its host knew. This only guides
+  // the choice of a host, so later edits leave it as it is.
+  ancestors: Int = 0,
 }
 
 pub type Hierarchy {
@@ -24,6 +25,8 @@ pub type Hierarchy {
   // There's a node for each mark. The first two, `bottom` and `top`, aren't categories.
   nodes: List<Node>,
   size: Size = 0,
+  // How many times a link has added to the ranges of an ancestor.
+  widenings: Int = 0,
 }
 
 type Link { child: Mark, parent: Mark }
@@ -103,19 +106,19 @@ pub fn Hierarchy.add(edit self, parents: [Mark]) -> Mark {
     (old self).lacks_room_under(parents) and (old @numbering).is_full_at(@numbering.next(result))
   }
 
-  // The deepest parent tends to have the most ancestors, and each of those is spared a range.
-  host = parents.max_by(parent => @nodes[parent].depth) else top
+  host = @host_among(parents)
 
   // Each later child gets a smaller share of what's left, so a gap lasts for a great many. If each
   // took half, it would run out after 62.
   siblings = if host == top { @size } else { @children(host).size }
   category = @numbering.insert_before(host, siblings + 2)
   @nodes.grow_to(Int(category) + 1, Node {})
-  @nodes[category] = Node { ranges: @block(category), depth: @nodes[host].depth + 1 }
+  @nodes[category] = Node { ranges: @block(category) }
   @size += 1
   proof if is_sound { starts_beside_host(old self, self, category, host) }
 
   // A new category has no descendants, so it can't be on a loop.
+  widenings = @widenings
   for done, parent in parents {
     invariant if is_sound { @is_placing(old self, category, host, parents[..done]) }
     invariant if is_sound { @keeps_parents_of(old self) }
@@ -127,8 +130,17 @@ pub fn Hierarchy.add(edit self, parents: [Mark]) -> Mark {
     }
   }
 
+  // The links have widened each ancestor that isn't the host's, once.
+  @nodes[category].ancestors = @nodes[host].ancestors + 1 + @widenings - widenings
   proof if is_sound { placing_is_exact(old self, self, category, host, parents) }
   category
+}
+
+// The parent whose gap a new category goes in, or `top` if it has none. All of that parent's
+// ancestors are spared a range, so it's the one with the most. No two have the same number, so
+// their order doesn't come into it.
+fn Hierarchy.host_among(self, parents: [Mark]) -> Mark {
+  parents.max_by(parent => (@nodes[parent].ancestors, @numbering.numbers[parent])) else top
 }
 
 // Removes a category that has no children.
@@ -258,6 +270,7 @@ fn Hierarchy.cover(edit self, child: Mark, parent: Mark) {
     if @is_under(child, ancestor) { continue }
     spec (before, rest) = (self, waiting)
     @overwrite_ranges(ancestor, added, true)
+    @widenings += 1
     waiting.extend(@parents(ancestor))
     prove if is_sound {
       every mark: Mark {

@@ -12,16 +12,17 @@ test "each category of a tree has one range, however often it's renumbered" (pic
   expect hierarchy.all_under(categories[0]).sorted() == categories
 }
 
-test "a second parent gets another range, and an ancestor of both parents doesn't" {
+test "the parent that isn't the host gets another range, and an ancestor of both doesn't" {
   var hierarchy = Hierarchy.new()
   food = hierarchy.add([])
   fruit = hierarchy.add([food])
+  nuts = hierarchy.add([food])
   salad = hierarchy.add([food])
   tomato = hierarchy.add([fruit, salad])
   cherry_tomato = hierarchy.add([tomato])
-  expect [food, fruit, salad].map(category => hierarchy.range_count(category)) == [1, 1, 2]
-  expect hierarchy.all_under(salad) == [cherry_tomato, tomato, salad]
-  expect hierarchy.all_under(food) == [cherry_tomato, tomato, fruit, salad, food]
+  expect [food, fruit, salad].map(category => hierarchy.range_count(category)) == [1, 2, 1]
+  expect hierarchy.all_under(fruit) == [fruit, cherry_tomato, tomato]
+  expect hierarchy.all_under(food) == [fruit, nuts, cherry_tomato, tomato, salad, food]
 }
 
 test "a new category is numbered under its deepest parent" {
@@ -31,6 +32,21 @@ test "a new category is numbered under its deepest parent" {
   _ = hierarchy.add([food])
   _ = hierarchy.add([food, fruit])
   expect hierarchy.range_count(fruit) == 1
+}
+
+test "a new category is numbered under the parent with the most ancestors, even a shallow one" {
+  var hierarchy = Hierarchy.new()
+  deep = hierarchy.add([hierarchy.add([hierarchy.add([])])])
+  shallow = hierarchy.add(List.filled_by(3, _ => hierarchy.add([])))
+  child = hierarchy.add(if each(false, true) { [deep, shallow] } else { [shallow, deep] })
+  expect hierarchy.numbering.next(child) == shallow
+}
+
+test "of two parents with as many ancestors, the one with the higher number is chosen" {
+  var hierarchy = Hierarchy.new()
+  (low, high) = (hierarchy.add([]), hierarchy.add([]))
+  child = hierarchy.add(if each(false, true) { [low, high] } else { [high, low] })
+  expect hierarchy.numbering.next(child) == high
 }
 
 test "a link that would form a loop is refused" {
