@@ -117,6 +117,16 @@ test "a tree that's given in any order gets one range for each category" (seed: 
   expect names.all(name => rebuilt.ranges(name).size == 1)
 }
 
+test "rebuilding a tree that was linked late gives each category one range" {
+  var rng = random.new(5), names = List.filled_by(1000, name => name)
+  rng.shuffle(edit names)
+  var catalog = Catalog<Int, Int>.new()
+  for name in names { catalog.add_category(name) }
+  for name in 1..1000 { catalog.link(name, (name - 1) / 8) }
+  expect range_counts(catalog).sum() > 2000
+  expect range_counts(catalog.rebuilt()).all(count => count == 1)
+}
+
 // With 8 bits, the catalog is renumbered as it grows.
 test "trees that are loaded from their paths, in any order, get one range for each category" (
   seed: u64,

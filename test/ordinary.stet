@@ -18,6 +18,10 @@ fn main() {
     used_copy(is_swapped)
     two_chains(is_swapped)
   }
+
+  linked_chains()
+  leaves_under_a_path()
+  crossed_chains()
 }
 
 // Every other leaf of a tree is also on sale.
@@ -108,6 +112,55 @@ fn two_chains(is_swapped: Bool) {
   })
 
   check(what, range_counts(large).all(count => count <= 2))
+}
+
+// Each step of a chain is linked under every other step of one that's twice as long.
+fn linked_chains() {
+  size = 5000
+  var large = Large.new()
+  large.add_path(List.filled_by(2 * size, step => step))
+  large.add_path(List.filled_by(size, step => -1 - step))
+  for step in 0..size { large.link(-1 - step, 2 * step) }
+
+  rebuilt = checked_rebuild("linked chains", 1s, large)
+  check("linked chains", rebuilt.parents(-8) == [-7, 14])
+  check("linked chains", rebuilt.is_under(-8, 14) and not rebuilt.is_under(-8, 15))
+}
+
+// A tree is loaded from its full paths, and then each leaf is linked under the end of another path.
+fn leaves_under_a_path() {
+  size = 200_000
+  var rng = random.new(2), paths: List<List<Int>> = [[0]], large = Large.new()
+  for name in 1..size { paths.push(paths[(name - 1) / 8] + [name]) }
+  rng.shuffle(edit paths)
+  for path in paths { large.add_path(path) }
+  large.add_path(List.filled_by(8, step => step - 8))
+  for leaf in size / 8..size { large.link(leaf, -1) }
+  _ = checked_rebuild("leaves under a path", 5s, large)
+}
+
+// Half of the leaves at the end of a long chain are also at the end of a shorter one, and were put
+// there first. Numbering them all along the long one would take 400 million ranges.
+fn crossed_chains() {
+  size = 20_000
+  var large = Large.of([size], [])
+  large.add_path(List.filled_by(size, step => step))
+  for leaf in 2 * size..4 * size {
+    large.add_category(leaf, if leaf % 2 == 0 { [size - 1] } else { [size] })
+  }
+
+  for leaf in 2 * size..4 * size by 2 { large.link(leaf, size) }
+  large.add_path(List.filled_by(size + 1, step => -1 - step))
+  large.link(size, -1 - size)
+  _ = checked_rebuild("crossed chains", 2s, large)
+}
+
+fn checked_rebuild(what: Str, limit: Duration, large: Large) -> Large {
+  rebuilt = timed("{what}: rebuild", limit, () => large.rebuilt())
+  (before, after) = (range_counts(large).sum(), range_counts(rebuilt).sum())
+  Console.print("{what}: from {before} ranges to {after}")
+  if after > before { panic("{what}: rebuilding made more ranges") }
+  rebuilt
 }
 
 fn pair(a: Int, b: Int, is_swapped: Bool) -> List<Int> {
