@@ -155,6 +155,8 @@ pub fn Catalog.of(categories: [Name], links: [(Name, Name)]) -> Catalog<Name, K>
 // spanning tree. No link changes a category's number, so after many moves this has shorter lists of
 // ranges.
 pub fn Catalog.rebuilt(self) -> Catalog<Name, K> {
+  claim result.ranges_in_all() <= @ranges_in_all()
+
   {
     var links = List<(Name, Name)>()
     for child, _ in @marks {
@@ -711,7 +713,9 @@ pub fn Catalog.ranges(self, category: Name) -> List<Range> fails Problem<Name> {
     }
   }
 
-  claim if succeeds { are_apart(result) }
+  claim if succeeds {
+    are_apart(result) and result.size == @range_count_of(category)
+  }
 
   proof ranges_are_exact(@hierarchy)
   @hierarchy.ranges(@mark_of(category)).list(@hierarchy.numbering.numbers)
@@ -845,6 +849,14 @@ pub spec fn Catalog.number_of(self, category: Name) -> Int {
   mark = @marks.get(category) else return 0
   @hierarchy.numbering.number(mark)
 }
+
+// The size of what `ranges` returns.
+pub spec fn Catalog.range_count_of(self, category: Name) -> Int {
+  mark = @marks.get(category) else return 0
+  @hierarchy.range_count_of(mark)
+}
+
+pub spec fn Catalog.ranges_in_all(self) -> Int { @marks.keys().sum(name => @range_count_of(name)) }
 
 pub spec fn Catalog.has_categories_of(self, earlier: Catalog<Name, K>) -> Bool {
   every name: Name { @marks.has(name) == earlier.marks.has(name) }

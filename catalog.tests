@@ -855,6 +855,23 @@ test "renumbering a part of a deep catalog leaves its cross links and totals rig
   expect_same_entries(catalog, model, 120)
 }
 
+// Links that came late may have left fewer ranges than a fresh spanning tree gives, or more. With 5
+// bits, the original has been renumbered.
+test "a rebuilt catalog has all that the original did, and no more ranges in all" (seed: u64) {
+  var rng = random.new(seed)
+  var (catalog, model) = tangle(edit rng, each(5, 62))
+  for _ in 0..12 {
+    link = Edit.link(rng.below(tangle_size), rng.below(tangle_size))
+    expect_same_outcome(edit catalog, edit model, link)
+
+    rebuilt = catalog.rebuilt()
+    expect range_counts(rebuilt).sum() <= range_counts(catalog).sum()
+    expect rebuilt.renumberings() == 0
+    expect_same_categories(rebuilt, model)
+    expect_same_entries(rebuilt, model, tangle_size)
+  }
+}
+
 // The runs of random edits seldom leave an ancestor with several other routes into what it loses.
 test "ranges stay exact as a tangle of links is taken apart" (seed: u64) {
   var rng = random.new(seed), catalog = Catalog<Int, Int>.new(), model = Model {}

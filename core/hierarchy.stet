@@ -523,6 +523,10 @@ pub spec fn Hierarchy.is_covered(self, mark: Mark, category: Mark) -> Bool {
     and @nodes[category].ranges.covers_mark(@numbering.numbers, mark)
 }
 
+pub spec fn Hierarchy.range_count_of(self, category: Mark) -> Int {
+  if category < @nodes.size { @nodes[category].ranges.bounds().size / 2 } else { 0 }
+}
+
 // What every edit keeps true. `ranges_are_exact` and `has_no_loop` say what follows from it.
 pub spec fn Hierarchy.is_valid(self) -> Bool {
   @is_well_formed() and @is_ordered() and every mark: Mark { @follows_links(mark) }
