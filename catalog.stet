@@ -122,48 +122,24 @@ pub fn Catalog.new() -> Catalog<Name, K> {
 // the links before it numbers anything, so its lists of ranges are short.
 pub fn Catalog.of(categories: [Name], links: [(Name, Name)]) -> Catalog<Name, K>
     fails Problem<Name> {
-  var parents = Map<Name, List<Name>>()
-  for name in categories {
-    if parents.put(name, []) is not none { fail :duplicate_category(name) }
-  }
-
-  for (child, parent) in links {
-    if not parents.has(child) { fail :unknown_category(child) }
-    if not parents.has(parent) { fail :unknown_category(parent) }
-    parents[child].push(parent)
-  }
-
-  parents_first = match graph.dependency_order(categories, links) {
-    :sorted(names) => names
-    :cycle(names) => fail :would_loop(names[0], names[1 % names.size])
-  }
-
-  // That order depends on the order of the links, which mustn't change the numbers. So the
-  // categories are added a level at a time instead.
-  var levels = Map<Name, Int>()
-  for name in parents_first {
-    levels[name] = parents[name].map(parent => levels[parent] + 1).max() else 0
-  }
-
-  var in_order = copy categories, catalog = Catalog<Name, K>.new()
-  in_order.sort_by_int(name => levels[name])
-  for name in in_order { catalog.add_category(name, parents[name]) }
+  var catalog = Catalog<Name, K>.new()
+  for (name, parents) in by_level(categories, links) { catalog.add_category(name, parents) }
   catalog
 }
 
 // Returns a new catalog with the same categories, links and entries, numbered along a fresh
 // spanning tree. No link changes a category's number, so after many moves this has shorter lists of
-// ranges.
+// ranges. If that tree would take more ranges in all, the new catalog keeps this one's numbers.
 pub fn Catalog.rebuilt(self) -> Catalog<Name, K> {
   claim result.ranges_in_all() <= @ranges_in_all()
 
   {
-    var links = List<(Name, Name)>()
-    for child, _ in @marks {
-      for parent in @parents(child) { links.push((child, parent)) }
+    var catalog = @fresh_categories(@range_count()) else {
+      var same = self
+      same.hierarchy.restart_count()
+      return same
     }
 
-    var catalog = Catalog<Name, K>.of(@categories(), links)
     for entry in @all_entries() {
       categories = @categories_of(entry.key) else panic("a listed entry is in the map")
       catalog.put(entry.key, entry.amount, categories)
@@ -723,6 +699,69 @@ pub fn Catalog.ranges(self, category: Name) -> List<Range> fails Problem<Name> {
 
 // How many times a new category has found its gap used up, so that others had to be renumbered.
 pub fn Catalog.renumberings(self) -> Int { @hierarchy.numbering.renumberings }
+
+// Returns these categories and links along a fresh spanning tree, unless that takes too many
+// ranges.
+fn Catalog.fresh_categories(self, most_ranges: Int) -> Catalog<Name, K>? {
+  claim if succeeds and result is some(fresh) { fresh.ranges_in_all() <= most_ranges }
+
+  var links = List<(Name, Name)>()
+  for child, _ in @marks {
+    for parent in @parents(child) { links.push((child, parent)) }
+  }
+
+  // A bad tree can take millions of ranges, and a new category never lowers the count. So this
+  // counts them along the way, often enough to give up early and seldom enough to cost little.
+  var fresh = Catalog<Name, K>.new(), next_count = most_ranges
+  for (name, parents) in by_level(@categories(), links) {
+    fresh.add_category(name, parents)
+    if fresh.hierarchy.widenings > next_count {
+      if fresh.range_count() > most_ranges { return none }
+      next_count = fresh.hierarchy.widenings + most_ranges
+    }
+  }
+
+  if fresh.range_count() > most_ranges { none } else { fresh }
+}
+
+fn Catalog.range_count(self) -> Int {
+  claim result == @ranges_in_all()
+
+  @marks.values().sum(mark => @hierarchy.ranges(mark).count())
+}
+
+// Returns each category with its parents, in an order in which they can be added.
+fn by_level<Name: Key + Copy + Owned>(
+  categories: [Name],
+  links: [(Name, Name)],
+) -> List<(Name, List<Name>)> fails Problem<Name> {
+  var parents = Map<Name, List<Name>>()
+  for name in categories {
+    if parents.put(name, []) is not none { fail :duplicate_category(name) }
+  }
+
+  for (child, parent) in links {
+    if not parents.has(child) { fail :unknown_category(child) }
+    if not parents.has(parent) { fail :unknown_category(parent) }
+    parents[child].push(parent)
+  }
+
+  parents_first = match graph.dependency_order(categories, links) {
+    :sorted(names) => names
+    :cycle(names) => fail :would_loop(names[0], names[1 % names.size])
+  }
+
+  // That order depends on the order of the links, which mustn't change the numbers. So the
+  // categories are added a level at a time instead.
+  var levels = Map<Name, Int>()
+  for name in parents_first {
+    levels[name] = parents[name].map(parent => levels[parent] + 1).max() else 0
+  }
+
+  var in_order = copy categories
+  in_order.sort_by_int(name => levels[name])
+  in_order.map(name => (name, parents[name].take()))
+}
 
 // Returns where a path first has a name that came earlier in it, or is above one that did.
 fn Catalog.find_loop(self, path: [Name]) -> Size? {

@@ -26,7 +26,7 @@ pub type Hierarchy {
   nodes: List<Node>,
   size: Size = 0,
   // How many times a link has added to the ranges of an ancestor.
-  widenings: Int = 0,
+  pub readonly widenings: Int = 0,
 }
 
 type Link { child: Mark, parent: Mark }
@@ -84,6 +84,13 @@ pub fn Hierarchy.all_under(self, category: Mark) -> List<Mark> {
 
   proof if is_sound { lists_all(self, category, found) }
   found
+}
+
+// Counts renumberings from zero again, for a copy that's to stand as a new hierarchy.
+pub fn Hierarchy.restart_count(edit self) {
+  claim if (old self).is_valid() { @is_valid() }
+
+  @numbering.restart_count()
 }
 
 pub fn Hierarchy.add(edit self, parents: [Mark]) -> Mark {

@@ -112,6 +112,8 @@ pub fn Numbering.remove(edit self, mark: Mark) {
   @vacant.push(mark)
 }
 
+pub fn Numbering.restart_count(edit self) { @renumberings = 0 }
+
 fn Numbering.new_mark(edit self) -> Mark {
   mark = u32.of(@numbers.size) else panic("there are 2^32 marks")
   @numbers.push(0)
