@@ -1,4 +1,5 @@
-// Times the loading of ordinary catalogs at their full size, and checks some of their answers.
+// Loads, rebuilds and reorganizes ordinary catalogs at their full size. It fails if that's slow, if
+// it makes too many ranges, or if an answer is wrong.
 import catalog { Catalog }
 import random
 
@@ -10,6 +11,10 @@ data Row { name: Int, parents: List<Int> }
 const shop = -3
 const offers = -2
 const sale = -1
+const gifts = -4
+
+// The key of an entry that's filed in every leaf.
+const wrap = 0
 
 fn main() {
   for is_shuffled in [false, true] { on_sale(is_shuffled) }
@@ -22,6 +27,7 @@ fn main() {
   linked_chains()
   leaves_under_a_path()
   crossed_chains()
+  gift_wrap()
 }
 
 // Every other leaf of a tree is also on sale.
@@ -161,6 +167,54 @@ fn checked_rebuild(what: Str, limit: Duration, large: Large) -> Large {
   Console.print("{what}: from {before} ranges to {after}")
   if after > before { panic("{what}: rebuilding made more ranges") }
   rebuilt
+}
+
+// A tree of 200,000, with wrap in every leaf.
+fn wrapped_tree() -> Large {
+  var large = added_from(tree(200_000))
+  large.put(wrap, 5, List.filled_by(175_000, at => 25_000 + at))
+  large
+}
+
+fn with_gifts(take large: Large) -> Large {
+  var gifted = large
+  gifted.add_category(gifts, List.filled_by(175_000, at => 25_000 + at))
+  gifted
+}
+
+fn gift_wrap() {
+  large = wrapped_tree()
+  merged =
+    edit_even_leaves("merge", large, (edit each, leaf) => each.merge_category(leaf, leaf + 1))
+  remaining = merged.categories_of(wrap) else panic("wrap is in the map")
+  check("merge", remaining.size == 171_000 and remaining[..3] == [25_001, 25_003, 25_005])
+
+  pruned = edit_even_leaves("remove", large, (edit each, leaf) => _ = each.remove_branch(leaf))
+  check("remove", pruned.categories_of(wrap) == remaining)
+
+  dissolved =
+    edit_even_leaves("dissolve", large, (edit each, leaf) => _ = each.dissolve_category(leaf))
+  passed_on = dissolved.categories_of(wrap) else panic("wrap is in the map")
+  check("dissolve", passed_on.size == 172_001)
+  check("dissolve", passed_on[..5] == [3124, 25_001, 3125, 25_003, 25_005])
+
+  gifted = edit_even_leaves(
+    "merge, with gifts",
+    with_gifts(large),
+    (edit each, leaf) => each.merge_category(leaf, leaf + 1),
+  )
+  check("merge, with gifts", gifted.parents(gifts) == remaining)
+}
+
+fn edit_even_leaves<E>(what: Str, large: Large, change: fn(edit Large, Int) fails E) -> Large {
+  var copied = copy large
+  timed(
+    "gift wrap: {what}",
+    2s,
+    () => for leaf in 25_000..33_000 by 2 { change(edit copied, leaf) },
+  )
+  check(what, copied.total(0) == 5 and copied.count(0) == 1)
+  copied
 }
 
 fn pair(a: Int, b: Int, is_swapped: Bool) -> List<Int> {
