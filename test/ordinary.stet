@@ -28,6 +28,7 @@ fn main() {
   leaves_under_a_path()
   crossed_chains()
   gift_wrap()
+  for kind in SmallEdit.all { small_edits(kind) }
 }
 
 // Every other leaf of a tree is also on sale.
@@ -215,6 +216,50 @@ fn edit_even_leaves<E>(what: Str, large: Large, change: fn(edit Large, Int) fail
   )
   check(what, copied.total(0) == 5 and copied.count(0) == 1)
   copied
+}
+
+type SmallEdit =
+  | merge_leaves
+  | merge_into_parent
+  | merge_into_gifts
+  | merge_stranger_into_gifts
+  | dissolve_leaf
+  | dissolve_parent
+  | remove_leaf
+  | remove_parent
+
+// Any small edit is quick, wherever its categories come in the long lists of wrap and gifts. Those
+// lists keep the same order as each other, though they're kept by different code.
+fn small_edits(kind: SmallEdit) {
+  var rng = random.new(u64(Int(kind))), large = with_gifts(wrapped_tree())
+
+  // Each of these has eight leaves. None is used twice, so each is still there when its turn comes.
+  var parents = List.filled_by(20_000, at => 4700 + at)
+  rng.shuffle(edit parents)
+
+  // Removing one of them takes away nine categories, and the other edits take one.
+  count = if kind == :remove_parent { 200 } else { 2000 }
+  timed("small edits: {kind}", 2s, () => {
+    for at, parent in parents[..count] {
+      leaf = 8 * parent + 1 + rng.below(8)
+      match kind {
+        :merge_leaves => large.merge_category(leaf, 8 * parents[count + at] + 1)
+        :merge_into_parent => large.merge_category(leaf, parent)
+        :merge_into_gifts => large.merge_category(leaf, gifts)
+        :merge_stranger_into_gifts => {
+          large.add_category(sale)
+          large.merge_category(sale, gifts)
+        }
+        :dissolve_leaf => _ = large.dissolve_category(leaf)
+        :dissolve_parent => _ = large.dissolve_category(parent)
+        :remove_leaf => _ = large.remove_branch(leaf)
+        :remove_parent => _ = large.remove_branch(parent)
+      }
+    }
+  })
+
+  check("{kind}", large.total(0) == 5 and large.is_under(gifts, 0))
+  check("{kind}", kind == :merge_into_gifts or large.categories_of(wrap) == large.parents(gifts))
 }
 
 fn pair(a: Int, b: Int, is_swapped: Bool) -> List<Int> {
