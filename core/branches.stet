@@ -78,6 +78,7 @@ pub fn Hierarchy.remove_branch(edit self, branch: Branch) {
   }
 
   spec detached = self
+  gone = Set.of(branch.gone)
   for done, child in branch.kept {
     invariant @nodes.size == detached.nodes.size and every mark: Mark {
       if mark < @nodes.size {
@@ -87,12 +88,12 @@ pub fn Hierarchy.remove_branch(edit self, branch: Branch) {
           and every parent: Mark {
             node.parents.has(parent)
               == (was.parents.has(parent)
-                and not (stand_ins.has(parent) and branch.kept[..done].has(mark)))
+                and not (gone.has(parent) and branch.kept[..done].has(mark)))
           }
       }
     }
 
-    @nodes[child].parents.retain(parent => not stand_ins.has(parent))
+    replace_gone(edit @nodes[child].parents, gone, [])
   }
 
   prove if is_sound {

@@ -3,7 +3,7 @@
 // An entry's first category is its home, and any others are extras. Each entry has just one home,
 // so the homes in some ranges add up with nothing counted twice, and without a look at any entry.
 // Only the extras in those ranges are visited, to find the entries whose homes are elsewhere.
-import ./marks { is_replaced, replaced }
+import ./marks { is_replaced, replace_gone }
 import ./numbering { Mark, Numbering }
 import ./ranges { Ranges }
 import ./shelves { Id, Shelves, has_place }
@@ -15,6 +15,8 @@ pub data Entry<K> { key: K, amount: Int }
 
 // An entry's Id is its position in `filings`.
 type Filing { amount: Int, categories: List<Mark> }
+
+type Place = home | extra | nowhere
 
 pub type Entries<K: Key + Copy + Owned> {
   filings: Map<K, Filing>,
@@ -212,13 +214,7 @@ pub fn Entries.pass_on(edit self, gone: Set<Mark>, heirs: [Mark], numbering: Num
     }
 
     spec before = self
-    categories = replaced(@filings.value_at(id).categories, gone, heirs)
-    proof if is_sound { files_under_marks(self, id, numbering) }
-    prove if is_sound {
-      every category in categories { numbering.has(category) }
-    }
-
-    @refile(id, categories, numbering)
+    @pass_on_one(id, gone, heirs, numbering)
     prove if is_sound { not ids[..done].has(id) }
     proof if is_sound {
       passes_one_more(old self, before, self, gone, heirs, ids[..done], id)
@@ -355,34 +351,58 @@ fn Entries.file_by_id(edit self, id: Id, category: Mark, numbering: Numbering) -
   true
 }
 
-fn Entries.refile(edit self, id: Id, categories: [Mark], numbering: Numbering) {
+// This only goes to the shelves that may change, however many others the entry is on.
+fn Entries.pass_on_one(edit self, id: Id, gone: Set<Mark>, heirs: [Mark], numbering: Numbering) {
+  spec filed = (old self).filing(id).categories
   spec is_sound = (old self).is_valid(numbering)
     and numbering.is_valid()
-    and every category in categories { numbering.has(category) }
+    and (every heir in heirs { numbering.has(heir) })
+    and any category in filed { gone.has(category) }
   claim if is_sound {
     @is_valid(numbering) and @refiles(old self, id, @filing(id).categories)
   }
 
-  claim if is_sound {
-    every category: Mark {
-      @filing(id).categories.has(category) == categories.has(category)
-    }
+  claim if is_sound { is_replaced(@filing(id).categories, filed, gone, heirs) }
+
+  edit categories = @filings.value_at(id).categories
+  lost = if gone.size < categories.size {
+    gone.keys()
+  } else {
+    categories.filter(category => gone.has(category))
   }
 
-  @unfile_everywhere(id, numbering)
-  for done, category in categories {
+  old_home = categories[0]
+  replace_gone(edit categories, gone, heirs)
+  new_home = categories.first()
+
+  proof if is_sound { files_under_marks(old self, id, numbering) }
+  for done, category in lost {
     invariant if is_sound {
-      @is_valid(numbering) and @refiles(old self, id, @filing(id).categories)
+      @is_reshelving(old self, id, numbering) and @shelves_but(old self, id, lost[..done])
     }
 
-    invariant if is_sound {
-      every each: Mark {
-        @filing(id).categories.has(each) == categories[..done].has(each)
-      }
-    }
-
-    _ = @file_by_id(id, category, numbering)
+    @reshelve(id, category, :nowhere, numbering)
   }
+
+  spec cleared = self
+  for done, heir in heirs {
+    invariant if is_sound {
+      @is_reshelving(old self, id, numbering)
+        and @shelves_also(cleared, id, heirs[..done], new_home)
+    }
+
+    @reshelve(id, heir, if new_home == heir { :home } else { :extra }, numbering)
+  }
+
+  if new_home is some(home) and home != old_home { @reshelve(id, home, :home, numbering) }
+  proof if is_sound { moves_home(old self, self, id) }
+}
+
+// Moves an entry to one of a category's two shelves, or takes it off both.
+fn Entries.reshelve(edit self, id: Id, category: Mark, place: Place, numbering: Numbering) {
+  amount = @filings.value_at(id).amount
+  @homes.set(category, id, amount, place == :home, numbering)
+  @extras.set(category, id, 0, place == :extra, numbering)
 }
 
 fn Entries.unfile_everywhere(edit self, id: Id, numbering: Numbering) {

@@ -4,7 +4,7 @@
 // its ranges are the blocks of itself and its descendants. A new category goes in the gap of one of
 // its parents, which is its host. So the numbers are in the postorder of the tree that the hosts
 // make, and the host's ancestors cover the new category already. Only other links add ranges.
-import ./marks { is_replaced, replaced }
+import ./marks { is_replaced, replace_gone, replace_one }
 import ./numbering { Bits, Mark, Numbering, bottom, count_grows, keeps_others, numbers_differ, top }
 import ./ranges { Ranges, covers_alike, rank_splits, stood_in }
 import ./rope { is_rising, rank }
@@ -245,7 +245,7 @@ pub fn Hierarchy.unlink(edit self, child: Mark, parent: Mark) -> Bool {
   claim if is_sound { @drops_links(old self, child, [parent]) }
 
   if not @nodes[parent].children.swap_remove(child) { return false }
-  @nodes[child].parents.retain(each => each != parent)
+  replace_one(edit @nodes[child].parents, parent, [])
   prove if is_sound {
     @drops_links(old self, child, [parent]) and @has_ranges_of(old self) and @is_well_formed()
   }

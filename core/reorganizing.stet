@@ -114,7 +114,7 @@ fn Hierarchy.drop_child(edit self, category: Mark, child: Mark) {
 
   if not @children(category).has(child) { return }
   @nodes[category].children.swap_remove(child)
-  @nodes[child].parents.retain(parent => parent != category)
+  replace_one(edit @nodes[child].parents, category, [])
   prove if is_sound {
     @drops_links(old self, child, [category]) and @has_ranges_of(old self) and @is_well_formed()
   }
@@ -156,7 +156,7 @@ fn Hierarchy.pass_children(edit self, category: Mark, heirs: [Mark]) {
       }
     }
 
-    @nodes[child].parents = replaced(@parents(child), gone, heirs)
+    replace_gone(edit @nodes[child].parents, gone, heirs)
   }
 
   prove if is_sound { @passes_links(old self, category, heirs) }

@@ -159,6 +159,53 @@ spec fn Entries.is_passing_on(
     }
 }
 
+// One entry has moved between shelves, and its tally has gone with it.
+spec fn Entries.is_reshelving(self, earlier: Entries<K>, id: Id, numbering: Numbering) -> Bool {
+  amount = earlier.filing(id).amount
+  @homes.is_valid(numbering) and @extras.is_valid(numbering) and every category: Mark {
+    (was, now) = (earlier.homes.has(category, id), @homes.has(category, id))
+    @homes.subtotals.count_at(category)
+        == earlier.homes.subtotals.count_at(category) + Int(now) - Int(was)
+      and @homes.subtotals.amount_at(category)
+        == earlier.homes.subtotals.amount_at(category)
+          + (if now { amount } else { 0 })
+          - (if was { amount } else { 0 })
+      and @extras.subtotals.amount_at(category) == 0
+      and every other: Id {
+        other == id
+          or (@homes.has(category, other) == earlier.homes.has(category, other)
+            and @extras.has(category, other) == earlier.extras.has(category, other))
+      }
+  }
+}
+
+// An entry is on the shelves that it was on, except for those of these categories.
+spec fn Entries.shelves_but(self, earlier: Entries<K>, id: Id, lost: [Mark]) -> Bool {
+  every category: Mark {
+    @homes.has(category, id) == (earlier.homes.has(category, id) and not lost.has(category))
+      and @extras.has(category, id) == (earlier.extras.has(category, id) and not lost.has(category))
+  }
+}
+
+// An entry is on the shelves that it was on, and on the right one of each heir's.
+spec fn Entries.shelves_also(
+  self,
+  earlier: Entries<K>,
+  id: Id,
+  heirs: [Mark],
+  home: Mark?,
+) -> Bool {
+  every category: Mark {
+    if heirs.has(category) {
+      @homes.has(category, id) == (home == category)
+        and @extras.has(category, id) == (home != category)
+    } else {
+      @homes.has(category, id) == earlier.homes.has(category, id)
+        and @extras.has(category, id) == earlier.extras.has(category, id)
+    }
+  }
+}
+
 proof fn files_under_marks<K: Key + Copy + Owned>(
   entries: Entries<K>,
   id: Id,
