@@ -924,6 +924,34 @@ test "a tangle agrees with the model as it's reorganized away" (seed: u64) {
   }
 }
 
+// Over eight parents are searched another way, which the runs of random edits never reach.
+test "categories with many parents agree with the model as those are taken away" (seed: u64) {
+  var rng = random.new(seed)
+  var (catalog, model) = tangle(edit rng, 62)
+  for name in tangle_size..tangle_size + 3 {
+    var parents = model.categories.filter(_ => rng.below(4) > 0)
+    rng.shuffle(edit parents)
+    expect_same_outcome(edit catalog, edit model, :add_category(name, parents))
+    expect_same_outcome(edit catalog, edit model, :put(name - tangle_size, 1, parents))
+  }
+
+  for _ in 0..8 {
+    (name, wide) = (rng.below(tangle_size), tangle_size + rng.below(3))
+    change: Edit = match rng.below(5) {
+      0 => :unlink(wide, name)
+      1 => :unlink(name, model.parents(name).first() else wide)
+      2 => :merge_category(name, wide)
+      3 => :dissolve_category(name)
+      else => :remove_branch(name)
+    }
+
+    expect_same_outcome(edit catalog, edit model, change)
+    expect_same_categories(catalog, model)
+  }
+
+  expect_same_entries(catalog, model, tangle_size)
+}
+
 // Links that came late scatter a branch's numbers among those of the categories that stay. New
 // categories then take the marks and numbers that it gave up.
 test "any branch can be removed, wherever its numbers are" (seed: u64) {

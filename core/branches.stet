@@ -8,22 +8,23 @@ pub type Branch {
   pub readonly root: Mark,
   // The root, and each descendant whose parents all go, in the order of their numbers.
   pub readonly gone: List<Mark>,
-  // The other descendants, and the links from outside that keep them.
+  // The other descendants, and those of them that have a parent outside, which keep the rest.
   kept: List<Mark>,
-  entrances: List<Link>,
+  entrances: List<Mark>,
 }
 
 pub fn Hierarchy.branch(self, root: Mark) -> Branch {
   claim result.root == root
   claim if @is_valid() and @has(root) { @has_branch(result) }
 
-  entrances = @links_from_outside(root).filter(link => link.child != root)
-  reached = @ranges_of_all(entrances.map(link => link.child))
+  entrances = @entrances(root).filter(entrance => entrance != root)
+  reached = @ranges_of_all(entrances)
   numbers = @numbering.numbers
   under = @all_under(root)
   prove if @is_valid() {
     every mark in under {
-      reached.covers_mark(numbers, mark) == any link in entrances { @is_covered(mark, link.child) }
+      reached.covers_mark(numbers, mark)
+        == any entrance in entrances { @is_covered(mark, entrance) }
     }
   }
 
@@ -202,15 +203,9 @@ fn Hierarchy.ranges_after(
     return @ranges(category).with_stand_ins(stand_ins)
   }
 
-  prove if is_sound {
-    every link in branch.entrances { @has(link.parent) }
-  } by {
-    prove every link in branch.entrances { branch.entrances.has(link) }
-  }
-
   var left = copy @ranges(category)
   left.overwrite(@ranges(branch.root), @numbering.numbers, false)
-  left.overwrite(@ranges_kept(category, branch.entrances), @numbering.numbers, true)
+  left.overwrite(@ranges_kept(category, branch.root, branch.entrances), @numbering.numbers, true)
   proof if is_sound {
     stand_ins_cover_alike(self, branch.gone, stand_ins, left.bounds())
   }
@@ -223,14 +218,13 @@ fn Hierarchy.ranges_after(
 pub spec fn Hierarchy.has_branch(self, branch: Branch) -> Bool {
   @has(branch.root)
     and is_rising(branch.gone, @numbering.numbers)
-    and (every link: Link {
-      branch.entrances.has(link)
-        == (link.child != branch.root and @enters(branch.root, link.child, link.parent))
+    and (every mark: Mark {
+      branch.entrances.has(mark) == (mark != branch.root and @is_entrance(branch.root, mark))
     })
     and every mark: Mark {
       branch.gone.has(mark)
           == (@is_covered(mark, branch.root)
-            and not any link in branch.entrances { @is_covered(mark, link.child) })
+            and not any entrance in branch.entrances { @is_covered(mark, entrance) })
         and branch.kept.has(mark) == (@is_covered(mark, branch.root) and not branch.gone.has(mark))
     }
 }
@@ -260,9 +254,9 @@ pub proof fn branch_follows_links(hierarchy: Hierarchy, branch: Branch) {
   } by {
     branch_is_closed(hierarchy, branch)
     if hierarchy.has_only_parents_in(mark, branch.gone) {
-      prove every link in branch.entrances { not hierarchy.is_covered(mark, link.child) } by {
-        prove hierarchy.enters(branch.root, link.child, link.parent)
-        prove link.child != mark and not hierarchy.covers_a_parent(mark, link.child)
+      prove every entrance in branch.entrances { not hierarchy.is_covered(mark, entrance) } by {
+        prove hierarchy.is_entrance(branch.root, entrance)
+        prove entrance != mark and not hierarchy.covers_a_parent(mark, entrance)
       }
     }
   }

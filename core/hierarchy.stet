@@ -11,6 +11,9 @@ import ./rope { is_rising, rank }
 
 part reorganizing, branches, proofs/hierarchy, proofs/reorganizing, proofs/branches
 
+// It takes less time to test this many parents than to look for a quicker way.
+const few_parents = 8
+
 type Node {
   parents: List<Mark> = [],
   children: Set<Mark> = Set(),
@@ -28,8 +31,6 @@ pub type Hierarchy {
   // How many times a link has added to the ranges of an ancestor.
   pub readonly widenings: Int = 0,
 }
-
-type Link { child: Mark, parent: Mark }
 
 pub type LinkOutcome = linked | already_linked | would_loop
 
@@ -303,9 +304,9 @@ fn Hierarchy.uncover(edit self, category: Mark, take former_parents: List<Mark>)
   spec is_sound = (old self).has_stale_cover(category, old former_parents)
   claim if is_sound { @is_valid() and @has_links_of(old self) }
 
-  // No route to the parent of one of these passes through the category, so the ranges that cover
-  // such a parent are right to, even while the rest are being mended.
-  entrances = @links_from_outside(category)
+  // No route up from an outside parent of one of these passes through the category, so the ranges
+  // that cover such a parent are right to, even while the rest are being mended.
+  entrances = @entrances(category)
   lost = copy @ranges(category)
 
   spec former = former_parents
@@ -320,19 +321,13 @@ fn Hierarchy.uncover(edit self, category: Mark, take former_parents: List<Mark>)
     }
 
     is_mended = not @is_under(category, ancestor)
-    if is_mended or @parents(category).any(parent => @is_under(parent, ancestor)) { continue }
-
-    prove if is_sound {
-      every link in entrances { @has(link.parent) }
-    } by {
-      prove every link in entrances { entrances.has(link) }
-    }
+    if is_mended or @has_parent_under(category, ancestor, _ => true) { continue }
 
     proof if is_sound {
       leaves_what_stays(old self, self, category, ancestor, entrances)
     }
 
-    kept = @ranges_kept(ancestor, entrances)
+    kept = @ranges_kept(ancestor, category, entrances)
     @overwrite_ranges(ancestor, lost, false)
     @overwrite_ranges(ancestor, kept, true)
     waiting.extend(@parents(ancestor))
@@ -346,33 +341,91 @@ fn Hierarchy.uncover(edit self, category: Mark, take former_parents: List<Mark>)
   }
 }
 
-// The ranges that an ancestor reaches through these links.
-fn Hierarchy.ranges_kept(self, ancestor: Mark, entrances: [Link]) -> Ranges {
-  spec is_sound = @is_well_formed() and every link in entrances { @has(link.parent) }
+// The ranges that an ancestor reaches through a category's entrances, without passing through it.
+fn Hierarchy.ranges_kept(self, ancestor: Mark, category: Mark, entrances: [Mark]) -> Ranges {
+  spec is_sound = @is_well_formed() and @are_nested(category, entrances)
   claim if is_sound {
     @can_hold(result) and every mark: Mark {
       if @numbering.has(mark) {
-        result.covers_mark(@numbering.numbers, mark) == any link in entrances {
-          @is_covered(link.parent, ancestor) and @is_covered(mark, link.child)
+        result.covers_mark(@numbering.numbers, mark) == any entrance in entrances {
+          @enters_from(ancestor, category, entrance) and @is_covered(mark, entrance)
         }
       }
     }
   }
 
-  kept = entrances.filter(link => @is_under(link.parent, ancestor)).map(link => link.child)
-  prove if is_sound {
-    every link in entrances {
-      if @is_covered(link.parent, ancestor) { kept.has(link.child) }
+  // A descendant tends to come before its ancestors, and adds nothing once one of those is kept.
+  var kept = List<Mark>()
+  for at, entrance in reverse entrances {
+    invariant if is_sound {
+      every each in kept {
+        entrances.has(each) and @enters_from(ancestor, category, each)
+      }
     }
-  }
 
-  prove if is_sound {
-    every child in kept {
-      any link in entrances { link.child == child and @is_covered(link.parent, ancestor) }
+    invariant if is_sound {
+      every each in entrances[at..] {
+        if @enters_from(ancestor, category, each) {
+          any upper in kept { upper == each or @is_covered(each, upper) }
+        }
+      }
+    }
+
+    if kept.last() is some(last) and @is_under(entrance, last) { continue }
+    if @has_parent_under(entrance, ancestor, parent => not @is_under(parent, category)) {
+      kept.push(entrance)
     }
   }
 
   @ranges_of_all(kept)
+}
+
+// Whether a child has a parent that counts, and is under an ancestor. If it has many, this goes
+// through the ancestor's descendants at the same time, and stops at the end of the shorter list.
+fn Hierarchy.has_parent_under(self, child: Mark, ancestor: Mark, counts: fn(Mark) -> Bool) -> Bool {
+  claim if @is_well_formed() {
+    result == any parent: Mark {
+      @has_link(child, parent) and @is_covered(parent, ancestor) and counts(parent)
+    }
+  }
+
+  parents = @parents(child)
+  var descendant = bottom
+  for done, parent in parents {
+    invariant if @is_well_formed() {
+      @numbering.has(descendant) and every mark: Mark {
+        if @has_link(child, mark) and @is_covered(mark, ancestor) and counts(mark) {
+          not parents[..done].has(mark) and @numbering.number(descendant) < @numbering.number(mark)
+        }
+      }
+    }
+
+    if @is_under(parent, ancestor) and counts(parent) { return true }
+    if parents.size <= few_parents { continue }
+    descendant = @next_under(ancestor, descendant) else return false
+    if @children(descendant).has(child) and counts(descendant) { return true }
+  }
+
+  false
+}
+
+// Returns the first mark after this one that's under a category.
+fn Hierarchy.next_under(self, category: Mark, mark: Mark) -> Mark? {
+  spec is_sound = @is_well_formed() and @numbering.has(mark)
+  claim if is_sound and result is some(next) { @is_covered(next, category) }
+  claim if is_sound {
+    every other: Mark {
+      if @is_covered(other, category) and @numbering.number(mark) < @numbering.number(other) {
+        result is some(next) and @numbering.number(next) <= @numbering.number(other)
+      }
+    }
+  }
+
+  (ranges, next) = (@ranges(category), @numbering.next(mark))
+  below = ranges.count_below(0, 2 * ranges.count(), @numbering.numbers, @numbering.numbers[next])
+  if below % 2 == 1 { return next }
+  if below == 2 * ranges.count() { return none }
+  @numbering.next(ranges.pair(below / 2).0)
 }
 
 // Puts some ranges in a category's own, or leaves them out, without copying its list.
@@ -420,42 +473,14 @@ fn Hierarchy.set_ranges(edit self, category: Mark, take ranges: Ranges) {
   @nodes[category].ranges = ranges
 }
 
-// The links whose child is under a category, and whose parent isn't.
-fn Hierarchy.links_from_outside(self, category: Mark) -> List<Link> {
-  spec is_sound = @is_well_formed()
-  claim if is_sound {
-    every link: Link {
-      result.has(link) == @enters(category, link.child, link.parent)
-    }
+// Returns those under a category that have a parent which isn't.
+fn Hierarchy.entrances(self, category: Mark) -> List<Mark> {
+  claim if @is_well_formed() {
+    every child: Mark { result.has(child) == @is_entrance(category, child) }
   }
 
-  var links = List<Link>()
-  under = @all_under(category)
-  for done, child in under {
-    invariant if is_sound {
-      every link: Link {
-        links.has(link)
-          == (under[..done].has(link.child) and @enters(category, link.child, link.parent))
-      }
-    }
-
-    spec earlier = links
-    for at, parent in @parents(child) {
-      invariant if is_sound {
-        every link: Link {
-          links.has(link)
-            == (earlier.has(link)
-              or (link.child == child
-                and @parents(child)[..at].has(link.parent)
-                and not @is_covered(link.parent, category)))
-        }
-      }
-
-      if not @is_under(parent, category) { links.push(Link { child, parent }) }
-    }
-  }
-
-  links
+  @all_under(category)
+    .filter(child => @parents(child).any(parent => not @is_under(parent, category)))
 }
 
 // This merges by halves, since adding one category at a time would copy a long list for each.
@@ -473,7 +498,6 @@ fn Hierarchy.ranges_of_all(self, categories: [Mark]) -> Ranges {
 
   if categories.is_empty() { return Ranges.empty() }
   if categories is [only] { return @ranges(only) }
-  if categories is [a, b] { return @ranges(a).union(@ranges(b), @numbering.numbers) }
   half = categories.size / 2
   @ranges_of_all(categories[..half]).union(@ranges_of_all(categories[half..]), @numbering.numbers)
 }

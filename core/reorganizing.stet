@@ -27,6 +27,7 @@ pub fn Hierarchy.between(self, a: Mark, b: Mark) -> Mark? {
 
   (lower, upper) = if @is_under(a, b) { (a, b) } else { (b, a) }
   proof if is_sound { finds_one_between(self, lower, upper) }
+  if not @has_parent_under(lower, upper, parent => parent != upper) { return none }
   try @parents(lower).first_where(parent => parent != upper and @is_under(parent, upper))
 }
 

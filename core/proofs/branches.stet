@@ -29,8 +29,8 @@ proof fn branch_is_closed(hierarchy: Hierarchy, branch: Branch) {
     }
   }
 
-  prove every link in branch.entrances {
-    link.child != branch.root and hierarchy.is_covered(link.child, branch.root)
+  prove every entrance in branch.entrances {
+    entrance != branch.root and hierarchy.is_covered(entrance, branch.root)
   }
 }
 
@@ -61,7 +61,6 @@ proof fn cover_after_shrinks(hierarchy: Hierarchy, branch: Branch) {
 
   branch_is_closed(hierarchy, branch)
   each_link_is_covered(hierarchy)
-  prove every link in branch.entrances { hierarchy.is_covered(link.child, link.parent) }
 }
 
 proof fn cover_after_follows_links(
@@ -84,7 +83,7 @@ proof fn cover_after_follows_links(
   branch_is_closed(hierarchy, branch)
   each_link_is_covered(hierarchy)
   prove hierarchy.follows_links(mark)
-  prove every link in branch.entrances { hierarchy.enters(root, link.child, link.parent) }
+  prove every entrance in branch.entrances { hierarchy.is_entrance(root, entrance) }
 
   if not hierarchy.is_covered(root, ancestor) {
     // A route up from what goes would pass through the root.
@@ -102,8 +101,8 @@ proof fn cover_after_follows_links(
     }
   } else if hierarchy.is_covered(mark, root) {
     // A route to an entrance is that entrance itself, or starts with a link to a parent that stays.
-    prove every link in branch.entrances {
-      if hierarchy.is_covered(mark, link.child) and hierarchy.is_covered(link.parent, ancestor) {
+    prove every entrance in branch.entrances {
+      if hierarchy.is_covered(mark, entrance) and hierarchy.enters_from(ancestor, root, entrance) {
         any parent: Mark {
           hierarchy.has_link(mark, parent)
             and not branch.gone.has(parent)
@@ -111,7 +110,7 @@ proof fn cover_after_follows_links(
         }
       }
     } by {
-      prove link.child == mark or hierarchy.covers_a_parent(mark, link.child)
+      prove entrance == mark or hierarchy.covers_a_parent(mark, entrance)
     }
   } else {
     prove every parent: Mark {
@@ -147,7 +146,7 @@ proof fn cover_after_passes_up(hierarchy: Hierarchy, branch: Branch, mark: Mark)
       and hierarchy.is_covered(parent, parent)
     if hierarchy.is_covered(branch.root, parent) and not branch.gone.has(parent) {
       if hierarchy.is_covered(child, branch.root) {
-        prove branch.entrances.has(Link { child, parent })
+        prove hierarchy.enters(branch.root, child, parent) and branch.entrances.has(child)
       } else if hierarchy.is_covered(mark, branch.root)
           and not hierarchy.is_covered(branch.root, child) {
         // The route from the mark to the child leaves the root's descendants by some entrance.
@@ -157,8 +156,9 @@ proof fn cover_after_passes_up(hierarchy: Hierarchy, branch: Branch, mark: Mark)
           child,
           other => hierarchy.is_covered(other, branch.root)
             or hierarchy.is_covered(branch.root, other)
-            or any link in branch.entrances {
-              hierarchy.is_covered(mark, link.child) and hierarchy.is_covered(link.parent, other)
+            or any entrance in branch.entrances {
+              hierarchy.is_covered(mark, entrance)
+                and hierarchy.enters_from(other, branch.root, entrance)
             },
         )
       }

@@ -559,6 +559,27 @@ spec fn Hierarchy.enters(self, category: Mark, child: Mark, parent: Mark) -> Boo
   @has_link(child, parent) and @is_covered(child, category) and not @is_covered(parent, category)
 }
 
+spec fn Hierarchy.is_entrance(self, category: Mark, child: Mark) -> Bool {
+  any parent: Mark { @enters(category, child, parent) }
+}
+
+spec fn Hierarchy.enters_from(self, ancestor: Mark, category: Mark, child: Mark) -> Bool {
+  any parent: Mark {
+    @enters(category, child, parent) and @is_covered(parent, ancestor)
+  }
+}
+
+// These are all under a category, and one that covers another covers all that the other does.
+spec fn Hierarchy.are_nested(self, category: Mark, marks: [Mark]) -> Bool {
+  every lower in marks {
+    @has(lower) and @is_covered(lower, category) and every upper in marks {
+      every mark: Mark {
+        if @is_covered(mark, lower) and @is_covered(lower, upper) { @is_covered(mark, upper) }
+      }
+    }
+  }
+}
+
 // Whether an ancestor that no longer reaches the category still reaches a mark.
 spec fn Hierarchy.stays_under(self, category: Mark, mark: Mark, ancestor: Mark) -> Bool {
   opaque
@@ -645,11 +666,11 @@ spec fn Hierarchy.is_left(
   self,
   ancestor: Mark,
   category: Mark,
-  entrances: [Link],
+  entrances: [Mark],
   mark: Mark,
 ) -> Bool {
-  (@is_covered(mark, ancestor) and not @is_covered(mark, category)) or any link in entrances {
-    @is_covered(link.parent, ancestor) and @is_covered(mark, link.child)
+  (@is_covered(mark, ancestor) and not @is_covered(mark, category)) or any entrance in entrances {
+    @enters_from(ancestor, category, entrance) and @is_covered(mark, entrance)
   }
 }
 
@@ -658,12 +679,10 @@ proof fn leaves_what_stays(
   now: Hierarchy,
   category: Mark,
   ancestor: Mark,
-  entrances: [Link],
+  entrances: [Mark],
 ) {
-  require earlier.is_covered(category, category)
-  require every link: Link {
-    entrances.has(link) == earlier.enters(category, link.child, link.parent)
-  }
+  require earlier.is_covered(category, category), now.has_links_of(earlier)
+  require every child: Mark { entrances.has(child) == earlier.is_entrance(category, child) }
 
   require every mark: Mark {
     every other: Mark {
