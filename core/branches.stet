@@ -28,12 +28,28 @@ pub fn Hierarchy.branch(self, root: Mark) -> Branch {
     }
   }
 
-  Branch {
-    root,
-    gone: under.filter(mark => not reached.has(numbers, numbers[mark])),
-    kept: under.filter(mark => reached.has(numbers, numbers[mark])),
-    entrances,
+  gone = under.filter(mark => not reached.has(numbers, numbers[mark]))
+  kept = under.filter(mark => reached.has(numbers, numbers[mark]))
+  prove if @is_valid() { is_rising(gone, numbers) }
+  prove if @is_valid() {
+    every mark: Mark {
+      entrances.has(mark) == (mark != root and @is_entrance(root, mark))
+    }
   }
+
+  prove if @is_valid() {
+    every mark: Mark {
+      gone.has(mark) == (under.has(mark) and not reached.covers_mark(numbers, mark))
+    }
+  }
+
+  prove if @is_valid() {
+    every mark: Mark {
+      kept.has(mark) == (under.has(mark) and reached.covers_mark(numbers, mark))
+    }
+  }
+
+  Branch { root, gone, kept, entrances }
 }
 
 pub fn Hierarchy.remove_branch(edit self, branch: Branch) {
@@ -203,9 +219,29 @@ fn Hierarchy.ranges_after(
     return @ranges(category).with_stand_ins(stand_ins)
   }
 
+  prove if is_sound { @are_nested(branch.root, branch.entrances) } by {
+    prove every entrance in branch.entrances {
+      branch.entrances.has(entrance) and @is_entrance(branch.root, entrance)
+    }
+  }
+
+  prove if is_sound {
+    @can_hold(@ranges(category)) and @can_hold(@ranges(branch.root))
+  }
+
   var left = copy @ranges(category)
   left.overwrite(@ranges(branch.root), @numbering.numbers, false)
   left.overwrite(@ranges_kept(category, branch.root, branch.entrances), @numbering.numbers, true)
+  prove if is_sound { @can_hold(left) }
+  prove if is_sound {
+    every mark: Mark {
+      if @numbering.has(mark) {
+        left.covers_mark(@numbering.numbers, mark)
+          == @is_left(category, branch.root, branch.entrances, mark)
+      }
+    }
+  }
+
   proof if is_sound {
     stand_ins_cover_alike(self, branch.gone, stand_ins, left.bounds())
   }

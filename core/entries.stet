@@ -394,8 +394,11 @@ fn Entries.pass_on_one(edit self, id: Id, gone: Set<Mark>, heirs: [Mark], number
     @reshelve(id, heir, if new_home == heir { :home } else { :extra }, numbering)
   }
 
+  spec passed = self
   if new_home is some(home) and home != old_home { @reshelve(id, home, :home, numbering) }
-  proof if is_sound { moves_home(old self, self, id) }
+  proof if is_sound {
+    reshelving_is_valid(old self, cleared, passed, self, id, gone, lost, heirs, numbering)
+  }
 }
 
 // Moves an entry to one of a category's two shelves, or takes it off both.

@@ -321,15 +321,29 @@ fn Hierarchy.uncover(edit self, category: Mark, take former_parents: List<Mark>)
     }
 
     is_mended = not @is_under(category, ancestor)
-    if is_mended or @has_parent_under(category, ancestor, _ => true) { continue }
+    if is_mended or @has_parent_under(category, ancestor, Ranges.empty()) { continue }
 
     proof if is_sound {
       leaves_what_stays(old self, self, category, ancestor, entrances)
     }
 
+    prove if is_sound { @are_nested(category, entrances) and @can_hold(lost) }
+    prove if is_sound {
+      every mark: Mark {
+        before.is_covered(mark, category)
+          == (@numbering.has(mark) and lost.covers_mark(@numbering.numbers, mark))
+      }
+    }
+
     kept = @ranges_kept(ancestor, category, entrances)
     @overwrite_ranges(ancestor, lost, false)
     @overwrite_ranges(ancestor, kept, true)
+    prove if is_sound {
+      every mark: Mark {
+        @is_covered(mark, ancestor) == before.is_left(ancestor, category, entrances, mark)
+      }
+    }
+
     waiting.extend(@parents(ancestor))
     proof if is_sound {
       uncovers_one_more(old self, before, self, category, former, ancestor, left, waiting)
@@ -372,38 +386,38 @@ fn Hierarchy.ranges_kept(self, ancestor: Mark, category: Mark, entrances: [Mark]
     }
 
     if kept.last() is some(last) and @is_under(entrance, last) { continue }
-    if @has_parent_under(entrance, ancestor, parent => not @is_under(parent, category)) {
-      kept.push(entrance)
-    }
+    if @has_parent_under(entrance, ancestor, @ranges(category)) { kept.push(entrance) }
   }
 
   @ranges_of_all(kept)
 }
 
-// Whether a child has a parent that counts, and is under an ancestor. If it has many, this goes
-// through the ancestor's descendants at the same time, and stops at the end of the shorter list.
-fn Hierarchy.has_parent_under(self, child: Mark, ancestor: Mark, counts: fn(Mark) -> Bool) -> Bool {
-  claim if @is_well_formed() {
-    result == any parent: Mark {
-      @has_link(child, parent) and @is_covered(parent, ancestor) and counts(parent)
-    }
+// Whether a child has a parent that's under an ancestor, and outside some ranges. If it has many,
+// this goes through the ancestor's descendants at the same time, and stops at the end of the
+// shorter list.
+fn Hierarchy.has_parent_under(self, child: Mark, ancestor: Mark, left_out: Ranges) -> Bool {
+  spec is_sound = @is_well_formed() and @can_hold(left_out)
+  claim if is_sound {
+    result == any parent: Mark { @is_parent_under(parent, child, ancestor, left_out) }
   }
 
-  parents = @parents(child)
+  (parents, numbers) = (@parents(child), @numbering.numbers[..])
   var descendant = bottom
   for done, parent in parents {
-    invariant if @is_well_formed() {
+    invariant if is_sound {
       @numbering.has(descendant) and every mark: Mark {
-        if @has_link(child, mark) and @is_covered(mark, ancestor) and counts(mark) {
+        if @is_parent_under(mark, child, ancestor, left_out) {
           not parents[..done].has(mark) and @numbering.number(descendant) < @numbering.number(mark)
         }
       }
     }
 
-    if @is_under(parent, ancestor) and counts(parent) { return true }
+    if @is_under(parent, ancestor) and not left_out.has(numbers, numbers[parent]) { return true }
     if parents.size <= few_parents { continue }
     descendant = @next_under(ancestor, descendant) else return false
-    if @children(descendant).has(child) and counts(descendant) { return true }
+    if @children(descendant).has(child) and not left_out.has(numbers, numbers[descendant]) {
+      return true
+    }
   }
 
   false
@@ -423,6 +437,7 @@ fn Hierarchy.next_under(self, category: Mark, mark: Mark) -> Mark? {
 
   (ranges, next) = (@ranges(category), @numbering.next(mark))
   below = ranges.count_below(0, 2 * ranges.count(), @numbering.numbers, @numbering.numbers[next])
+  proof if is_sound { finds_next_covered(self, category, mark) }
   if below % 2 == 1 { return next }
   if below == 2 * ranges.count() { return none }
   @numbering.next(ranges.pair(below / 2).0)

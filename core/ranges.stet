@@ -31,10 +31,18 @@ pub fn Ranges.between(after: Mark, last: Mark) -> Ranges {
 }
 
 // How many ranges there are.
-pub fn Ranges.count(self) -> Size { @rope.size() / 2 }
+pub fn Ranges.count(self) -> Size {
+  claim result == @bounds().size / 2
+
+  @rope.size() / 2
+}
 
 // The bound that a range starts just above, and the one that it ends at.
-pub fn Ranges.pair(self, at: Size) -> (Mark, Mark) { (@rope.get(2 * at), @rope.get(2 * at + 1)) }
+pub fn Ranges.pair(self, at: Size) -> (Mark, Mark) {
+  claim @bounds().get(2 * at) == result.0 and @bounds().get(2 * at + 1) == result.1
+
+  (@rope.get(2 * at), @rope.get(2 * at + 1))
+}
 
 pub fn Ranges.has(self, numbers: [Int], number: Int) -> Bool {
   claim if @is_valid(numbers) { result == @covers(numbers, number) }
@@ -46,6 +54,9 @@ pub fn Ranges.has(self, numbers: [Int], number: Int) -> Bool {
 
 // How many bounds have a number below this one, given that it's from `low` to `high`.
 pub fn Ranges.count_below(self, low: Size, high: Size, numbers: [Int], number: Int) -> Size {
+  spec below = rank(@bounds(), numbers, number)
+  claim if @is_valid(numbers) and low <= below <= high { result == below }
+
   @rope.count_below(low, high, numbers, number)
 }
 
@@ -195,7 +206,10 @@ fn count_below(marks: [Mark], numbers: [Int], number: Int) -> Size {
 
 // The claims above are written in terms of these.
 
-pub spec fn Ranges.bounds(self) -> [Mark] { @rope.marks() }
+pub spec fn Ranges.bounds(self) -> [Mark] {
+  opaque
+  @rope.marks()
+}
 
 // This is the earlier set with all of the other's numbers put in, or with all of them left out.
 pub spec fn Ranges.is_overwritten(

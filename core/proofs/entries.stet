@@ -206,6 +206,62 @@ spec fn Entries.shelves_also(
   }
 }
 
+proof fn reshelving_is_valid<K: Key + Copy + Owned>(
+  earlier: Entries<K>,
+  cleared: Entries<K>,
+  passed: Entries<K>,
+  after: Entries<K>,
+  id: Id,
+  gone: Set<Mark>,
+  lost: [Mark],
+  heirs: [Mark],
+  numbering: Numbering,
+) {
+  (was, now) = (earlier.filing(id).categories, after.filing(id).categories)
+
+  require earlier.is_valid(numbering), after.is_reshelving(earlier, id, numbering)
+  require after.refiles(earlier, id, now), now.all_distinct(category => category)
+  require was.size > 0,
+    is_replaced(now, was, gone, heirs),
+    any category in was { gone.has(category) }
+  require gone.has(was[0]) or now.first() == was[0]
+  require every category: Mark {
+    if lost.has(category) {
+      gone.has(category)
+    } else {
+      not (gone.has(category) and was.has(category))
+    }
+  }
+
+  require cleared.shelves_but(earlier, id, lost),
+    passed.shelves_also(cleared, id, heirs, now.first())
+  require after.shelves_also(
+    passed,
+    id,
+    if now.size > 0 and now[0] != was[0] { [now[0]] } else { [] },
+    now.first(),
+  )
+
+  claim after.is_valid(numbering)
+
+  prove every other: Id {
+    other == id or after.filing(other).categories == earlier.filing(other).categories
+  }
+
+  prove every category: Mark {
+    after.homes.has(category, id) == after.filing(id).has_home(category)
+      and after.extras.has(category, id)
+        == (now.has(category) and not after.filing(id).has_home(category))
+  } by {
+    prove earlier.homes.has(category, id) == (was[0] == category)
+    prove earlier.extras.has(category, id) == (was.has(category) and was[0] != category)
+    prove was.has(was[0]) and (now.size == 0 or now.has(now[0]))
+  }
+
+  prove after.is_shelved()
+  moves_home(earlier, after, id)
+}
+
 proof fn files_under_marks<K: Key + Copy + Owned>(
   entries: Entries<K>,
   id: Id,

@@ -247,6 +247,54 @@ proof fn lists_all(hierarchy: Hierarchy, category: Mark, found: [Mark]) {
   claim every mark: Mark { found.has(mark) == hierarchy.is_covered(mark, category) }
 }
 
+// The first mark that's covered after this one is the very next, or else starts the next range.
+proof fn finds_next_covered(hierarchy: Hierarchy, category: Mark, mark: Mark) {
+  numbering = hierarchy.numbering
+
+  require hierarchy.is_well_formed(), numbering.has(mark), category < hierarchy.nodes.size
+
+  bounds = hierarchy.nodes[category].ranges.bounds()
+  next = numbering.next(mark)
+  below = rank(bounds, numbering.numbers, numbering.number(next))
+  claim if below % 2 == 0 and below < bounds.size {
+    hierarchy.is_covered(numbering.next(bounds[below]), category)
+  }
+
+  claim every other: Mark {
+    if hierarchy.is_covered(other, category) and numbering.number(mark) < numbering.number(other) {
+      numbering.number(next) <= numbering.number(other)
+        and if below % 2 == 0 {
+          below < bounds.size
+            and numbering.number(numbering.next(bounds[below])) <= numbering.number(other)
+        }
+    }
+  } by {
+    rank_splits(bounds, numbering.numbers, numbering.number(other))
+  }
+
+  prove hierarchy.can_hold(hierarchy.nodes[category].ranges)
+  rank_splits(bounds, numbering.numbers, numbering.number(next))
+  if below % 2 == 0 and below < bounds.size {
+    first = numbering.next(bounds[below])
+    prove numbering.number(bounds[below]) < numbering.number(bounds[below + 1])
+    prove numbering.is_just_before(bounds[below], first)
+    rank_splits(bounds, numbering.numbers, numbering.number(first))
+    prove rank(bounds, numbering.numbers, numbering.number(first)) == below + 1
+  }
+}
+
+spec fn Hierarchy.is_parent_under(
+  self,
+  parent: Mark,
+  child: Mark,
+  ancestor: Mark,
+  left_out: Ranges,
+) -> Bool {
+  @has_link(child, parent)
+    and @is_covered(parent, ancestor)
+    and not left_out.covers_mark(@numbering.numbers, parent)
+}
+
 // Adding a link.
 
 // Each ancestor of the parent now also covers all that the child does.
