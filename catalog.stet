@@ -9,7 +9,7 @@ import ./core/hierarchy {
   Hierarchy, branch_follows_links, dissolving_keeps_cover, has_no_loop, holds_above,
   merging_joins_cover, ranges_are_exact,
 }
-import ./core/numbering { Mark, top }
+import ./core/numbering { Mark, Numbering, top }
 import ./core/ranges { are_apart }
 import ./core/subtotals { Tally }
 
@@ -167,7 +167,7 @@ pub fn Catalog.add_category(edit self, name: Name, parents: [Name] = []) fails P
   claim @keeps_orders_of(old self)
 
   // No other category's number changes, unless there was no spare one where this one goes.
-  claim @renumberings() >= (old self).renumberings()
+  claim @renumberings() == (old self).renumberings() + Numbering.make_room.calls.size
   claim if @renumberings() == (old self).renumberings() {
     @keeps_numbers_of(old self)
   } else {
@@ -213,6 +213,15 @@ pub fn Catalog.add_path(edit self, path: [Name]) -> ignorable List<Name> fails P
     not (old self).has_all(path)
   }
 
+  // A path can use up a gap itself, so each renumbering is judged as it happens. It's for a gap
+  // that has run out, as one of the path's names is added under the name before it.
+  claim @renumberings() == (old self).renumberings() + Numbering.make_room.calls.size
+  claim before Numbering.make_room(numbering, next) { numbering.gap(next) == 0 }
+  claim never uses Numbering.make_room except [Catalog.add_category]
+  claim before Catalog<Name, K>.add_category(_, name, parents) {
+    any at in 0..path.size { path[at] == name and parents == path[..at].last_items(1) }
+  }
+
   proof if @has_path(path) { path_has_no_loop(self, path) }
   if @find_loop(path) is some(at) { fail :would_loop(path[at], path[at - 1]) }
 
@@ -225,10 +234,11 @@ pub fn Catalog.add_path(edit self, path: [Name]) -> ignorable List<Name> fails P
     invariant @keeps_orders_of(old self)
     invariant created == path[..at].filter(each => not (old self).has_category(each))
     invariant if (old self).has_path(path) { identical(self, old self) }
+    invariant @renumberings() == (old self).renumberings() + Numbering.make_room.calls.size
     invariant if @renumberings() == (old self).renumberings() {
       @keeps_numbers_of(old self)
     } else {
-      @renumberings() > (old self).renumberings() and not (old self).has_all(path)
+      not (old self).has_all(path)
     }
 
     if not @marks.has(name) {

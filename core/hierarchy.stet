@@ -95,7 +95,7 @@ pub fn Hierarchy.restart_count(edit self) {
 }
 
 pub fn Hierarchy.add(edit self, parents: [Mark]) -> Mark {
-  claim @numbering.renumberings >= old @numbering.renumberings
+  claim @numbering.renumberings == old @numbering.renumberings + Numbering.make_room.calls.size
   claim if @numbering.renumberings == old @numbering.renumberings {
     keeps_others(old @numbering.numbers, @numbering.numbers, result)
   }
@@ -130,6 +130,11 @@ pub fn Hierarchy.add(edit self, parents: [Mark]) -> Mark {
   for done, parent in parents {
     invariant if is_sound { @is_placing(old self, category, host, parents[..done]) }
     invariant if is_sound { @keeps_parents_of(old self) }
+
+    // No parent is under the new category, so the link isn't refused.
+    prove if is_sound {
+      @has(parent) and @has(category) and not @is_covered(parent, category)
+    }
 
     spec before = self
     _ = @link(category, parent)

@@ -63,6 +63,7 @@ pub fn Numbering.insert_before(edit self, next: Mark, shares: Int) -> Mark {
 
   // Nothing is renumbered unless the gap has run out.
   claim @renumberings == old @renumberings + if (old self).gap(next) == 0 { 1 } else { 0 }
+  claim @renumberings == old @renumberings + Numbering.make_room.calls.size
   claim if @renumberings == old @renumberings { keeps_others(old @numbers, @numbers, result) }
 
   spec is_sound = (old self).is_valid() and (old self).has(next)
@@ -80,7 +81,7 @@ pub fn Numbering.insert_before(edit self, next: Mark, shares: Int) -> Mark {
   }
 
   previous = @previous(next)
-  if @gap(next) == 0 { @spread(@window_around(previous)) }
+  if @gap(next) == 0 { @make_room(next) }
 
   spec roomy = self
   mark = @vacant.pop() else { @new_mark() }
@@ -113,6 +114,9 @@ pub fn Numbering.remove(edit self, mark: Mark) {
 }
 
 pub fn Numbering.restart_count(edit self) { @renumberings = 0 }
+
+// Renumbers the marks around a gap. Claims about when that happens name this function.
+fn Numbering.make_room(edit self, next: Mark) { @spread(@window_around(@previous(next))) }
 
 fn Numbering.new_mark(edit self) -> Mark {
   mark = u32.of(@numbers.size) else panic("there are 2^32 marks")
