@@ -7,7 +7,7 @@ import graph
 import ./core/entries { Entries, follows_numbering }
 import ./core/hierarchy {
   Hierarchy, branch_follows_links, dissolving_keeps_cover, has_no_loop, holds_above,
-  merging_joins_cover, ranges_are_exact,
+  merging_joins_cover, order_of_parents_is_ignored, ranges_are_exact,
 }
 import ./core/numbering { Mark, Numbering, top }
 import ./core/ranges { are_apart }
@@ -165,6 +165,7 @@ pub fn Catalog.add_category(edit self, name: Name, parents: [Name] = []) fails P
   }
 
   claim @keeps_orders_of(old self)
+  claim if succeeds { @has_added(old self, name, parents) }
 
   // No other category's number changes, unless there was no spare one where this one goes.
   claim @renumberings() == (old self).renumberings() + Numbering.make_room.calls.size
@@ -175,7 +176,8 @@ pub fn Catalog.add_category(edit self, name: Name, parents: [Name] = []) fails P
   }
 
   if @marks.has(name) { fail Problem<Name>.duplicate_category(name) }
-  mark = @hierarchy.add(@marks_of(parents))
+  parent_marks = @marks_of(parents)
+  mark = @hierarchy.add(parent_marks)
   proof follows_numbering(@entries, old @hierarchy.numbering, @hierarchy.numbering)
   @marks[name] = mark
   @names.grow_to(Int(mark) + 1, none)
@@ -185,6 +187,7 @@ pub fn Catalog.add_category(edit self, name: Name, parents: [Name] = []) fails P
   }
 
   prove every other: Name { (old @marks).get(other) != mark }
+  prove (old self).marks_for(parents) == parent_marks
 }
 
 // Puts each name directly under the one before it, and adds those that aren't categories yet.
@@ -1113,6 +1116,26 @@ pub spec fn Catalog.had_no_room_for(self, earlier: Catalog<Name, K>, name: Name)
   }
 }
 
+// The hierarchy has gained a category, as its `add` does, and the others have the marks that they
+// had.
+pub spec fn Catalog.has_added(
+  self,
+  earlier: Catalog<Name, K>,
+  name: Name,
+  parents: [Name],
+) -> Bool {
+  opaque
+  @marks.get(name) is some(mark)
+    and @hierarchy.has_added(earlier.hierarchy, mark, earlier.marks_for(parents))
+    and every other: Name {
+      other == name or @marks.get(other) == earlier.marks.get(other)
+    }
+}
+
+pub spec fn Catalog.marks_for(self, names: [Name]) -> [Mark] {
+  names.map(name => @marks.get(name) else top)
+}
+
 // Each name has a category of its own, and each category has a name.
 spec fn Catalog.names_match_marks(self) -> Bool {
   (every name: Name {
@@ -1165,4 +1188,39 @@ pub proof fn never_has_a_loop<Name: Key + Copy + Owned, K: Key + Copy + Owned>(
   claim if catalog.has_link(child, parent) { not catalog.reaches(parent, child) }
 
   has_no_loop(catalog.hierarchy)
+}
+
+// The order of a new category's parents makes no difference to how many ranges any category has.
+// `add_category` claims that it leaves a catalog like these two.
+pub proof fn ranges_ignore_order_of_parents<Name: Key + Copy + Owned, K: Key + Copy + Owned>(
+  earlier: Catalog<Name, K>,
+  one: Catalog<Name, K>,
+  other: Catalog<Name, K>,
+  name: Name,
+  parents: [Name],
+  reordered: [Name],
+) {
+  require earlier.has_all(parents), every each: Name { parents.has(each) == reordered.has(each) }
+  require one.has_added(earlier, name, parents), other.has_added(earlier, name, reordered)
+  claim every category: Name {
+    one.range_count_of(category) == other.range_count_of(category)
+  }
+
+  (marks, reordered_marks) = (earlier.marks_for(parents), earlier.marks_for(reordered))
+  prove one.marks.get(name) is some(mark) and other.marks.get(name) == mark
+  prove every mark: Mark { marks.has(mark) == reordered_marks.has(mark) } by {
+    prove marks.has(mark)
+      == any each: Name { parents.has(each) and earlier.marks.get(each) == mark }
+    prove reordered_marks.has(mark)
+      == any each: Name { reordered.has(each) and earlier.marks.get(each) == mark }
+  }
+
+  order_of_parents_is_ignored(
+    earlier.hierarchy,
+    one.hierarchy,
+    other.hierarchy,
+    one.marks[name],
+    marks,
+    reordered_marks,
+  )
 }

@@ -9,7 +9,7 @@ import ./numbering { Bits, Mark, Numbering, bottom, count_grows, keeps_others, n
 import ./ranges { Ranges, covers_alike, rank_splits, stood_in }
 import ./rope { is_rising, rank }
 
-part reorganizing, branches, proofs/hierarchy, proofs/reorganizing, proofs/branches
+part reorganizing, branches, proofs/hierarchy, proofs/reorganizing, proofs/branches, proofs/hosts
 
 // It takes less time to test this many parents than to look for a quicker way.
 const few_parents = 8
@@ -114,6 +114,8 @@ pub fn Hierarchy.add(edit self, parents: [Mark]) -> Mark {
     (old self).lacks_room_under(parents) and (old @numbering).is_full_at(@numbering.next(result))
   }
 
+  claim if is_sound { @is_placed(old self, result, parents) }
+
   host = @host_among(parents)
 
   // Each later child gets a smaller share of what's left, so a gap lasts for a great many. If each
@@ -153,6 +155,10 @@ pub fn Hierarchy.add(edit self, parents: [Mark]) -> Mark {
 // ancestors are spared a range, so it's the one with the most. No two have the same number, so
 // their order doesn't come into it.
 fn Hierarchy.host_among(self, parents: [Mark]) -> Mark {
+  claim if @is_well_formed() and every parent in parents { @has(parent) } {
+    @is_host(result, parents)
+  }
+
   parents.max_by(parent => (@nodes[parent].ancestors, @numbering.numbers[parent])) else top
 }
 
@@ -587,6 +593,37 @@ pub spec fn Hierarchy.is_valid(self) -> Bool {
 pub spec fn Hierarchy.lacks_room_under(self, parents: [Mark]) -> Bool {
   if parents.size == 0 { return @numbering.is_full_at(top) }
   any parent in parents { @numbering.is_full_at(parent) }
+}
+
+// No parent has more ancestors than the host, or as many and a higher number.
+pub spec fn Hierarchy.is_host(self, host: Mark, parents: [Mark]) -> Bool {
+  if parents.size == 0 { return host == top }
+  parents.has(host) and every parent in parents { parent == host or @outranks(host, parent) }
+}
+
+pub spec fn Hierarchy.outranks(self, a: Mark, b: Mark) -> Bool {
+  a < @nodes.size
+    and b < @nodes.size
+    and (@nodes[a].ancestors > @nodes[b].ancestors
+      or (@nodes[a].ancestors == @nodes[b].ancestors
+        and @numbering.number(a) > @numbering.number(b)))
+}
+
+// A new category has taken the next free mark, and a number just below its host's.
+pub spec fn Hierarchy.is_placed(self, earlier: Hierarchy, category: Mark, parents: [Mark]) -> Bool {
+  category == earlier.numbering.next_free() and any host: Mark {
+    earlier.is_host(host, parents) and @numbering.is_just_before(category, host)
+  }
+}
+
+// All that `add` claims about a new category.
+pub spec fn Hierarchy.has_added(self, earlier: Hierarchy, category: Mark, parents: [Mark]) -> Bool {
+  @is_valid()
+    and @has(category)
+    and (every mark: Mark { earlier.has(mark) == (@has(mark) and mark != category) })
+    and @numbering.keeps_order_of(earlier.numbering)
+    and @adds_links(earlier, category, parents)
+    and @is_placed(earlier, category, parents)
 }
 
 // This has the links that it had earlier, and one from the child to each of these parents.

@@ -61,6 +61,8 @@ pub fn Numbering.gap(self, mark: Mark) -> Int { @numbers[mark] - @numbers[@previ
 pub fn Numbering.insert_before(edit self, next: Mark, shares: Int) -> Mark {
   require next != bottom, shares >= 2
 
+  claim result == (old self).next_free()
+
   // Nothing is renumbered unless the gap has run out.
   claim @renumberings == old @renumberings + if (old self).gap(next) == 0 { 1 } else { 0 }
   claim @renumberings == old @renumberings + Numbering.make_room.calls.size
@@ -210,6 +212,12 @@ pub spec fn Numbering.has(self, mark: Mark) -> Bool {
 }
 
 pub spec fn Numbering.number(self, mark: Mark) -> Int { @numbers.get(mark) else 0 }
+
+// The mark that the next insert uses.
+pub spec fn Numbering.next_free(self) -> Int {
+  mark = @vacant.last() else return @numbers.size
+  mark
+}
 
 // The number just below a mark's own is taken.
 pub spec fn Numbering.is_full_at(self, mark: Mark) -> Bool {
