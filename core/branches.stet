@@ -1,8 +1,11 @@
 // Removing a category along with the descendants that have no other route up.
 //
-// It works out the new ranges first, from a hierarchy that's still whole, and writes each list
-// once. Removing the categories one at a time would copy an ancestor's list for each.
+// For a large branch, it works out the new ranges first, from a hierarchy that's still whole, and
+// writes each list once. A small one goes a category at a time, so that no long list is copied.
 part of hierarchy
+
+// The most categories that can be under the root of a small branch.
+const small_branch = 16
 
 pub type Branch {
   pub readonly root: Mark,
@@ -53,6 +56,63 @@ pub fn Hierarchy.branch(self, root: Mark) -> Branch {
 }
 
 pub fn Hierarchy.remove_branch(edit self, branch: Branch) {
+  claim @drops_marks(old self, branch.gone)
+
+  spec is_sound = (old self).is_valid() and (old self).has_branch(branch)
+  claim if is_sound { @is_valid() and @drops_links_of(old self, branch.gone) }
+
+  proof if is_sound { branch_is_closed(self, branch) }
+  if branch.gone.size + branch.kept.size <= small_branch {
+    @remove_one_by_one(branch.gone)
+  } else {
+    @remove_at_once(branch)
+  }
+}
+
+fn Hierarchy.remove_one_by_one(edit self, gone: [Mark]) {
+  claim @drops_marks(old self, gone)
+
+  spec is_sound = (old self).is_valid()
+    and gone.all_distinct(mark => mark)
+    and every mark in gone { (old self).has(mark) }
+  claim if is_sound { @is_valid() and @drops_links_of(old self, gone) }
+
+  // With children first, only the links of those that stay need an unlink, which can cost far more.
+  in_order = gone.sorted_by(upper => gone.count(lower => @is_under(lower, upper)))
+  for done, category in in_order {
+    invariant @drops_marks(old self, in_order[..done])
+    invariant if is_sound { @is_valid() and @drops_links_of(old self, in_order[..done]) }
+
+    @unlink_children(category)
+    @remove(category)
+  }
+}
+
+fn Hierarchy.unlink_children(edit self, category: Mark) {
+  claim identical(@numbering, old @numbering)
+  claim if (old self).is_valid() { @is_valid() and @passes_links(old self, category, []) }
+
+  children = @children(category).keys()
+  prove every child: Mark { children.has(child) == @nodes[category].children.has(child) }
+  prove if @is_valid() {
+    every child: Mark { children.has(child) == @has_link(child, category) }
+  }
+
+  for done, child in children {
+    invariant if (old self).is_valid() {
+      @is_valid() and every a: Mark {
+        every b: Mark {
+          @has_link(a, b)
+            == ((old self).has_link(a, b) and not (b == category and children[..done].has(a)))
+        }
+      }
+    }
+
+    _ = @unlink(child, category)
+  }
+}
+
+fn Hierarchy.remove_at_once(edit self, branch: Branch) {
   claim @drops_marks(old self, branch.gone)
 
   spec is_sound = (old self).is_valid() and (old self).has_branch(branch)

@@ -1,3 +1,5 @@
+import random
+
 fn Hierarchy.range_count(self, category: Mark) -> Int { @ranges(category).count() }
 
 test "each category of a tree has one range, however often it's renumbered" (picks: List<u8>) {
@@ -62,4 +64,31 @@ test "a gap lasts for thousands of children" {
   root = hierarchy.add([])
   for _ in 0..5000 { _ = hierarchy.add([hierarchy.add([root])]) }
   expect hierarchy.numbering.renumberings == 0
+}
+
+// The branches that are checked against the model are all small, so this carries that over to the
+// way that large ones are removed. Late links scatter a branch's numbers.
+test "removing a branch at once gives the same links and ranges as removing it one by one" (
+  seed: u64,
+) {
+  var rng = random.new(seed), whole = Hierarchy.new(each(6, 62)), categories = List<Mark>()
+  for _ in 0..20 {
+    categories.push(whole.add(categories.filter(_ => rng.below(categories.size) < 1)))
+  }
+
+  for _ in 0..8 {
+    _ = whole.link(categories[rng.below(20)], categories[rng.below(20)])
+  }
+
+  for root in categories {
+    branch = whole.branch(root)
+    var at_once = copy whole, one_by_one = copy whole
+    at_once.remove_at_once(branch)
+    one_by_one.remove_one_by_one(branch.gone)
+    for category in categories {
+      expect at_once.parents(category) == one_by_one.parents(category)
+      expect at_once.children(category) == one_by_one.children(category)
+      expect at_once.ranges(category) == one_by_one.ranges(category)
+    }
+  }
 }

@@ -52,6 +52,19 @@ fn on_sale(is_shuffled: Bool) {
     check(what, large.parents(62_500) == [7812, sale] and large.total(0) == 437_500)
     check(what, large.total(sale) == 218_750 and large.total(shop) == 218_750)
   }
+
+  // Each of these takes one range out of three long lists.
+  edit large = all[0]
+  timed("{what}: 8,000 small edits", 2s, () => {
+    for leaf in 100_000..116_000 by 8 {
+      large.unlink(leaf, sale)
+      large.merge_category(leaf + 2, leaf + 3)
+      large.dissolve_category(leaf + 4)
+      large.remove_branch(leaf + 6)
+    }
+  })
+
+  check(what, large.total(0) == 435_500 and large.total(shop) == 216_750)
 }
 
 // However many categories share a parent, and wherever their numbers fall in its ranges, loading
