@@ -518,6 +518,24 @@ test refusal_of_path {
   ["greens", "veg", "tomatoes", "cherry"] => none
 }
 
+test "a name means the same category in every path, and of two that conflict the earlier stays" {
+  var catalog = Catalog<Text, Text>.new()
+  expect catalog.add_path(["books", "books", "poetry"]) fails :would_loop("books", "books")
+  expect catalog.categories().is_empty()
+
+  expect catalog.add_path(["men", "shoes", "boots"]) == ["men", "shoes", "boots"]
+  expect catalog.add_path(["women", "shoes", "heels"]) == ["women", "heels"]
+  expect catalog.is_under("heels", "men")
+
+  expect catalog.add_path(["food", "", "fruit"]) == ["food", "", "fruit"]
+  expect catalog.add_path(["toys", "", "cars"]) == ["toys", "cars"]
+  expect catalog.is_under("cars", "food")
+
+  catalog.add_path(["a", "b", "c"])
+  expect catalog.add_path(["a", "c", "b"]) fails :would_loop("b", "c")
+  expect catalog.parents("b") == ["a"] and catalog.parents("c") == ["b"]
+}
+
 // This would go over the time limit if the search for a loop tried each pair of names.
 test "a very long path is quick to add, to add again, to add steps to and to refuse" {
   var catalog = Catalog<Int, Int>.new()
