@@ -155,7 +155,6 @@ fn Hierarchy.remove_at_once(edit self, branch: Branch) {
   }
 
   spec detached = self
-  gone = Set.of(branch.gone)
   for done, child in branch.kept {
     invariant @nodes.size == detached.nodes.size and every mark: Mark {
       if mark < @nodes.size {
@@ -165,12 +164,12 @@ fn Hierarchy.remove_at_once(edit self, branch: Branch) {
           and every parent: Mark {
             node.parents.has(parent)
               == (was.parents.has(parent)
-                and not (gone.has(parent) and branch.kept[..done].has(mark)))
+                and not (stand_ins.has(parent) and branch.kept[..done].has(mark)))
           }
       }
     }
 
-    replace_gone(edit @nodes[child].parents, gone, [])
+    @nodes[child].parents.retain(parent => not stand_ins.has(parent))
   }
 
   prove if is_sound {

@@ -16,8 +16,6 @@ pub data Entry<K> { key: K, amount: Int }
 // An entry's Id is its position in `filings`.
 type Filing { amount: Int, categories: List<Mark> }
 
-type Place = home | extra | nowhere
-
 pub type Entries<K: Key + Copy + Owned> {
   filings: Map<K, Filing>,
   homes: Shelves,
@@ -362,7 +360,9 @@ fn Entries.pass_on_one(edit self, id: Id, gone: Set<Mark>, heirs: [Mark], number
     @is_valid(numbering) and @refiles(old self, id, @filing(id).categories)
   }
 
-  claim if is_sound { is_replaced(@filing(id).categories, filed, gone, heirs) }
+  claim if is_sound {
+    is_replaced(@filing(id).categories, filed, gone.keys(), heirs)
+  }
 
   edit categories = @filings.value_at(id).categories
   lost = if gone.size < categories.size {
@@ -372,7 +372,8 @@ fn Entries.pass_on_one(edit self, id: Id, gone: Set<Mark>, heirs: [Mark], number
   }
 
   old_home = categories[0]
-  replace_gone(edit categories, gone, heirs)
+  replace_gone(edit categories, lost, heirs)
+  prove is_replaced(categories, filed, gone.keys(), heirs)
   new_home = categories.first()
 
   proof if is_sound { files_under_marks(old self, id, numbering) }
@@ -381,7 +382,11 @@ fn Entries.pass_on_one(edit self, id: Id, gone: Set<Mark>, heirs: [Mark], number
       @is_reshelving(old self, id, numbering) and @shelves_but(old self, id, lost[..done])
     }
 
-    @reshelve(id, category, :nowhere, numbering)
+    if category == old_home {
+      @homes.set(category, id, @filings.value_at(id).amount, false, numbering)
+    } else {
+      @extras.set(category, id, 0, false, numbering)
+    }
   }
 
   spec cleared = self
@@ -391,21 +396,20 @@ fn Entries.pass_on_one(edit self, id: Id, gone: Set<Mark>, heirs: [Mark], number
         and @shelves_also(cleared, id, heirs[..done], new_home)
     }
 
-    @reshelve(id, heir, if new_home == heir { :home } else { :extra }, numbering)
+    @shelve(id, heir, new_home == heir, numbering)
   }
 
   spec passed = self
-  if new_home is some(home) and home != old_home { @reshelve(id, home, :home, numbering) }
+  if new_home is some(home) and home != old_home { @shelve(id, home, true, numbering) }
   proof if is_sound {
     reshelving_is_valid(old self, cleared, passed, self, id, gone, lost, heirs, numbering)
   }
 }
 
-// Moves an entry to one of a category's two shelves, or takes it off both.
-fn Entries.reshelve(edit self, id: Id, category: Mark, place: Place, numbering: Numbering) {
-  amount = @filings.value_at(id).amount
-  @homes.set(category, id, amount, place == :home, numbering)
-  @extras.set(category, id, 0, place == :extra, numbering)
+// Puts an entry on one of a category's two shelves, and takes it off the other.
+fn Entries.shelve(edit self, id: Id, category: Mark, is_home: Bool, numbering: Numbering) {
+  @homes.set(category, id, @filings.value_at(id).amount, is_home, numbering)
+  @extras.set(category, id, 0, not is_home, numbering)
 }
 
 fn Entries.unfile_everywhere(edit self, id: Id, numbering: Numbering) {

@@ -5,17 +5,17 @@ import ./numbering { Mark }
 const most_searches = 64
 
 // Puts the heirs in the place of each mark that's gone. Of a repeat, the earlier is kept.
-pub fn replace_gone(edit marks: List<Mark>, gone: Set<Mark>, heirs: [Mark]) {
+pub fn replace_gone(edit marks: List<Mark>, gone: [Mark], heirs: [Mark]) {
   claim is_replaced(marks, old marks, gone, heirs)
   claim if (old marks).all_distinct(mark => mark) { marks.all_distinct(mark => mark) }
   claim if (old marks).size > 0 and not gone.has((old marks)[0]) { marks.get(0) == (old marks)[0] }
 
-  if gone.size + heirs.size > min(most_searches, marks.size + 1) {
+  if gone.size + heirs.size > most_searches {
     marks = replaced(marks, gone, heirs)
     return
   }
 
-  for mark in gone {
+  for done, mark in gone {
     invariant if (old marks).size > 0 and not gone.has((old marks)[0]) {
       marks.get(0) == (old marks)[0]
     }
@@ -23,9 +23,8 @@ pub fn replace_gone(edit marks: List<Mark>, gone: Set<Mark>, heirs: [Mark]) {
     invariant if (old marks).all_distinct(each => each) { marks.all_distinct(each => each) }
     invariant every each: Mark {
       marks.has(each)
-        == (((old marks).has(each) and not (gone.has(each) and not _rest.has(each)))
-          or (heirs.has(each)
-            and any other in old marks { gone.has(other) and not _rest.has(other) }))
+        == (((old marks).has(each) and not gone[..done].has(each))
+          or (heirs.has(each) and any other in old marks { gone[..done].has(other) }))
     }
 
     replace_one(edit marks, mark, heirs)
@@ -77,11 +76,12 @@ fn remove_from(edit marks: List<Mark>, start: Size, gone: Mark) {
   }
 }
 
-fn replaced(marks: [Mark], gone: Set<Mark>, heirs: [Mark]) -> List<Mark> {
+fn replaced(marks: [Mark], gone: [Mark], heirs: [Mark]) -> List<Mark> {
   claim result.all_distinct(mark => mark)
   claim if marks.size > 0 and not gone.has(marks[0]) { result.get(0) == marks[0] }
   claim is_replaced(result, marks, gone, heirs)
 
+  going = Set.of(gone)
   var kept = Set<Mark>()
   for done, mark in marks {
     invariant is_replaced(kept.keys(), marks[..done], gone, heirs)
@@ -91,14 +91,14 @@ fn replaced(marks: [Mark], gone: Set<Mark>, heirs: [Mark]) -> List<Mark> {
       gone.has(marks[0]) or kept.keys().get(0) == marks[0]
     }
 
-    if gone.has(mark) { kept.extend(heirs) } else { kept.add(mark) }
+    if going.has(mark) { kept.extend(heirs) } else { kept.add(mark) }
   }
 
   kept.into_list()
 }
 
 // This says which marks are in the new list, but not in what order.
-pub spec fn is_replaced(after: [Mark], before: [Mark], gone: Set<Mark>, heirs: [Mark]) -> Bool {
+pub spec fn is_replaced(after: [Mark], before: [Mark], gone: [Mark], heirs: [Mark]) -> Bool {
   every mark: Mark {
     after.has(mark)
       == ((before.has(mark) and not gone.has(mark))

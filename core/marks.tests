@@ -2,7 +2,7 @@ import random
 
 fn after_replacing(marks: [Mark], gone: [Mark], heirs: [Mark]) -> List<Mark> {
   var changed = copy marks
-  replace_gone(edit changed, Set.of(gone), heirs)
+  replace_gone(edit changed, gone, heirs)
   changed
 }
 
@@ -19,5 +19,5 @@ test "changing a list in place gives the same order as building it again" (seed:
   (gone, heirs) = (pool[..split], pool[split..split + rng.below(6)])
   var marks = pool.filter(_ => rng.below(3) > 0)
   rng.shuffle(edit marks)
-  expect after_replacing(marks, gone, heirs) == replaced(marks, Set.of(gone), heirs)
+  expect after_replacing(marks, gone, heirs) == replaced(marks, gone, heirs)
 }

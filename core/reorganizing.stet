@@ -142,7 +142,6 @@ fn Hierarchy.pass_children(edit self, category: Mark, heirs: [Mark]) {
   spec is_sound = (old self).is_valid() and (old self).can_pass_children(category, heirs)
   claim if is_sound { @is_valid() and @passes_links(old self, category, heirs) }
 
-  gone = Set.of([category])
   children = replace(edit @nodes[category].children, Set())
   spec emptied = self
   for child in children {
@@ -152,14 +151,14 @@ fn Hierarchy.pass_children(edit self, category: Mark, heirs: [Mark]) {
         identical(node.ranges, was.ranges)
           and identical(node.children, was.children)
           and if children.has(mark) and not _rest.has(mark) {
-            is_replaced(node.parents, was.parents, gone, heirs)
+            is_replaced(node.parents, was.parents, [category], heirs)
           } else {
             node.parents == was.parents
           }
       }
     }
 
-    replace_gone(edit @nodes[child].parents, gone, heirs)
+    replace_gone(edit @nodes[child].parents, [category], heirs)
   }
 
   prove if is_sound { @passes_links(old self, category, heirs) }

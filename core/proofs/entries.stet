@@ -152,7 +152,7 @@ spec fn Entries.is_passing_on(
     })
     and every id: Id {
       if done.has(id) {
-        is_replaced(@filing(id).categories, earlier.filing(id).categories, gone, heirs)
+        is_replaced(@filing(id).categories, earlier.filing(id).categories, gone.keys(), heirs)
       } else {
         @filing(id).categories == earlier.filing(id).categories
       }
@@ -222,7 +222,7 @@ proof fn reshelving_is_valid<K: Key + Copy + Owned>(
   require earlier.is_valid(numbering), after.is_reshelving(earlier, id, numbering)
   require after.refiles(earlier, id, now), now.all_distinct(category => category)
   require was.size > 0,
-    is_replaced(now, was, gone, heirs),
+    is_replaced(now, was, gone.keys(), heirs),
     any category in was { gone.has(category) }
   require gone.has(was[0]) or now.first() == was[0]
   require every category: Mark {
@@ -286,7 +286,7 @@ proof fn passes_one_more<K: Key + Copy + Owned>(
 ) {
   require before.is_passing_on(earlier, gone, heirs, done), not done.has(id)
   require after.refiles(before, id, after.filing(id).categories)
-  require is_replaced(after.filing(id).categories, before.filing(id).categories, gone, heirs)
+  require is_replaced(after.filing(id).categories, before.filing(id).categories, gone.keys(), heirs)
   claim after.is_passing_on(earlier, gone, heirs, done + [id])
 }
 
