@@ -364,6 +364,7 @@ fn Entries.pass_on_one(edit self, id: Id, gone: Set<Mark>, heirs: [Mark], number
     is_replaced(@filing(id).categories, filed, gone.keys(), heirs)
   }
 
+  // This goes by the shorter of the two, since a category that the entry isn't in does no harm.
   edit categories = @filings.value_at(id).categories
   lost = if gone.size < categories.size {
     gone.keys()
