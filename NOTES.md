@@ -1,9 +1,7 @@
 # Notes
 
 ## Open questions
-1. What should happen to a path that would form a loop? The ticket on paths doesn't say. For now all of
-   it is refused, by rules 3 and 6. That includes a name that comes twice in a row, as in
-   books > books, which would put a category under itself. The alternative there is to skip the repeat.
+None.
 
 ## Rules that must always hold
 1. An entry is listed and counted once under a category, however many routes lead to it, and none
@@ -11,8 +9,8 @@
 2. After every edit, a category's ranges cover exactly itself and its descendants.
 3. A link is refused if it would form a loop, and no other link between two categories is. The same
    goes for a path, whose links are judged together.
-4. No category's number changes unless a gap has run out. So a link never renumbers, even where that
-   would make the lists of ranges shorter.
+4. No category's number changes unless a gap has run out, whichever edit is made. So a link never
+   renumbers, even where that would make the lists of ranges shorter.
 5. A total is exact, however large the amounts are.
 6. An edit that's refused changes nothing.
 7. Reorganizing (a rename, a merge, a dissolve or the removal of a branch) never removes an entry from
@@ -26,6 +24,8 @@
     it again changes nothing.
 11. Adding a path takes nothing away. Every category keeps its parents in their order, and every entry
     keeps its amount and its categories.
+12. A rebuilt catalog never has more ranges in all than its original.
+13. The order of a new category's parents is kept, and makes no difference to how many ranges there are.
 
 ## Other rules
 - Entries and links can be removed. `remove_category` needs the category to be empty.
@@ -38,7 +38,10 @@
 - An entry with no categories stays in the map, and counts toward no total.
 - `set_amount`, `file` and `unfile` fail for a key that isn't there. The calls that read an entry, and
   `remove`, return none or false.
-- `rebuilt` returns a new catalog, with its own numbers and its own count of `renumberings`.
+- `rebuilt` returns a new catalog, with its own count of `renumberings`. It shortens the lists that late
+  linking leaves, but needn't find the fewest ranges.
+- The order of the links that `of` is given makes no difference to how many ranges there are. The order
+  of its categories may.
 - A category that's removed and added again is a new one, and may get another number.
 - `categories_under` lists categories in the order of their numbers. `categories` and `children`
   promise no order, and nor does any list of entries.
@@ -66,8 +69,13 @@
 - A path reuses a category wherever it is. That gains the name before it as its last parent, even if
   it reaches that one by another route, unless it has that parent already.
 - A path's first name gains no parent. If it's new, it goes at the top.
-- A path would form a loop if a name comes twice, or is already above one that comes before it. The
-  refusal names the first link, from the top, that would close a loop.
 - A tree that's loaded from its full paths, in any order, has one range for each category. For 200,000
   categories, about six deep, that takes a few seconds at most.
+- Loading takes time about in step with the catalog, however many categories share a second parent.
+  A tree of 500,000 with every other leaf on sale takes five seconds at most to add, in any order, to
+  make from its links or to rebuild.
+- A tree or a chain, with a copy in which each category is also under its original, has at most two
+  ranges for a category if the copy is added afterward.
+- In a tree of 200,000 with an entry or a category under every leaf, 4,000 merges, dissolves or branch
+  removals of leaves take two seconds at most.
 - Linking late, and unlinking in a very deep or dense catalog, may be slow.
