@@ -1207,7 +1207,6 @@ pub proof fn ranges_ignore_order_of_parents<Name: Key + Copy + Owned, K: Key + C
   }
 
   (marks, reordered_marks) = (earlier.marks_for(parents), earlier.marks_for(reordered))
-  prove one.marks.get(name) is some(mark) and other.marks.get(name) == mark
   prove every mark: Mark { marks.has(mark) == reordered_marks.has(mark) } by {
     prove marks.has(mark)
       == any each: Name { parents.has(each) and earlier.marks.get(each) == mark }

@@ -24,13 +24,6 @@ pub fn Hierarchy.branch(self, root: Mark) -> Branch {
   reached = @ranges_of_all(entrances)
   numbers = @numbering.numbers
   under = @all_under(root)
-  prove if @is_valid() {
-    every mark in under {
-      reached.covers_mark(numbers, mark)
-        == any entrance in entrances { @is_covered(mark, entrance) }
-    }
-  }
-
   gone = under.filter(mark => not reached.has(numbers, numbers[mark]))
   kept = under.filter(mark => reached.has(numbers, numbers[mark]))
   prove if @is_valid() { is_rising(gone, numbers) }
@@ -61,7 +54,6 @@ pub fn Hierarchy.remove_branch(edit self, branch: Branch) {
   spec is_sound = (old self).is_valid() and (old self).has_branch(branch)
   claim if is_sound { @is_valid() and @drops_links_of(old self, branch.gone) }
 
-  proof if is_sound { branch_is_closed(self, branch) }
   if branch.gone.size + branch.kept.size <= small_branch {
     @remove_one_by_one(branch.gone)
   } else {
@@ -350,7 +342,6 @@ pub proof fn branch_follows_links(hierarchy: Hierarchy, branch: Branch) {
     branch_is_closed(hierarchy, branch)
     if hierarchy.has_only_parents_in(mark, branch.gone) {
       prove every entrance in branch.entrances { not hierarchy.is_covered(mark, entrance) } by {
-        prove hierarchy.is_entrance(branch.root, entrance)
         prove entrance != mark and not hierarchy.covers_a_parent(mark, entrance)
       }
     }

@@ -127,6 +127,13 @@ pub fn Hierarchy.add(edit self, parents: [Mark]) -> Mark {
   @size += 1
   proof if is_sound { starts_beside_host(old self, self, category, host) }
 
+  // A mark that's used again had no parents, so none were lost with its old node.
+  prove if is_sound {
+    every parent: Mark { not (old self).has_link(category, parent) }
+  }
+
+  prove if is_sound { @keeps_parents_of(old self) }
+
   // A new category has no descendants, so it can't be on a loop.
   widenings = @widenings
   for done, parent in parents {

@@ -15,20 +15,7 @@ pub fn replace_gone(edit marks: List<Mark>, gone: [Mark], heirs: [Mark]) {
     return
   }
 
-  for done, mark in gone {
-    invariant if (old marks).size > 0 and not gone.has((old marks)[0]) {
-      marks.get(0) == (old marks)[0]
-    }
-
-    invariant if (old marks).all_distinct(each => each) { marks.all_distinct(each => each) }
-    invariant every each: Mark {
-      marks.has(each)
-        == (((old marks).has(each) and not gone[..done].has(each))
-          or (heirs.has(each) and any other in old marks { gone[..done].has(other) }))
-    }
-
-    replace_one(edit marks, mark, heirs)
-  }
+  for mark in gone { replace_one(edit marks, mark, heirs) }
 }
 
 pub fn replace_one(edit marks: List<Mark>, gone: Mark, heirs: [Mark]) {
@@ -43,7 +30,6 @@ pub fn replace_one(edit marks: List<Mark>, gone: Mark, heirs: [Mark]) {
   var at = marks.find(gone) else return
   for done, heir in heirs {
     invariant at <= marks.size and marks[..at].has(gone) == heirs[..done].has(gone)
-    invariant if (old marks)[0] != gone { at > 0 and marks[0] == (old marks)[0] }
     invariant if (old marks).all_distinct(mark => mark) { marks.all_distinct(mark => mark) }
     invariant every mark: Mark {
       mark == gone or marks.has(mark) == ((old marks).has(mark) or heirs[..done].has(mark))
@@ -65,7 +51,6 @@ fn remove_from(edit marks: List<Mark>, start: Size, gone: Mark) {
 
   var at = start
   while marks[at..].find(gone) is some(offset) {
-    invariant start <= at <= marks.size
     invariant marks[..at] + marks[at..].filter(mark => mark != gone)
       == (old marks)[..start] + (old marks)[start..].filter(mark => mark != gone)
 

@@ -105,10 +105,6 @@ pub fn Ranges.overwrite(edit self, other: Ranges, numbers: [Int], is_included: B
 
   spec are_valid = (old self).is_valid(numbers) and other.is_valid(numbers)
   for pair in 0..other.count() {
-    invariant every bound in @bounds() {
-      (old self).bounds().has(bound) or other.bounds().has(bound)
-    }
-
     invariant if are_valid {
       @has_pairs_written(old self, other, numbers, is_included, pair)
     }

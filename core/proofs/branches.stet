@@ -28,10 +28,6 @@ proof fn branch_is_closed(hierarchy: Hierarchy, branch: Branch) {
       }
     }
   }
-
-  prove every entrance in branch.entrances {
-    entrance != branch.root and hierarchy.is_covered(entrance, branch.root)
-  }
 }
 
 // What's under what, once the branch has gone.
@@ -58,9 +54,6 @@ proof fn cover_after_shrinks(hierarchy: Hierarchy, branch: Branch) {
       if hierarchy.is_covered_after(branch, mark, ancestor) { hierarchy.is_covered(mark, ancestor) }
     }
   }
-
-  branch_is_closed(hierarchy, branch)
-  each_link_is_covered(hierarchy)
 }
 
 proof fn cover_after_follows_links(
@@ -83,7 +76,6 @@ proof fn cover_after_follows_links(
   branch_is_closed(hierarchy, branch)
   each_link_is_covered(hierarchy)
   prove hierarchy.follows_links(mark)
-  prove every entrance in branch.entrances { hierarchy.is_entrance(root, entrance) }
 
   if not hierarchy.is_covered(root, ancestor) {
     // A route up from what goes would pass through the root.
@@ -226,9 +218,6 @@ proof fn stand_ins_cover_alike(
       if numbering.has(mark) and not gone.has(mark) {
         rank(out, numbers, numbers[mark]) % 2 == rank(bounds, numbers, numbers[mark]) % 2
       }
-    } by {
-      step = Int(numbers[last] < numbers[mark])
-      prove rank(bounds, numbers, numbers[mark]) == rank(earlier, numbers, numbers[mark]) + step
     }
   }
 }
@@ -325,7 +314,6 @@ proof fn mends_all(
         hierarchy.is_covered(mark, category) == hierarchy.is_covered_after(branch, mark, category)
       }
     } by {
-      cover_after_shrinks(hierarchy, branch)
       if hierarchy.is_covered(mark, category) {
         finds_what_loses(hierarchy, branch, mended, waiting, mark, category)
       }

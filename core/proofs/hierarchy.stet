@@ -268,18 +268,13 @@ proof fn finds_next_covered(hierarchy: Hierarchy, category: Mark, mark: Mark) {
             and numbering.number(numbering.next(bounds[below])) <= numbering.number(other)
         }
     }
-  } by {
-    rank_splits(bounds, numbering.numbers, numbering.number(other))
   }
 
-  prove hierarchy.can_hold(hierarchy.nodes[category].ranges)
   rank_splits(bounds, numbering.numbers, numbering.number(next))
   if below % 2 == 0 and below < bounds.size {
     first = numbering.next(bounds[below])
     prove numbering.number(bounds[below]) < numbering.number(bounds[below + 1])
-    prove numbering.is_just_before(bounds[below], first)
     rank_splits(bounds, numbering.numbers, numbering.number(first))
-    prove rank(bounds, numbering.numbers, numbering.number(first)) == below + 1
   }
 }
 
@@ -498,9 +493,7 @@ proof fn starts_beside_host(earlier: Hierarchy, after: Hierarchy, category: Mark
   }
 
   prove after.is_well_formed()
-  prove every mark: Mark { after.is_covered(mark, category) == (mark == category) } by {
-    rank_splits(after.nodes[category].ranges.bounds(), numbering.numbers, numbering.number(mark))
-  }
+  prove every mark: Mark { after.is_covered(mark, category) == (mark == category) }
 
   // No bound comes between the new category and its host.
   prove every mark: Mark {
@@ -705,8 +698,6 @@ proof fn trusts_ranges(
 
   claim every parent: Mark {
     if earlier.has_link(category, parent) { not earlier.is_covered(parent, category) }
-  } by {
-    prove earlier.is_covered(parent, parent) and earlier.covers_a_parent(category, parent)
   }
 }
 

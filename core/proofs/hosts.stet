@@ -29,8 +29,6 @@ pub proof fn order_of_parents_is_ignored(
       and earlier.numbering.has(mark) == (one.numbering.has(mark) and mark != category)
   }
 
-  prove one.has_order_of(other)
-  prove one.has_links_of(other)
   links_settle_ranges(one, other)
 }
 
@@ -112,18 +110,7 @@ proof fn cover_settles_bounds(numbering: Numbering, a: [Mark], b: [Mark]) {
   if a.size > 0 { has_no_higher_bound(numbering, a, b) }
   if b.size > 0 { has_no_higher_bound(numbering, b, a) }
   if a.size > 0 {
-    (rest_a, rest_b, last) = (a[..a.size - 1], b[..b.size - 1], numbers[a[a.size - 1]])
-    prove every mark: Mark {
-      if numbering.has(mark) {
-        rank(rest_a, numbers, numbers[mark]) % 2 == rank(rest_b, numbers, numbers[mark]) % 2
-      }
-    } by {
-      step = Int(last < numbers[mark])
-      prove rank(a, numbers, numbers[mark]) == rank(rest_a, numbers, numbers[mark]) + step
-      prove rank(b, numbers, numbers[mark]) == rank(rest_b, numbers, numbers[mark]) + step
-    }
-
-    cover_settles_bounds(numbering, rest_a, rest_b)
+    cover_settles_bounds(numbering, a[..a.size - 1], b[..b.size - 1])
   }
 }
 
@@ -138,7 +125,5 @@ proof fn has_no_higher_bound(numbering: Numbering, a: [Mark], b: [Mark]) {
 
   claim b.size > 0 and last <= numbers[b[b.size - 1]]
 
-  rank_splits(a, numbers, last)
-  rank_splits(b, numbers, last)
   prove rank(a, numbers, last) == a.size - 1
 }

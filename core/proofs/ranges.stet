@@ -256,7 +256,5 @@ proof fn writes_one_more(
   prove every number: Int {
     (rank(bounds, numbers, number) == 2 * pair + 1)
       == (numbers[bounds[2 * pair]] < number <= numbers[bounds[2 * pair + 1]])
-  } by {
-    rank_splits(bounds, numbers, number)
   }
 }

@@ -47,20 +47,6 @@ proof fn sides_lie_within(
   claim node.left.is_valid(numbers) and node.right.is_valid(numbers)
   claim node.left.lies_within(ranges, low, middle, numbers)
   claim node.right.lies_within(ranges, middle, high, numbers)
-
-  sides_are_in_order(
-    node.left.items(),
-    Item { mark: node.mark, tally: node.own },
-    node.right.items(),
-    numbers,
-  )
-}
-
-proof fn sides_are_in_order(left: [Item], item: Item, right: [Item], numbers: [Int]) {
-  require is_in_order(left + [item] + right, numbers)
-  claim item.mark < numbers.size and is_in_order(left, numbers) and is_in_order(right, numbers)
-  claim every each in left { numbers[each.mark] < numbers[item.mark] }
-  claim every each in right { numbers[item.mark] < numbers[each.mark] }
 }
 
 proof fn all_or_nothing(tree: Subtotals, ranges: Ranges, below: Int, numbers: [Int]) {
