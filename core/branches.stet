@@ -153,6 +153,9 @@ fn Hierarchy.remove_at_once(edit self, branch: Branch) {
         (node, was) = (@nodes[mark], detached.nodes[mark])
         identical(node.children, was.children)
           and identical(node.ranges, was.ranges)
+          and (if was.parents.all_distinct(parent => parent) {
+            node.parents.all_distinct(parent => parent)
+          })
           and every parent: Mark {
             node.parents.has(parent)
               == (was.parents.has(parent)
@@ -164,12 +167,14 @@ fn Hierarchy.remove_at_once(edit self, branch: Branch) {
     @nodes[child].parents.retain(parent => not stand_ins.has(parent))
   }
 
-  prove if is_sound {
-    every mark: Mark {
-      if mark < @nodes.size and not branch.gone.has(mark) {
-        (old self).is_node_after(branch, mark, @nodes[mark])
-      }
+  prove every mark: Mark {
+    if is_sound and mark < @nodes.size and not branch.gone.has(mark) {
+      (old self).is_node_after(branch, mark, @nodes[mark])
     }
+  } by {
+    parents_are_distinct(old self, mark)
+    prove detached.nodes[mark].parents == (old self).nodes[mark].parents
+    prove @nodes[mark].parents.all_distinct(parent => parent)
   }
 
   spec unlinked = self

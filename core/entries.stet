@@ -374,7 +374,7 @@ fn Entries.pass_on_one(edit self, id: Id, gone: Set<Mark>, heirs: [Mark], number
 
   old_home = categories[0]
   replace_gone(edit categories, lost, heirs)
-  prove is_replaced(categories, filed, gone.keys(), heirs)
+  prove if is_sound { is_replaced(categories, filed, gone.keys(), heirs) }
   new_home = categories.first()
 
   proof if is_sound { files_under_marks(old self, id, numbering) }

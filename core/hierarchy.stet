@@ -244,7 +244,10 @@ pub fn Hierarchy.link(edit self, child: Mark, parent: Mark) -> LinkOutcome {
 
   if @is_under(parent, child) { return :would_loop }
   if not @nodes[parent].children.add(child) { return :already_linked }
+  proof if is_sound { parents_are_distinct(old self, child) }
+  prove if is_sound { not (old self).has_link(child, parent) }
   @nodes[child].parents.push(parent)
+  proof if is_sound { keeps_no_repeats(old self, self, child) }
   prove if is_sound {
     @adds_links(old self, child, [parent]) and @has_ranges_of(old self) and @is_well_formed()
   }
@@ -264,7 +267,9 @@ pub fn Hierarchy.unlink(edit self, child: Mark, parent: Mark) -> Bool {
   claim if is_sound { @drops_links(old self, child, [parent]) }
 
   if not @nodes[parent].children.swap_remove(child) { return false }
+  proof if is_sound { parents_are_distinct(old self, child) }
   replace_one(edit @nodes[child].parents, parent, [])
+  proof if is_sound { keeps_no_repeats(old self, self, child) }
   prove if is_sound {
     @drops_links(old self, child, [parent]) and @has_ranges_of(old self) and @is_well_formed()
   }

@@ -4,33 +4,57 @@ import ./numbering { Mark }
 // Searching a list this many times takes about as long as building it again through a Set.
 const most_searches = 64
 
-// Puts the heirs in the place of each mark that's gone. Of a repeat, the earlier is kept.
+// Puts the heirs in the place of each mark that's gone, in a list that has no repeats. If that
+// makes one, the earlier is kept.
 pub fn replace_gone(edit marks: List<Mark>, gone: [Mark], heirs: [Mark]) {
-  claim is_replaced(marks, old marks, gone, heirs)
-  claim if (old marks).all_distinct(mark => mark) { marks.all_distinct(mark => mark) }
-  claim if (old marks).size > 0 and not gone.has((old marks)[0]) { marks.get(0) == (old marks)[0] }
+  spec is_sound = (old marks).all_distinct(mark => mark)
+  claim if is_sound {
+    is_replaced(marks, old marks, gone, heirs) and marks.all_distinct(mark => mark)
+  }
+
+  claim if is_sound and (old marks).size > 0 and not gone.has((old marks)[0]) {
+    marks.get(0) == (old marks)[0]
+  }
 
   if gone.size + heirs.size > most_searches {
     marks = replaced(marks, gone, heirs)
     return
   }
 
-  for mark in gone { replace_one(edit marks, mark, heirs) }
+  for done, mark in gone {
+    invariant if is_sound {
+      is_replaced(marks, old marks, gone[..done], heirs) and marks.all_distinct(each => each)
+    }
+
+    invariant if is_sound and (old marks).size > 0 and not gone.has((old marks)[0]) {
+      marks.get(0) == (old marks)[0]
+    }
+
+    replace_one(edit marks, mark, heirs)
+  }
 }
 
 pub fn replace_one(edit marks: List<Mark>, gone: Mark, heirs: [Mark]) {
-  claim every mark: Mark {
-    marks.has(mark)
-      == (((old marks).has(mark) and mark != gone) or (heirs.has(mark) and (old marks).has(gone)))
+  spec is_sound = (old marks).all_distinct(mark => mark)
+  claim if is_sound {
+    marks.all_distinct(mark => mark) and every mark: Mark {
+      marks.has(mark)
+        == (((old marks).has(mark) and mark != gone) or (heirs.has(mark) and (old marks).has(gone)))
+    }
   }
 
-  claim if (old marks).all_distinct(mark => mark) { marks.all_distinct(mark => mark) }
   claim if (old marks).size > 0 and (old marks)[0] != gone { marks.get(0) == (old marks)[0] }
 
+  // The first heir that's needed is written over the mark, so that the rest needn't move.
   var at = marks.find(gone) else return
   for done, heir in heirs {
     invariant at <= marks.size and marks[..at].has(gone) == heirs[..done].has(gone)
-    invariant if (old marks).all_distinct(mark => mark) { marks.all_distinct(mark => mark) }
+    invariant if (old marks)[0] != gone { at > 0 and marks[0] == (old marks)[0] }
+    invariant if is_sound {
+      marks.all_distinct(mark => mark)
+        and every later in at + 1..marks.size { marks[later] != gone }
+    }
+
     invariant every mark: Mark {
       mark == gone or marks.has(mark) == ((old marks).has(mark) or heirs[..done].has(mark))
     }
@@ -38,27 +62,10 @@ pub fn replace_one(edit marks: List<Mark>, gone: Mark, heirs: [Mark]) {
     if marks[..at].has(heir) { continue }
     if marks.get(at) == gone { marks[at] = heir } else { marks.insert(at, heir) }
     at += 1
-    remove_from(edit marks, at, heir)
+    if marks[at..].find(heir) is some(offset) { marks.remove(at + offset) }
   }
 
-  remove_from(edit marks, at, gone)
-}
-
-// Removes a mark wherever it comes from `start` on. This is several times as fast as `retain`.
-fn remove_from(edit marks: List<Mark>, start: Size, gone: Mark) {
-  require start <= marks.size
-  claim marks == (old marks)[..start] + (old marks)[start..].filter(mark => mark != gone)
-
-  var at = start
-  while marks[at..].find(gone) is some(offset) {
-    invariant marks[..at] + marks[at..].filter(mark => mark != gone)
-      == (old marks)[..start] + (old marks)[start..].filter(mark => mark != gone)
-
-    prove marks[at..] == marks[at..at + offset] + [gone] + marks[at + offset + 1..]
-    prove marks[at..at + offset].filter(mark => mark != gone) == marks[at..at + offset]
-    at += offset
-    marks.remove(at)
-  }
+  if marks.get(at) == gone { marks.remove(at) }
 }
 
 fn replaced(marks: [Mark], gone: [Mark], heirs: [Mark]) -> List<Mark> {

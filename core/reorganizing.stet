@@ -119,7 +119,9 @@ fn Hierarchy.drop_child(edit self, category: Mark, child: Mark) {
 
   if not @children(category).has(child) { return }
   @nodes[category].children.swap_remove(child)
+  proof if is_sound { parents_are_distinct(old self, child) }
   replace_one(edit @nodes[child].parents, category, [])
+  proof if is_sound { keeps_no_repeats(old self, self, child) }
   prove if is_sound {
     @drops_links(old self, child, [category]) and @has_ranges_of(old self) and @is_well_formed()
   }
@@ -153,7 +155,10 @@ fn Hierarchy.pass_children(edit self, category: Mark, heirs: [Mark]) {
         identical(node.ranges, was.ranges)
           and identical(node.children, was.children)
           and if children.has(mark) and not _rest.has(mark) {
-            is_replaced(node.parents, was.parents, [category], heirs)
+            if was.parents.all_distinct(parent => parent) {
+              is_replaced(node.parents, was.parents, [category], heirs)
+                and node.parents.all_distinct(parent => parent)
+            }
           } else {
             node.parents == was.parents
           }

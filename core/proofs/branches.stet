@@ -421,6 +421,7 @@ spec fn Hierarchy.is_node_after(self, branch: Branch, mark: Mark, node: Node) ->
   } else {
     node.ranges.bounds().size == 0
   })
+    and node.parents.all_distinct(parent => parent)
     and every other: Mark {
       node.parents.has(other) == (@has_link(mark, other) and not branch.gone.has(other))
         and node.children.has(other) == (@has_link(other, mark) and not branch.gone.has(other))

@@ -1,8 +1,10 @@
 part of hierarchy
 
-// Each list of ranges is in order, and each link is between categories and is known at both ends.
+// Each list of ranges is in order, and each link is between categories, is made once and is known
+// at both ends.
 pub spec fn Hierarchy.is_well_formed(self) -> Bool {
   @numbering.is_valid()
+    and @has_no_repeats()
     and (every mark: Mark {
       if @numbering.has(mark) { mark < @nodes.size }
     })
@@ -17,6 +19,32 @@ pub spec fn Hierarchy.is_well_formed(self) -> Bool {
           and if @has_link(child, parent) { @has(child) and @has(parent) and child != parent }
       }
     }
+}
+
+spec fn Hierarchy.has_no_repeats(self) -> Bool {
+  opaque
+  every mark: Mark {
+    if mark < @nodes.size { @nodes[mark].parents.all_distinct(parent => parent) }
+  }
+}
+
+proof fn parents_are_distinct(hierarchy: Hierarchy, child: Mark) {
+  require hierarchy.has_no_repeats()
+  claim if child < hierarchy.nodes.size {
+    hierarchy.nodes[child].parents.all_distinct(parent => parent)
+  }
+}
+
+proof fn keeps_no_repeats(earlier: Hierarchy, after: Hierarchy, child: Mark) {
+  require earlier.has_no_repeats(), after.nodes.size == earlier.nodes.size, child < after.nodes.size
+  require after.nodes[child].parents.all_distinct(parent => parent)
+  require every mark: Mark {
+    if mark < after.nodes.size and mark != child {
+      after.nodes[mark].parents == earlier.nodes[mark].parents
+    }
+  }
+
+  claim after.has_no_repeats()
 }
 
 spec fn Hierarchy.can_hold(self, ranges: Ranges) -> Bool {
