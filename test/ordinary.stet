@@ -250,8 +250,14 @@ fn small_edits(kind: SmallEdit) {
   var parents = List.filled_by(20_000, at => 4700 + at)
   rng.shuffle(edit parents)
 
-  // Removing one of them takes away nine categories, and the other edits take one.
-  count = if kind == :remove_parent { 200 } else { 2000 }
+  // Each category that goes costs a search of both lists, which is slow in a script's build.
+  // Removing a parent takes away nine, and a stranger is in neither list.
+  count = match kind {
+    :remove_parent => 50
+    :merge_stranger_into_gifts => 2000
+    else => 500
+  }
+
   timed("small edits: {kind}", 2s, () => {
     for at, parent in parents[..count] {
       leaf = 8 * parent + 1 + rng.below(8)
