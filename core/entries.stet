@@ -373,7 +373,16 @@ fn Entries.pass_on_one(edit self, id: Id, gone: Set<Mark>, heirs: [Mark], number
   }
 
   old_home = categories[0]
+  prove if is_sound {
+    categories == filed and filed.all_distinct(category => category)
+  }
+
+  prove if is_sound {
+    every category in filed { lost.has(category) == gone.keys().has(category) }
+  }
+
   replace_gone(edit categories, lost, heirs)
+  prove if is_sound { is_replaced(categories, filed, lost, heirs) }
   prove if is_sound { is_replaced(categories, filed, gone.keys(), heirs) }
   new_home = categories.first()
 
