@@ -11,6 +11,11 @@ fn groceries() -> Catalog<Text, Text> {
   catalog
 }
 
+// The names from p1 to p9, say.
+fn numbered(prefix: Str, count: Size) -> List<Text> {
+  List.filled_by(count, at => "{prefix}{at + 1}")
+}
+
 test "a category is under each of its parents, and is listed once" {
   catalog = groceries()
   expect catalog.is_under("tomatoes", "fruit") and catalog.is_under("tomatoes", "salad")
@@ -40,6 +45,34 @@ test "an entry that leaves its first category still counts under the others" {
     and catalog.total("food") == 25
   expect catalog.unfile("avocado", "salad")
   expect catalog.count("food") == 0 and catalog.get("avocado") == 25
+}
+
+test "a put replaces an entry's amount and all of its categories, unless it's refused" {
+  var catalog = groceries()
+  catalog.put("roma", 30, ["tomatoes"])
+  expect catalog.put("roma", 99, ["fruit", "seeds", "nuts"]) fails :unknown_category("seeds")
+  expect catalog.get("roma") == 30 and catalog.categories_of("roma") == ["tomatoes"]
+
+  catalog.put("roma", 99, [])
+  expect catalog.get("roma") == 99 and catalog.total("food") == 0 and catalog.count("food") == 0
+  expect catalog.remove_category("tomatoes") succeeds
+}
+
+test "entries whose amounts come to nothing are still there" {
+  var catalog = groceries()
+  catalog.put("roma", 30, ["tomatoes"])
+  catalog.put("gift", 5, ["fruit"])
+  catalog.put("refund", -5, ["fruit"])
+  catalog.put("sample", 0, ["salad"])
+  catalog.remove("roma")
+  expect catalog.total("fruit") == 0 and catalog.count("fruit") == 2
+  expect catalog.total("salad") == 0 and catalog.count("salad") == 1
+  expect catalog.entries_under("food").map(entry => entry.key).sorted()
+    == ["gift", "refund", "sample"]
+
+  catalog.remove_category("tomatoes")
+  expect catalog.remove_category("fruit") fails :not_empty("fruit")
+  expect catalog.remove_category("salad") fails :not_empty("salad")
 }
 
 test "after an unlink, a category keeps just what it still reaches another way" {
@@ -125,6 +158,30 @@ test "rebuilding a tree that was linked late gives each category one range" {
   for name in 1..1000 { catalog.link(name, (name - 1) / 8) }
   expect range_counts(catalog).sum() > 2000
   expect range_counts(catalog.rebuilt()).all(count => count == 1)
+}
+
+// So x keeps two ranges, though nothing under it has several parents.
+test "a rebuilt catalog keeps the old numbers if fresh ones would take more ranges" {
+  var catalog = Catalog<Text, Text>.new()
+  for name in ["x", "y", "z"] { catalog.add_category(name) }
+  catalog.link("z", "x")
+  catalog.add_category("short")
+  catalog.add_path(numbered("a", 5))
+  leaves = numbered("l", 8)
+  for at, leaf in leaves {
+    catalog.add_category(leaf, if at % 2 == 0 { ["a5"] } else { ["short"] })
+  }
+
+  for at in 0..leaves.size by 2 { catalog.link(leaves[at], "short") }
+  catalog.add_path(numbered("b", 6) + ["short"])
+  expect catalog.categories().sum(name => catalog.ranges(name).size) == 30
+  expect catalog.ranges("x").size == 2
+
+  rebuilt = catalog.rebuilt()
+  for name in catalog.categories() {
+    expect rebuilt.number(name) == catalog.number(name)
+      and rebuilt.ranges(name) == catalog.ranges(name)
+  }
 }
 
 // With 8 bits, the catalog is renumbered as it grows.
@@ -238,6 +295,18 @@ test "a refusal says what was wrong" {
   expect catalog.add_category("fruit") fails :duplicate_category("fruit")
   expect catalog.add_category("nuts", ["food", "seeds"]) fails :unknown_category("seeds")
   expect not catalog.has_category("nuts")
+}
+
+test "of a call's faults, a name that's taken comes first, and an unknown entry last" {
+  var catalog = groceries()
+  catalog.put("roma", 30, ["tomatoes"])
+  expect catalog.add_category("fruit", ["seeds"]) fails :duplicate_category("fruit")
+  expect catalog.add_category("nuts", ["nuts"]) fails :unknown_category("nuts")
+  expect catalog.file("kiwi", "seeds") fails :unknown_category("seeds")
+  expect catalog.unfile("kiwi", "seeds") fails :unknown_category("seeds")
+  expect catalog.file("kiwi", "fruit") fails :unknown_entry
+  expect not catalog.is_entry_under("kiwi", "fruit")
+  expect catalog.is_entry_under("kiwi", "seeds") fails :unknown_category("seeds")
 }
 
 fn message(problem: Problem<Text>) -> Text { "{problem}" }
@@ -397,6 +466,21 @@ test "dissolving a category that has no parents reports the entries that it leav
   expect_market_entries_and_numbers(catalog)
 }
 
+// With over 64 heirs, a list is built again rather than changed in place.
+test "a dissolved category's many parents take its place in order, and the earlier of a repeat stays" {
+  var catalog = Catalog<Text, Text>.new()
+  tops = numbered("p", 70)
+  for name in tops { catalog.add_category(name) }
+  catalog.add_category("hub", tops)
+  catalog.add_category("kid", ["p70", "hub", "p2"])
+  catalog.put("k", 5, ["p70", "hub", "p2"])
+
+  expect catalog.dissolve_category("hub").is_empty()
+  expected = tops[69..] + tops[..69]
+  expect catalog.parents("kid") == expected and catalog.categories_of("k") == expected
+  expect tops.all(name => catalog.total(name) == 5)
+}
+
 test "removing a branch spares a descendant that has another parent" {
   var catalog = market()
   removal = catalog.remove_branch("salad")
@@ -417,6 +501,26 @@ test "removing a branch takes a descendant whose parents all go" {
   expect catalog.parents("veg") == ["sale"] and catalog.parents("cherry") == ["sale"]
   expect catalog.total("sale") == 154 and catalog.count("sale") == 3
   expect_market_entries_and_numbers(catalog)
+}
+
+// With 14, the branch is just small enough to go a category at a time.
+test "a branch of any size leaves what stays in its order" {
+  var catalog = Catalog<Text, Text>.new()
+  children = numbered("c", each(14, 15, 100))
+  catalog.add_category("shop")
+  catalog.add_category("old", ["shop"])
+  catalog.add_category("keep", ["shop"])
+  for name in children { catalog.add_category(name, ["old"]) }
+  catalog.add_category("both", ["c1", "keep", "c2", "shop"])
+  catalog.put("a", 1, ["c1", "both", "keep"])
+  catalog.put("b", 10, ["c2", "old"])
+  catalog.put("c", 100, ["both"])
+
+  removal = catalog.remove_branch("old")
+  expect removal.categories.sorted() == (children + ["old"]).sorted() and removal.unfiled == ["b"]
+  expect catalog.parents("both") == ["keep", "shop"]
+    and catalog.categories_of("a") == ["both", "keep"]
+  expect catalog.get("b") == 10 and catalog.total("shop") == 101 and catalog.count("shop") == 2
 }
 
 test "an unknown category can't be dissolved, or removed as a branch" {
