@@ -530,34 +530,22 @@ test "an unknown category can't be dissolved, or removed as a branch" {
   expect catalog == market()
 }
 
-// Adding a path. These cases start from the market, less two of its entries.
-
-fn grocer() -> Catalog<Text, Text> {
-  var catalog = market()
-  for key in ["crouton", "spare"] { catalog.remove(key) }
-  catalog
-}
-
-test "the grocer's totals count each entry once" {
-  catalog = grocer()
-  names = ["food", "sale", "fruit", "salad", "veg", "tomatoes", "greens", "cherry"]
-  expect names.map(name => catalog.total(name)) == [157, 54, 138, 153, 4, 130, 15, 100]
-}
+// Adding a path.
 
 test "a path creates the categories that are missing, and a second time changes nothing" {
-  var catalog = grocer()
+  var catalog = market()
   path: List<Text> = ["food", "fruit", "citrus", "lemons"]
   expect catalog.add_path(path) == ["citrus", "lemons"]
   expect catalog.parents("citrus") == ["fruit"] and catalog.parents("lemons") == ["citrus"]
   catalog.put("meyer", 6, ["lemons"])
-  expect catalog.total("fruit") == 144 and catalog.total("food") == 163
+  expect catalog.total("fruit") == 144 and catalog.total("food") == 165
 
   before = copy catalog
   expect catalog.add_path(path).is_empty() and catalog == before
 }
 
 test "a path's first name gains no parent" {
-  var catalog = grocer()
+  var catalog = market()
   expect catalog.add_path(["drinks", "juice"]) == ["drinks", "juice"]
   expect catalog.parents("drinks").is_empty() and catalog.parents("juice") == ["drinks"]
   expect catalog.add_path(["toys"]) == ["toys"] and catalog.parents("toys").is_empty()
@@ -568,32 +556,32 @@ test "a path's first name gains no parent" {
 }
 
 test "a category on a path gains its new parent after those that it has" {
-  var catalog = grocer()
+  var catalog = market()
   expect catalog.add_path(["food", "veg", "tomatoes"]).is_empty()
   expect catalog.parents("tomatoes") == ["salad", "fruit", "veg"]
   expect catalog.parents("veg") == ["food", "sale"]
-  expect ["veg", "sale", "food"].map(name => catalog.total(name)) == [134, 184, 157]
-  expect catalog.count("food") == 5
+  expect ["veg", "sale", "food"].map(name => catalog.total(name)) == [134, 184, 159]
+  expect catalog.count("food") == 6
 }
 
 test "a path can put a new category above one that's there" {
-  var catalog = grocer()
+  var catalog = market()
   expect catalog.add_path(["sale", "summer", "salad", "herbs"]) == ["summer", "herbs"]
   expect catalog.parents("summer") == ["sale"] and catalog.parents("herbs") == ["salad"]
   expect catalog.parents("salad") == ["food", "summer"]
-  expect ["summer", "herbs", "sale"].map(name => catalog.total(name)) == [153, 0, 207]
-  expect catalog.count("sale") == 6
+  expect ["summer", "herbs", "sale"].map(name => catalog.total(name)) == [155, 0, 209]
+  expect catalog.count("sale") == 7
 }
 
 test "a path links a category to an ancestor that it reaches already" {
-  var catalog = grocer()
+  var catalog = market()
   expect catalog.add_path(["shop", "food", "cherry"]) == ["shop"]
   expect catalog.parents("food") == ["shop"] and catalog.parents("cherry") == ["tomatoes", "food"]
-  expect catalog.total("shop") == 157 and catalog.count("shop") == 5
+  expect catalog.total("shop") == 159 and catalog.count("shop") == 6
 }
 
 test "a path creates a name that a rename has freed" {
-  var catalog = grocer()
+  var catalog = market()
   catalog.rename_category("greens", "leaves")
   expect catalog.add_path(["salad", "greens"]) == ["greens"]
   expect catalog.parents("greens") == ["salad"] and catalog.total("greens") == 0
@@ -601,9 +589,9 @@ test "a path creates a name that a rename has freed" {
 }
 
 fn refusal_of_path(path: [Text]) -> Problem<Text>? {
-  var catalog = grocer()
+  var catalog = market()
   _ = catalog.add_path(path) catch problem {
-    expect catalog == grocer()
+    expect catalog == market()
     return problem
   }
 

@@ -1,7 +1,5 @@
 import random
 
-fn Hierarchy.range_count(self, category: Mark) -> Int { @ranges(category).count() }
-
 test "each category of a tree has one range, however often it's renumbered" (picks: List<u8>) {
   var hierarchy = Hierarchy.new(12)
   var categories: List<Mark> = [hierarchy.add([])]
@@ -10,7 +8,7 @@ test "each category of a tree has one range, however often it's renumbered" (pic
     categories.push(hierarchy.add([parent]))
   }
 
-  expect categories.all(category => hierarchy.range_count(category) == 1)
+  expect categories.all(category => hierarchy.ranges(category).count() == 1)
   expect hierarchy.all_under(categories[0]).sorted() == categories
 }
 
@@ -22,18 +20,18 @@ test "the parent that isn't the host gets another range, and an ancestor of both
   salad = hierarchy.add([food])
   tomato = hierarchy.add([fruit, salad])
   cherry_tomato = hierarchy.add([tomato])
-  expect [food, fruit, salad].map(category => hierarchy.range_count(category)) == [1, 2, 1]
+  expect [food, fruit, salad].map(category => hierarchy.ranges(category).count()) == [1, 2, 1]
   expect hierarchy.all_under(fruit) == [fruit, cherry_tomato, tomato]
   expect hierarchy.all_under(food) == [fruit, nuts, cherry_tomato, tomato, salad, food]
 }
 
-test "a new category is numbered under its deepest parent" {
+test "a new category under both a parent and its child is numbered under the child" {
   var hierarchy = Hierarchy.new()
   food = hierarchy.add([])
   fruit = hierarchy.add([food])
   _ = hierarchy.add([food])
   _ = hierarchy.add([food, fruit])
-  expect hierarchy.range_count(fruit) == 1
+  expect hierarchy.ranges(fruit).count() == 1
 }
 
 test "a new category is numbered under the parent with the most ancestors, even a shallow one" {
