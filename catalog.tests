@@ -1,6 +1,7 @@
 import random
 import ./core/numbering { Bits }
 import ./model { Model }
+import ./test/edits { Edit, Outcome, apply, random_edit }
 
 fn groceries() -> Catalog<Text, Text> {
   var catalog = Catalog<Text, Text>.new()
@@ -14,6 +15,14 @@ fn groceries() -> Catalog<Text, Text> {
 // The names from p1 to p9, say.
 fn numbered(prefix: Str, count: Size) -> List<Text> {
   List.filled_by(count, at => "{prefix}{at + 1}")
+}
+
+// The categories from `first` to `last`, each under the one before it.
+pub fn chain(first: Int, last: Int) -> Catalog<Int, Int> fails Problem<Int> {
+  var catalog = Catalog<Int, Int>.new()
+  catalog.add_category(first)
+  for name in first + 1..=last { catalog.add_category(name, [name - 1]) }
+  catalog
 }
 
 test "a category is under each of its parents, and is listed once" {
@@ -109,23 +118,10 @@ test "a steady turnover of categories uses up neither numbers nor memory" {
   expect catalog.ranges("salad") == groceries().ranges("salad")
 }
 
-// This would go over the time limit if each removal visited all of the category's ancestors.
-test "a deep chain is quick to take apart" {
-  var catalog = Catalog<Int, Int>.new()
-  catalog.add_category(0)
-  for name in 1..50_000 { catalog.add_category(name, [name - 1]) }
-  for name in reverse 1..50_000 { catalog.remove_category(name) }
-  expect catalog.categories_under(0) == [0] and catalog.ranges(0).size == 1
-}
-
 // Each of the wide category's children starts a branch, which grows until its numbers run out.
 test "few new categories renumber, even under one that's deep and has many children" {
-  var catalog = Catalog<Int, Int>.new()
-  catalog.add_category(0)
   wide = 45
-  for name in 1..=wide { catalog.add_category(name, [name - 1]) }
-
-  var parent = wide
+  var catalog = chain(0, wide), parent = wide
   for name in wide + 1..50_000 {
     earlier = catalog.renumberings()
     catalog.add_category(name, [parent])
@@ -628,92 +624,6 @@ test "a name means the same category in every path, and of two that conflict the
   expect catalog.parents("b") == ["a"] and catalog.parents("c") == ["b"]
 }
 
-// This would go over the time limit if the search for a loop tried each pair of names.
-test "a very long path is quick to add, to add again, to add steps to and to refuse" {
-  var catalog = Catalog<Int, Int>.new()
-  evens = List.filled_by(100_000, at => 2 * at)
-  expect catalog.add_path(evens) == evens and catalog.add_path(evens).is_empty()
-  expect catalog.add_path(evens + [-1, 0]) fails :would_loop(0, -1)
-
-  all = List.filled_by(2 * evens.size, name => name)
-  expect catalog.add_path(all) == evens.map(name => name + 1)
-  expect catalog.parents(2) == [0, 1] and catalog.categories_under(0).size == all.size
-}
-
-// The rest compares a catalog with the model, after each of a run of edits.
-
-type Edit =
-  | add_category(Int, List<Int>)
-  | add_path(List<Int>)
-  | link(Int, Int)
-  | unlink(Int, Int)
-  | remove_category(Int)
-  | rename_category(Int, Int)
-  | merge_category(Int, Int)
-  | dissolve_category(Int)
-  | remove_branch(Int)
-  | put(Int, Int, List<Int>)
-  | remove(Int)
-  | set_amount(Int, Int)
-  | file(Int, Int)
-  | unfile(Int, Int)
-
-type Outcome =
-  | done
-  | answered(Bool)
-  | had(Int?)
-  | created(List<Int>)
-  | unfiled(List<Int>)
-  | removed(List<Int>, List<Int>)
-  | refused(Problem<Int>)
-
-// Names come from a small pool, so that edits often collide, and some name what isn't there.
-fn random_edit(edit rng: random.Rng, pool: Int) -> Edit {
-  (a, b) = (rng.below(pool), rng.below(pool))
-  names = List.filled_by(rng.below(4), _ => rng.below(pool))
-  amount = [Int.min_value(), -1, 0, 1, rng.below(1000), Int.max_value()][rng.below(6)]
-  match rng.below(29) {
-    0 | 1 => :link(a, b)
-    2 | 3 => :put(a, amount, names)
-    4 => :remove(a)
-    5 => :set_amount(a, amount)
-    6 => :file(a, b)
-    7 | 8 => :unfile(a, b)
-    9..=12 => :unlink(a, b)
-    13..=15 => :remove_category(a)
-    16 => :rename_category(a, b)
-    17 => :dissolve_category(a)
-    18 => :merge_category(a, b)
-    19 => :remove_branch(a)
-    20 | 21 => :add_path(names)
-    else => :add_category(a, names)
-  }
-}
-
-fn apply(edit catalog: Catalog<Int, Int>, change: Edit) -> Outcome {
-  match change {
-    :add_category(name, parents) => catalog.add_category(name, parents)
-    :add_path(path) => return :created(catalog.add_path(path))
-    :link(child, parent) => return :answered(catalog.link(child, parent))
-    :remove_category(name) => catalog.remove_category(name)
-    :rename_category(name, new_name) => catalog.rename_category(name, new_name)
-    :merge_category(name, survivor) => catalog.merge_category(name, survivor)
-    :dissolve_category(name) => return :unfiled(catalog.dissolve_category(name).sorted())
-    :remove_branch(name) => {
-      removal = catalog.remove_branch(name)
-      return :removed(removal.categories.sorted(), removal.unfiled.sorted())
-    }
-    :unlink(child, parent) => return :answered(catalog.unlink(child, parent))
-    :put(key, amount, categories) => catalog.put(key, amount, categories)
-    :remove(key) => return :had(catalog.remove(key))
-    :set_amount(key, amount) => return :had(catalog.set_amount(key, amount))
-    :file(key, category) => return :answered(catalog.file(key, category))
-    :unfile(key, category) => return :answered(catalog.unfile(key, category))
-  }
-
-  :done
-}
-
 fn apply_to_model(edit model: Model, change: Edit) -> Outcome {
   match change {
     :add_category(name, parents) => model.add_category(name, parents)
@@ -855,70 +765,6 @@ test "a catalog agrees with the model after every edit" (seed: u64) {
 
   expect_same_categories(catalog.rebuilt(), model)
   expect_same_entries(catalog.rebuilt(), model, pool)
-}
-
-// Every new category also goes under the end of a long chain, so no edit changes the chain's
-// ranges. Any kind of edit that walked up the chain would take this over the time limit.
-test "an edit spends no time on ancestors whose ranges stay the same" {
-  var rng = random.new(3), catalog = Catalog<Int, Int>.new()
-  catalog.add_category(-100_000)
-  for name in -99_999..0 { catalog.add_category(name, [name - 1]) }
-
-  for _ in 0..200_000 {
-    var change = random_edit(edit rng, 8)
-    if edit change is :add_category(_, parents) { parents.push(-1) }
-    if edit change is :add_path(path) { path.insert(0, -1) }
-    outcome = apply(edit catalog, change) catch problem { :refused(problem) }
-    if outcome is :created(names) {
-      for name in names { catalog.link(name, -1) }
-    }
-  }
-
-  expect catalog.categories_under(-100_000).size == catalog.categories().size
-  expect catalog.ranges(-100_000).size == 1
-}
-
-// The survivor's ancestors cover the child already, so none of them has to be visited.
-test "a duplicate is quick to merge into the end of a deep chain" {
-  var catalog = Catalog<Int, Int>.new()
-  catalog.add_category(-100_000)
-  for name in -99_999..=0 { catalog.add_category(name, [name - 1]) }
-
-  for _ in 0..20_000 {
-    catalog.add_category(1)
-    catalog.link(0, 1)
-    catalog.merge_category(1, -1)
-  }
-
-  expect catalog.parents(0) == [-1] and catalog.ranges(-100_000).size == 1
-}
-
-// This would go over the time limit if each merge visited the survivor's descendants.
-test "a small category is quick to merge into its large child, or to dissolve above it" {
-  var catalog = Catalog<Int, Int>.new()
-  catalog.add_category(0)
-  for name in 1..100_000 { catalog.add_category(name, [name / 2]) }
-
-  for round in 0..20_000 {
-    catalog.add_category(-1)
-    catalog.link(0, -1)
-    if round % 2 == 0 { catalog.merge_category(-1, 0) } else { catalog.dissolve_category(-1) }
-  }
-
-  expect catalog.parents(0).is_empty() and catalog.categories_under(0).size == 100_000
-}
-
-// Going through the child's parents, or the entry's categories, for each one would take minutes.
-test "a wide branch is quick to remove, even if a child and an entry are under all of it" {
-  var catalog = Catalog<Int, Int>.of([-1, -2], [])
-  wide = List.filled_by(100_000, name => name)
-  for name in wide { catalog.add_category(name, [-1]) }
-  catalog.add_category(-3, [-2])
-  for name in wide { catalog.link(-3, name) }
-  catalog.put(0, 7, wide + [-3])
-
-  expect catalog.remove_branch(-1).categories.size == wide.size + 1
-  expect catalog.parents(-3) == [-2] and catalog.categories_of(0) == [-3] and catalog.total(-2) == 7
 }
 
 // No proof covers the sort that `of` uses. About half of these sets of links have a loop.
