@@ -1,6 +1,6 @@
 // A plain catalog, written from the spec. It has no numbers, and follows the links for every
 // answer.
-import ./catalog { Problem }
+import ../catalog { Problem }
 
 pub data Model {
   categories: List<Int> = [],
