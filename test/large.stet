@@ -3,13 +3,13 @@
 // the number of categories.
 import catalog { Catalog }
 import random
-
-type Large = Catalog<Int, Int>
+import ./checks { check, check_by_search, check_mean_ranges, timed }
+import ./shapes { Large, Row, one_or_two, shuffled_paths }
 
 fn main() {
   size = Env.args().first()?.to_int() else 200_000
   bushy(size)
-  chain(size)
+  one_chain(size)
   backward_chain(size)
   star(size)
   from_paths(size) catch problem { panic("a tree's path was refused: {problem}") }
@@ -21,33 +21,33 @@ fn main() {
 fn bushy(size: Int) {
   var rng = random.new(1), large = Large.new()
   large.add_category(0)
-  timed("bushy: add {size} categories", () => {
+  timed("bushy: add {size} categories", none, () => {
     for name in 1..size { large.add_category(name, one_or_two(edit rng, name)) }
   })
 
-  timed("bushy: put {3 * size} entries", () => {
+  timed("bushy: put {3 * size} entries", none, () => {
     for key in 0..3 * size { large.put(key, rng.below(1000), one_or_two(edit rng, size)) }
   })
 
   var related = 0, sum: i128 = 0
-  timed("bushy: test {size} pairs", () => {
+  timed("bushy: test {size} pairs", none, () => {
     for _ in 0..size {
       related += Int(large.is_under(rng.below(size), rng.below(size)))
     }
   })
 
-  timed("bushy: total every category", () => for name in 0..size { sum += large.total(name) })
-  timed("bushy: total the root", () => sum += large.total(0))
-  timed("bushy: list the root", () => sum += large.entries_under(0).size)
+  timed("bushy: total every category", none, () => for name in 0..size { sum += large.total(name) })
+  timed("bushy: total the root", none, () => sum += large.total(0))
+  timed("bushy: list the root", none, () => sum += large.entries_under(0).size)
   Console.print("bushy: {related} pairs are related, and the answers add up to {sum}")
 
   // One category in ten adds a range to the ancestors of its second parent, of which there are
   // about ln(size). Numbering it under the wrong one of its parents is enough to go over this
   // limit.
   most_ranges = 1.15 + F64(size).ln() / 10.0
-  check_ranges("bushy", large, most_ranges)
+  check_mean_ranges("bushy", large, most_ranges)
 
-  timed("bushy: move {size / 100} categories", () => {
+  timed("bushy: move {size / 100} categories", none, () => {
     for _ in 0..size / 100 {
       name = 1 + rng.below(size - 1)
       large.unlink(name, large.parents(name)[0])
@@ -56,45 +56,44 @@ fn bushy(size: Int) {
   })
 
   // A move leaves a hole in the ranges of its old ancestors, and adds to those of its new ones.
-  check_ranges("bushy, moved", large, 1.25 * most_ranges)
+  check_mean_ranges("bushy, moved", large, 1.25 * most_ranges)
 
-  var rebuilt = Large.new()
-  timed("bushy: rebuild", () => rebuilt = large.rebuilt())
-  check_ranges("bushy, rebuilt", rebuilt, most_ranges)
+  rebuilt = timed("bushy: rebuild", none, () => large.rebuilt())
+  check_mean_ranges("bushy, rebuilt", rebuilt, most_ranges)
   for name in [0, 1, 2, 10, 100, 1000] {
-    check(large, name)
-    check(rebuilt, name)
+    check_by_search("bushy", large, name)
+    check_by_search("bushy, rebuilt", rebuilt, name)
   }
 }
 
 // The worst case for gaps, since each category goes in the newest one.
-fn chain(size: Int) {
+fn one_chain(size: Int) {
   var large = Large.new()
   large.add_category(0)
-  timed("chain: add {size} categories", () => {
+  timed("chain: add {size} categories", none, () => {
     for name in 1..size { large.add_category(name, [name - 1]) }
   })
 
   for key in 0..size { large.put(key, key, [key]) }
-  check_ranges("chain", large, 1.0)
+  check_mean_ranges("chain", large, 1.0)
   if large.renumberings() > size / 10 { panic("too many edits renumbered") }
-  timed("chain: cut and rejoin", () => {
+  timed("chain: cut and rejoin", none, () => {
     large.unlink(size / 2, size / 2 - 1)
-    large.link(size / 2, size / 2 - 1)
+    _ = large.link(size / 2, size / 2 - 1)
   })
 
-  check_ranges("chain, rejoined", large, 1.0)
-  check(large.rebuilt(), 0)
-  check(large, size / 3)
+  check_mean_ranges("chain, rejoined", large, 1.0)
+  check_by_search("chain, rebuilt", large.rebuilt(), 0)
+  check_by_search("chain", large, size / 3)
 }
 
 // Each child is listed before its parent, so `of` has to follow the whole chain to find its top.
 fn backward_chain(size: Int) {
   names = List.filled_by(size, name => name)
-  var links = List.filled_by(size - 1, name => (name, name + 1)), large = Large.new()
-  timed("backward chain: make it", () => large = Large.of(names, links))
-  check_ranges("backward chain", large, 1.0)
-  if large.categories_under(size - 1) != names { panic("the chain isn't as it was given") }
+  var links = List.filled_by(size - 1, name => (name, name + 1))
+  large = timed("backward chain: make it", none, () => Large.of(names, links))
+  check_mean_ranges("backward chain", large, 1.0)
+  check("backward chain", large.categories_under(size - 1) == names)
 
   links.push((size - 1, 0))
   _ = Large.of(names, links) catch :would_loop(_, _) { return }
@@ -105,39 +104,35 @@ fn backward_chain(size: Int) {
 fn star(size: Int) {
   var large = Large.new()
   large.add_category(0)
-  timed("star: add {size} categories", () => for name in 1..size { large.add_category(name, [0]) })
-  timed("star: put an entry in all", () => large.put(0, 7, large.children(0)))
-  check_ranges("star", large, 1.0)
-  check(large, 0)
+  timed(
+    "star: add {size} categories",
+    none,
+    () => for name in 1..size { large.add_category(name, [0]) },
+  )
+  timed("star: put an entry in all", none, () => large.put(0, 7, large.children(0)))
+  check_mean_ranges("star", large, 1.0)
+  check_by_search("star", large, 0)
   large.remove(0)
-  timed("star: remove them", () => for name in 1..size { large.remove_category(name) })
-  check(large, 0)
+  timed("star: remove them", none, () => for name in 1..size { large.remove_category(name) })
+  check_by_search("star", large, 0)
 }
 
-// A tree that's loaded from a path for each category, in a random order. With 200,000 categories,
-// it's six deep. The names are Texts, as a supplier's would be.
+// Eight trees that are loaded from a path for each category, in a random order. With 200,000
+// categories, they're six deep. The names are Texts, as a supplier's would be.
 fn from_paths(size: Int) {
-  fanout = 8
-  var rng = random.new(3), paths = List<List<Text>>()
-  for at in 0..size {
-    above: List<Text> = if at < fanout { [] } else { paths[at / fanout - 1] }
-    paths.push(above + ["subject {at}"])
-  }
-
-  rng.shuffle(edit paths)
+  rows =
+    List.filled_by(size, name => Row { name, parents: if name < 8 { [] } else { [name / 8 - 1] } })
+  paths: List<List<Text>> = shuffled_paths(rows, 3).map(path => path.map(name => "subject {name}"))
   var large = Catalog<Text, Int>.new(), created = 0
-  start = Clock.monotonic()
-  timed("paths: load {size} categories", () => {
+  timed("paths: load {size} categories", 25us * size, () => {
     for path in paths { created += large.add_path(path).size }
   })
 
-  if Clock.monotonic() - start > 25us * size { panic("paths: too slow") }
-  if created != size { panic("paths: {created} categories were reported as new") }
+  check("paths, new names", created == size)
   for path in paths {
     name = path[path.size - 1]
-    if large.parents(name) != path[..path.size - 1].last_items(1) or large.ranges(name).size != 1 {
-      panic("paths: {name} has the wrong parents, or several ranges")
-    }
+    check(name, large.parents(name) == path[..path.size - 1].last_items(1))
+    check(name, large.ranges(name).size == 1)
   }
 
   Console.print("paths: {large.renumberings()} renumberings")
@@ -210,9 +205,7 @@ fn reorganize(shape: Wide, size: Int) {
 // for 200,000 categories, and the limit leaves room for a slow machine.
 fn edit_copy<E>(what: Str, large: Large, change: fn(edit Large) fails E) {
   var copied = copy large
-  start = Clock.monotonic()
-  timed(what, () => change(edit copied))
-  if Clock.monotonic() - start > 20us * large.categories().size { panic("{what}: too slow") }
+  timed(what, 20us * large.categories().size, () => change(edit copied))
 
   names = copied.categories()
   if copied.size() != large.size()
@@ -224,46 +217,6 @@ fn edit_copy<E>(what: Str, large: Large, change: fn(edit Large) fails E) {
   // The widest category's ancestors have the most to change, and its oldest child the most to keep.
   wide = large.categories().max_by(name => large.children(name).size) else panic("there's a root")
   for name in [large.parents(wide).first(), large.children(wide).min()] {
-    if name is some(near) and copied.has_category(near) { check(copied, near) }
+    if name is some(near) and copied.has_category(near) { check_by_search(what, copied, near) }
   }
-}
-
-fn one_or_two(edit rng: random.Rng, limit: Int) -> List<Int> {
-  List.filled_by(if rng.below(10) == 0 { 2 } else { 1 }, _ => rng.below(limit))
-}
-
-fn check(large: Large, category: Int) {
-  var under = Set.of([category]), done = 0
-  while done < under.size {
-    under.extend(large.children(under.key_at(done)))
-    done += 1
-  }
-
-  inside = large.all_entries().filter(entry => {
-    large.categories_of(entry.key) is some(names) and names.any(name => under.has(name))
-  })
-
-  is_right = large.categories().all(name => large.is_under(name, category) == under.has(name))
-    and large.categories_under(category).sorted() == under.keys().sorted()
-    and large.entries_under(category).sorted_by(entry => entry.key)
-      == inside.sorted_by(entry => entry.key)
-    and large.total(category) == inside.sum(entry => entry.amount)
-  if not is_right { panic("the answers for category {category} are wrong") }
-}
-
-// Checks the mean number of ranges that a category has.
-fn check_ranges(shape: Str, large: Large, most: F64) {
-  counts = large.categories().map(name => large.ranges(name).size)
-  mean = F64(counts.sum()) / F64(counts.size)
-  Console.print(
-    "{shape}: {mean.to_fixed(2)} ranges each, at most {counts.max() else 0}, "
-      + "{large.renumberings()} renumberings"
-  )
-  if mean > most { panic("{shape}: the mean is over {most} ranges") }
-}
-
-fn timed<E>(what: Str, work: fn() fails E) fails E {
-  start = Clock.monotonic()
-  work()
-  Console.print("{what}: {(Clock.monotonic() - start).ms()} ms")
 }

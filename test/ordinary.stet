@@ -1,12 +1,8 @@
 // Loads, rebuilds and reorganizes ordinary catalogs at their full size. It fails if that's slow, if
 // it makes too many ranges, or if an answer is wrong.
-import catalog { Catalog }
 import random
-
-type Large = Catalog<Int, Int>
-
-// A category to add, and its parents in order.
-data Row { name: Int, parents: List<Int> }
+import ./checks { check, range_counts, timed, timed_by_outcome }
+import ./shapes { Large, Row, added_by_paths, added_from, chain, made_from, shuffled_paths, tree }
 
 const shop = -3
 const offers = -2
@@ -89,12 +85,11 @@ fn with_shared_parents(seed: Int) {
   if seed % 3 == 2 { rng.shuffle(edit rows[first_leaf..]) }
   rows = shared_rows + rows
 
-  start = Clock.monotonic()
-  large = if seed % 2 == 0 { added_from(rows) } else { added_by_paths(rows) }
-  took = Clock.monotonic() - start
-  ranges = range_counts(large).sum()
-  Console.print("shared parents {seed}: {ranges} ranges in {took.ms()} ms")
-  if took > 4us * (size + ranges) { panic("shared parents {seed}: too slow") }
+  _ = timed_by_outcome(
+    "shared parents {seed}",
+    large => 4us * (size + range_counts(large).sum()),
+    () => if seed % 2 == 0 { added_from(rows) } else { added_by_paths(rows) },
+  )
 }
 
 // A tree, and a used copy of it. Each used category is also under the one that it's a copy of.
@@ -150,10 +145,8 @@ fn linked_chains() {
 // A tree is loaded from its full paths, and then each leaf is linked under the end of another path.
 fn leaves_under_a_path() {
   size = 200_000
-  var rng = random.new(2), paths: List<List<Int>> = [[0]], large = Large.new()
-  for name in 1..size { paths.push(paths[(name - 1) / 8] + [name]) }
-  rng.shuffle(edit paths)
-  for path in paths { large.add_path(path) }
+  var large = Large.new()
+  for path in shuffled_paths(tree(size), 2) { large.add_path(path) }
   large.add_path(List.filled_by(8, step => step - 8))
   for leaf in size / 8..size { large.link(leaf, -1) }
   _ = checked_rebuild("leaves under a path", 5s, large)
@@ -283,55 +276,4 @@ fn small_edits(kind: SmallEdit) {
 
 fn pair(a: Int, b: Int, is_swapped: Bool) -> List<Int> {
   if is_swapped { [b, a] } else { [a, b] }
-}
-
-// Category 0 is at the top, and the others fill the levels beneath it in order.
-fn tree(size: Int, fanout: Int = 8) -> List<Row> {
-  List.filled_by(size, name => Row {
-    name,
-    parents: if name == 0 { [] } else { [(name - 1) / fanout] },
-  })
-}
-
-fn chain(names: [Int]) -> List<Row> {
-  List.filled_by(names.size, at => Row { name: names[at], parents: names[..at].last_items(1) })
-}
-
-fn added_from(rows: [Row]) -> Large {
-  var large = Large.new()
-  for row in rows { large.add_category(row.name, row.parents) }
-  large
-}
-
-// Each parent after a category's first is linked by a path of its own.
-fn added_by_paths(rows: [Row]) -> Large {
-  var large = Large.new()
-  for row in rows {
-    if row.parents.is_empty() { large.add_path([row.name]) }
-    for parent in row.parents { large.add_path([parent, row.name]) }
-  }
-
-  large
-}
-
-fn made_from(rows: [Row]) -> Large {
-  links = rows.flat_map(row => row.parents.map(parent => (row.name, parent)))
-  Large.of(rows.map(row => row.name), links)
-}
-
-fn range_counts(large: Large) -> List<Int> {
-  large.categories().map(name => large.ranges(name).size)
-}
-
-fn check(what: Str, is_right: Bool) {
-  if not is_right { panic("{what}: an answer is wrong") }
-}
-
-fn timed<T, E>(what: Str, limit: Duration, work: fn() -> T fails E) -> T fails E {
-  start = Clock.monotonic()
-  outcome = work()
-  took = Clock.monotonic() - start
-  Console.print("{what}: {took.ms()} ms")
-  if took > limit { panic("{what}: took {took}, and the limit is {limit}") }
-  outcome
 }
