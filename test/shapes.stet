@@ -19,6 +19,21 @@ pub fn chain(names: [Int]) -> List<Row> {
   List.filled_by(names.size, at => Row { name: names[at], parents: names[..at].last_items(1) })
 }
 
+pub const shop = -3
+const offers = -2
+pub const sale = -1
+
+// A tree of 500,000, in which every other leaf is also under shop > offers > sale.
+pub fn tree_on_sale(is_shuffled: Bool) -> List<Row> {
+  var rows = tree(500_000), rng = random.new(1)
+  for edit row in rows[62_500..] {
+    if row.name % 2 == 0 { row.parents.push(sale) }
+  }
+
+  if is_shuffled { rng.shuffle(edit rows[62_500..]) }
+  chain([shop, offers, sale]) + rows
+}
+
 pub fn one_or_two(edit rng: random.Rng, limit: Int) -> List<Int> {
   List.filled_by(if rng.below(10) == 0 { 2 } else { 1 }, _ => rng.below(limit))
 }
