@@ -1,5 +1,26 @@
 part of catalog
 
+// An entry is in a category's ranges just when the links say that it's under that category.
+proof fn finds_what_is_held<Name: Key + Copy + Owned, K: Key + Copy + Owned>(
+  catalog: Catalog<Name, K>,
+  category: Name,
+  mark: Mark,
+) {
+  hierarchy = catalog.hierarchy
+
+  require catalog.marks.get(category) == mark
+
+  claim every key: K {
+    catalog.holds(category, key)
+      == catalog.entries.is_in(key, hierarchy.ranges(mark), hierarchy.numbering)
+  } by {
+    ranges_are_exact(hierarchy)
+    prove catalog.holds(category, key) == any each: Mark {
+      catalog.entries.is_filed(key, each) and hierarchy.is_covered(each, mark)
+    }
+  }
+}
+
 // A category has gone, and the others have the marks that they had.
 spec fn Catalog.forgets(self, earlier: Catalog<Name, K>, name: Name) -> Bool {
   earlier.marks.get(name) is some(mark)
