@@ -15,7 +15,7 @@ import ./core/numbering { Mark, Numbering, top }
 import ./core/ranges { are_apart }
 import ./core/subtotals { Tally }
 
-part terms, laws, core/proofs/catalog, core/proofs/paths
+part terms, laws, core/building, core/paths, core/proofs/catalog, core/proofs/paths
 
 // An entry's `key` and `amount`.
 pub type Entry<K> = entries.Entry<K>
@@ -135,22 +135,12 @@ pub fn Catalog.of(categories: [Name], links: [(Name, Name)]) -> Catalog<Name, K>
 pub fn Catalog.rebuilt(self) -> Catalog<Name, K> {
   claim result.ranges_in_all() <= @ranges_in_all()
 
-  {
-    var catalog = @fresh_categories(@range_count()) else {
-      var same = self
-      same.hierarchy.restart_count()
-      return same
-    }
+  fresh = @with_fresh_numbers() catch _ { panic("a catalog's own links and entries are valid") }
+  if take fresh is some(catalog) { return catalog }
 
-    for entry in @all_entries() {
-      categories = @categories_of(entry.key) else panic("a listed entry is in the map")
-      catalog.put(entry.key, entry.amount, categories)
-    }
-
-    catalog
-  } catch _ {
-    panic("a catalog's own links and entries are valid")
-  }
+  var same = self
+  same.hierarchy.restart_count()
+  same
 }
 
 // Adds a category under some that are there already, or at the top if it has no parents. Giving
@@ -714,110 +704,6 @@ pub fn Catalog.ranges(self, category: Name) -> List<Range> fails Problem<Name> {
 
 // How many times a new category has found its gap used up, so that others had to be renumbered.
 pub fn Catalog.renumberings(self) -> Int { @hierarchy.numbering.renumberings }
-
-// Returns these categories and links along a fresh spanning tree, unless that takes too many
-// ranges.
-fn Catalog.fresh_categories(self, most_ranges: Int) -> Catalog<Name, K>? {
-  claim if succeeds and result is some(fresh) { fresh.ranges_in_all() <= most_ranges }
-
-  var links = List<(Name, Name)>()
-  for child, _ in @marks {
-    for parent in @parents(child) { links.push((child, parent)) }
-  }
-
-  // A bad tree can take millions of ranges, and a new category never lowers the count. So this
-  // counts them along the way, often enough to give up early and seldom enough to cost little.
-  var fresh = Catalog<Name, K>.new(), next_count = most_ranges
-  for (name, parents) in by_level(@categories(), links) {
-    fresh.add_category(name, parents)
-    if fresh.hierarchy.widenings > next_count {
-      if fresh.range_count() > most_ranges { return none }
-      next_count = fresh.hierarchy.widenings + most_ranges
-    }
-  }
-
-  if fresh.range_count() > most_ranges { none } else { fresh }
-}
-
-fn Catalog.range_count(self) -> Int {
-  claim result == @ranges_in_all()
-
-  @marks.values().sum(mark => @hierarchy.ranges(mark).count())
-}
-
-// Returns each category with its parents, in an order in which they can be added.
-fn by_level<Name: Key + Copy + Owned>(
-  categories: [Name],
-  links: [(Name, Name)],
-) -> List<(Name, List<Name>)> fails Problem<Name> {
-  var parents = Map<Name, List<Name>>()
-  for name in categories {
-    if parents.put(name, []) is not none { fail :duplicate_category(name) }
-  }
-
-  for (child, parent) in links {
-    if not parents.has(child) { fail :unknown_category(child) }
-    if not parents.has(parent) { fail :unknown_category(parent) }
-    parents[child].push(parent)
-  }
-
-  parents_first = match graph.dependency_order(categories, links) {
-    :sorted(names) => names
-    :cycle(names) => fail :would_loop(names[0], names[1 % names.size])
-  }
-
-  // That order depends on the order of the links, which mustn't change the numbers. So the
-  // categories are added a level at a time instead.
-  var levels = Map<Name, Int>()
-  for name in parents_first {
-    levels[name] = parents[name].map(parent => levels[parent] + 1).max() else 0
-  }
-
-  var in_order = copy categories
-  in_order.sort_by_int(name => levels[name])
-  in_order.map(name => (name, parents[name].take()))
-}
-
-// Returns where a path first has a name that came earlier in it, or is above one that did.
-fn Catalog.find_loop(self, path: [Name]) -> Size? {
-  claim if result is some(at) {
-    0 < at < path.size and @closes_loop(path, at)
-  } else {
-    every at in 0..path.size { not @closes_loop(path, at) }
-  }
-
-  proof ranges_are_exact(@hierarchy)
-
-  // Whatever is above one of the categories so far is above one of the lowest, so only those are
-  // kept. Along links that are there already, that's a single one, however long the path is.
-  var lowest = List<Mark>(), new_names = Set<Name>()
-  for at, name in path {
-    invariant every earlier in 0..at { not @closes_loop(path, earlier) }
-    invariant every other: Name {
-      new_names.has(other) == (path[..at].has(other) and not @marks.has(other))
-    }
-
-    invariant every mark in lowest {
-      any earlier in 0..at { @marks.get(path[earlier]) == mark }
-    }
-
-    invariant every earlier in 0..at {
-      if @marks.get(path[earlier]) is some(upper) {
-        any mark in lowest { @hierarchy.is_covered(mark, upper) }
-      }
-    }
-
-    if @marks.get(name) is some(mark) {
-      if lowest.any(earlier => @hierarchy.is_under(earlier, mark)) { return at }
-      lowest.retain(earlier => not @hierarchy.is_under(mark, earlier))
-      lowest.push(mark)
-    } else if not new_names.add(name) {
-      return at
-    }
-  }
-
-  none
-}
 
 fn Catalog.tally(self, category: Name) -> Tally {
   proof if @marks.get(category) is some(mark) { finds_what_is_held(self, category, mark) }
