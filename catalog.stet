@@ -267,8 +267,7 @@ pub fn Catalog.remove_category(edit self, name: Name) fails Problem<Name> {
   if not @hierarchy.children(mark).is_empty() or @entries.uses(mark) { fail :not_empty(name) }
   @hierarchy.remove(mark)
   proof follows_numbering(@entries, old @hierarchy.numbering, @hierarchy.numbering)
-  @marks.swap_remove(name)
-  @names[mark] = none
+  forget(edit @marks, edit @names, name)
 }
 
 // Gives a category another name, and frees its old one. It keeps its number, links and entries.
@@ -282,7 +281,7 @@ pub fn Catalog.rename_category(edit self, name: Name, new_name: Name) fails Prob
   mark = @mark_of(name)
   if new_name == name { return }
   if @marks.has(new_name) { fail :duplicate_category(new_name) }
-  @marks.swap_remove(name)
+  forget(edit @marks, edit @names, name)
   @marks[new_name] = mark
   @names[mark] = new_name
 }
@@ -321,12 +320,7 @@ pub fn Catalog.merge_category(edit self, name: Name, survivor: Name) fails Probl
   _ = @entries.pass_on(Set.of([mark]), [heir], @hierarchy.numbering)
   @hierarchy.merge(mark, heir)
   proof follows_numbering(@entries, old @hierarchy.numbering, @hierarchy.numbering)
-  @marks.swap_remove(name)
-  @names[mark] = none
-  prove every other: Name {
-    @marks.get(other) == if other == name { none } else { (old @marks).get(other) }
-  }
-
+  forget(edit @marks, edit @names, name)
   prove @is_merged(old self, name, survivor)
   proof merging_loses_no_entry(old self, self, name, survivor)
 }
@@ -349,12 +343,7 @@ pub fn Catalog.dissolve_category(edit self, name: Name) -> ignorable List<K> fai
   unfiled = @entries.pass_on(Set.of([mark]), @hierarchy.parents(mark), @hierarchy.numbering)
   @hierarchy.dissolve(mark)
   proof follows_numbering(@entries, old @hierarchy.numbering, @hierarchy.numbering)
-  @marks.swap_remove(name)
-  @names[mark] = none
-  prove every other: Name {
-    @marks.get(other) == if other == name { none } else { (old @marks).get(other) }
-  }
-
+  forget(edit @marks, edit @names, name)
   prove @is_dissolved(old self, name)
   proof dissolving_keeps_contents(old self, self, name)
   proof reports_unfiled(old self, self, unfiled)
@@ -401,17 +390,13 @@ pub fn Catalog.remove_branch(edit self, name: Name) -> ignorable Removal<Name, K
         == if categories[..done].has(other) { none } else { (old @marks).get(other) }
     }
 
-    @marks.swap_remove(category)
-  }
-
-  for done, mark in branch.gone {
     invariant @names.size == old @names.size and every other: Mark {
       if other < @names.size and not branch.gone.has(other) {
         identical(@names[other], (old @names)[other])
       }
     }
 
-    @names[mark] = none
+    forget(edit @marks, edit @names, category)
   }
 
   prove @names_match_marks() and @files_under_categories()
@@ -730,3 +715,22 @@ fn Catalog.marks_of(self, names: [Name]) -> List<Mark> {
 }
 
 fn Catalog.name_of(self, mark: Mark) -> Name { @names[mark] else panic("a category has a name") }
+
+// Frees a category's name. It's given just these two fields, since a catalog has to be whole when
+// it's passed on, and this is called in the middle of an edit.
+fn forget<Name: Key + Copy + Owned>(
+  edit marks: Map<Name, Mark>,
+  edit names: List<Name?>,
+  name: Name,
+) {
+  claim every other: Name {
+    marks.get(other) == if other == name { none } else { (old marks).get(other) }
+  }
+
+  claim (old marks).get(name) is some(mark)
+    and mark < names.size
+    and identical(names, (old names).with_item_at(mark, none))
+
+  mark = marks.swap_remove(name) else panic("the name is a category's")
+  names[mark] = none
+}
