@@ -201,21 +201,22 @@ pub fn Catalog.add_path(edit self, path: [Name]) -> ignorable List<Name> fails P
   // It takes nothing away, and a parent that's gained comes after the others.
   claim @keeps_orders_of(old self)
 
-  // No number changes, unless a new category has counted a renumbering.
-  claim if @renumberings() == (old self).renumberings() {
-    @keeps_numbers_of(old self)
-  } else {
-    not (old self).has_all(path)
-  }
-
-  // A path can use up a gap itself, so each renumbering is judged as it happens. It's for a gap
-  // that has run out, as one of the path's names is added under the name before it.
+  // No number changes unless a renumbering is counted, and each that's counted is a `make_room`.
+  claim if @renumberings() == (old self).renumberings() { @keeps_numbers_of(old self) }
   claim @renumberings() == (old self).renumberings() + Numbering.make_room.calls.size
+
+  // Room is only made in a gap that has run out. A path can use up a gap itself, so this is judged
+  // at each call, and not from the catalog as it was.
   claim before Numbering.make_room(numbering, next) { numbering.gap(next) == 0 }
+
+  // Room is only made for one of the path's names, as it's added under the name before it. So a
+  // path with no new name makes none.
   claim never uses Numbering.make_room except [Catalog.add_category]
   claim before Catalog<Name, K>.add_category(_, name, parents) {
     any at in 0..path.size { path[at] == name and parents == path[..at].last_items(1) }
   }
+
+  claim if (old self).has_all(path) { Numbering.make_room.calls.size == 0 }
 
   proof if @has_path(path) { path_has_no_loop(self, path) }
   if @find_loop(path) is some(at) { fail :would_loop(path[at], path[at - 1]) }
@@ -230,11 +231,8 @@ pub fn Catalog.add_path(edit self, path: [Name]) -> ignorable List<Name> fails P
     invariant created == path[..at].filter(each => not (old self).has_category(each))
     invariant if (old self).has_path(path) { identical(self, old self) }
     invariant @renumberings() == (old self).renumberings() + Numbering.make_room.calls.size
-    invariant if @renumberings() == (old self).renumberings() {
-      @keeps_numbers_of(old self)
-    } else {
-      not (old self).has_all(path)
-    }
+    invariant if @renumberings() == (old self).renumberings() { @keeps_numbers_of(old self) }
+    invariant if (old self).has_all(path) { Numbering.make_room.calls.size == 0 }
 
     if not @marks.has(name) {
       @add_category(name, path[..at].last_items(1))
