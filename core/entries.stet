@@ -16,6 +16,14 @@ pub data Entry<K> { key: K, amount: Int }
 // An entry's Id is its position in `filings`.
 type Filing { amount: Int, categories: List<Mark> }
 
+// Which of a category's two shelves an entry is on, if it's on either.
+type Place = home | extra | nowhere
+
+// The place that goes with a position in an entry's list of categories.
+fn place_at(position: Size) -> Place {
+  if position == 0 { :home } else { :extra }
+}
+
 pub type Entries<K: Key + Copy + Owned> {
   filings: Map<K, Filing>,
   homes: Shelves,
@@ -107,7 +115,7 @@ pub fn Entries.remove(edit self, key: K, numbering: Numbering) -> Int? {
       if at == 0 { unfiled.homes.has(category, last) } else { unfiled.extras.has(category, last) }
     }
 
-    edit shelves = if at == 0 { @homes } else { @extras }
+    edit shelves = if place_at(at) == :home { @homes } else { @extras }
     shelves.relabel(category, last, id)
   }
 
@@ -173,24 +181,14 @@ pub fn Entries.unfile(edit self, key: K, category: Mark, numbering: Numbering) -
   }
 
   id = try @id_of(key)
-  edit filing = @filings.value_at(id)
-  at = filing.categories.find(category) else return false
-  filing.categories.remove(at)
+  edit categories = @filings.value_at(id).categories
+  at = categories.find(category) else return false
+  categories.remove(at)
   proof if is_sound { drops_just_one((old self).filing(id).categories, at) }
-  if at > 0 {
-    @extras.remove(category, id, 0, numbering)
-    return true
-  }
-
-  @homes.remove(category, id, filing.amount, numbering)
-  if filing.categories.first() is some(new_home) {
-    prove if is_sound { @extras.has(new_home, id) and not @homes.has(new_home, id) }
-    proof if is_sound { has_place(@extras, new_home, numbering) }
-    @extras.remove(new_home, id, 0, numbering)
-    @homes.add(new_home, id, filing.amount, numbering)
-  }
-
-  proof if is_sound { moves_home(old self, self, id) }
+  proof if is_sound { files_under_marks(old self, id, numbering) }
+  @move(id, category, place_at(at), :nowhere, numbering)
+  if at == 0 { @shelve_new_home(id, numbering) }
+  proof if is_sound { reshelving_is_valid(old self, self, id, numbering) }
   true
 }
 
@@ -337,15 +335,11 @@ fn Entries.file_by_id(edit self, id: Id, category: Mark, numbering: Numbering) -
   claim if is_sound { @is_valid(numbering) and result == not filed.has(category) }
   claim @refiles(old self, id, if result { filed + [category] } else { filed })
 
-  edit filing = @filings.value_at(id)
-  if filing.categories.is_empty() {
-    @homes.add(category, id, filing.amount, numbering)
-  } else {
-    if filing.categories[0] == category or @extras.has(category, id) { return false }
-    @extras.add(category, id, 0, numbering)
-  }
-
-  filing.categories.push(category)
+  count = @filings.value_at(id).categories.size
+  if count > 0 and @place_in(id, category) != :nowhere { return false }
+  @move(id, category, :nowhere, place_at(count), numbering)
+  @filings.value_at(id).categories.push(category)
+  proof if is_sound { reshelving_is_valid(old self, self, id, numbering) }
   true
 }
 
@@ -364,62 +358,108 @@ fn Entries.pass_on_one(edit self, id: Id, gone: Set<Mark>, heirs: [Mark], number
     is_replaced(@filing(id).categories, filed, gone.keys(), heirs)
   }
 
-  // This goes by the shorter of the two, since a category that the entry isn't in does no harm.
-  edit categories = @filings.value_at(id).categories
-  lost = if gone.size < categories.size {
-    gone.keys()
-  } else {
-    categories.filter(category => gone.has(category))
-  }
+  lost = @categories_among(id, gone)
+  loses_home = gone.has(@filings.value_at(id).categories[0])
+  prove if is_sound { lost.has(filed[0]) == loses_home }
+  @unshelve(id, lost, numbering)
 
-  old_home = categories[0]
-  prove if is_sound {
-    categories == filed and filed.all_distinct(category => category)
-  }
-
-  prove if is_sound {
-    every category in filed { lost.has(category) == gone.keys().has(category) }
-  }
-
-  replace_gone(edit categories, lost, heirs)
-  prove if is_sound { is_replaced(categories, filed, lost, heirs) }
-  prove if is_sound { is_replaced(categories, filed, gone.keys(), heirs) }
-  new_home = categories.first()
-
-  proof if is_sound { files_under_marks(old self, id, numbering) }
-  for done, category in lost {
-    invariant if is_sound {
-      @is_reshelving(old self, id, numbering) and @shelves_but(old self, id, lost[..done])
-    }
-
-    if category == old_home {
-      @homes.set(category, id, @filings.value_at(id).amount, false, numbering)
-    } else {
-      @extras.set(category, id, 0, false, numbering)
-    }
-  }
-
-  spec cleared = self
-  for done, heir in heirs {
-    invariant if is_sound {
-      @is_reshelving(old self, id, numbering)
-        and @shelves_also(cleared, id, heirs[..done], new_home)
-    }
-
-    @shelve(id, heir, new_home == heir, numbering)
-  }
-
-  spec passed = self
-  if new_home is some(home) and home != old_home { @shelve(id, home, true, numbering) }
+  replace_gone(edit @filings.value_at(id).categories, lost, heirs)
+  spec (cleared, now) = (self, @filing(id).categories)
+  prove if is_sound { is_replaced(now, filed, lost, heirs) }
+  proof if is_sound { replaces_alike(now, filed, lost, gone, heirs) }
   proof if is_sound {
-    reshelving_is_valid(old self, cleared, passed, self, id, gone, lost, heirs, numbering)
+    is_ready_for_heirs(old self, self, id, lost, heirs, numbering)
+  }
+
+  prove if is_sound { @is_reshelving(old self, id, numbering) }
+
+  if loses_home { @shelve_new_home(id, numbering) }
+  spec housed = self
+  prove if is_sound { @is_reshelving(old self, id, numbering) }
+  prove if is_sound {
+    @shelves_home(cleared, id, if loses_home { now.first() } else { none })
+  }
+
+  prove if is_sound {
+    every category: Mark { @homes.has(category, id) == (now.first() == category) }
+  }
+
+  @shelve_extras(id, heirs, numbering)
+  prove if is_sound { @is_reshelving(housed, id, numbering) }
+  proof if is_sound {
+    passing_on_is_valid(old self, cleared, housed, self, id, lost, heirs, numbering)
   }
 }
 
-// Puts an entry on one of a category's two shelves, and takes it off the other.
-fn Entries.shelve(edit self, id: Id, category: Mark, is_home: Bool, numbering: Numbering) {
-  @homes.set(category, id, @filings.value_at(id).amount, is_home, numbering)
-  @extras.set(category, id, 0, not is_home, numbering)
+// Those of an entry's categories that are in a set. This goes through the shorter of the two.
+fn Entries.categories_among(self, id: Id, wanted: Set<Mark>) -> List<Mark> {
+  claim if @is_shelved() {
+    result.all_distinct(category => category) and every category: Mark {
+      result.has(category) == (wanted.has(category) and @filing(id).categories.has(category))
+    }
+  }
+
+  categories = @filings.value_at(id).categories
+  if categories.size <= wanted.size { return categories.filter(category => wanted.has(category)) }
+  var found = wanted.keys()
+  found.retain(category => @place_in(id, category) != :nowhere)
+  found
+}
+
+// Takes an entry off the shelves of some of its categories, and leaves its list as it is.
+fn Entries.unshelve(edit self, id: Id, categories: [Mark], numbering: Numbering) {
+  spec is_sound = (old self).is_valid(numbering)
+    and numbering.is_valid()
+    and categories.all_distinct(category => category)
+    and every category in categories { (old self).filing(id).categories.has(category) }
+  claim identical(@filings, old @filings)
+  claim if is_sound {
+    @is_reshelving(old self, id, numbering) and @shelves_but(old self, id, categories)
+  }
+
+  for done, category in categories {
+    invariant if is_sound {
+      @is_reshelving(old self, id, numbering) and @shelves_but(old self, id, categories[..done])
+    }
+
+    prove if is_sound { not categories[..done].has(category) }
+    @move(id, category, @place_in(id, category), :nowhere, numbering)
+  }
+}
+
+// Makes an entry's first category its home, once it has lost the home that it had.
+fn Entries.shelve_new_home(edit self, id: Id, numbering: Numbering) {
+  spec first = (old self).filing(id).categories.first()
+  spec is_sound = (old self).has_valid_shelves(numbering)
+    and if first is some(home) { numbering.has(home) and not (old @homes).has(home, id) }
+  claim identical(@filings, old @filings)
+  claim if is_sound {
+    @is_reshelving(old self, id, numbering) and @shelves_home(old self, id, first)
+  }
+
+  home = @filings.value_at(id).categories.first() else return
+  @move(id, home, if @extras.has(home, id) { :extra } else { :nowhere }, :home, numbering)
+}
+
+// Makes an entry an extra in each of these categories that it has no place in yet.
+fn Entries.shelve_extras(edit self, id: Id, categories: [Mark], numbering: Numbering) {
+  spec is_sound = (old self).has_valid_shelves(numbering) and every category in categories {
+    numbering.has(category)
+      and (old @homes).has(category, id) == (old self).filing(id).has_home(category)
+  }
+
+  claim identical(@filings, old @filings)
+  claim if is_sound {
+    @is_reshelving(old self, id, numbering) and @shelves_also(old self, id, categories)
+  }
+
+  for done, category in categories {
+    invariant if is_sound {
+      @is_reshelving(old self, id, numbering) and @shelves_also(old self, id, categories[..done])
+    }
+
+    if @place_in(id, category) == :nowhere { @move(id, category, :nowhere, :extra, numbering) }
+  }
 }
 
 fn Entries.unfile_everywhere(edit self, id: Id, numbering: Numbering) {
@@ -427,25 +467,61 @@ fn Entries.unfile_everywhere(edit self, id: Id, numbering: Numbering) {
   claim if is_sound { @is_valid(numbering) }
   claim @refiles(old self, id, [])
 
-  edit filing = @filings.value_at(id)
-  home = filing.categories.first() else return
-  @homes.remove(home, id, filing.amount, numbering)
-  for done, category in filing.categories[1..] {
+  spec filed = @filing(id).categories
+  for at in 0..@filings.value_at(id).categories.size {
     invariant if is_sound {
-      @extras.is_valid(numbering) and every mark: Mark { @extras.subtotals.amount_at(mark) == 0 }
+      @is_reshelving(old self, id, numbering) and @shelves_but(old self, id, filed[..at])
     }
 
-    invariant every a: Mark {
-      every b: Id {
-        @extras.has(a, b)
-          == ((old @extras).has(a, b) and not (b == id and filing.categories[1..][..done].has(a)))
-      }
+    prove if is_sound {
+      not filed[..at].has(filed[at]) and (filed[at] == filed[0]) == (at == 0)
     }
 
-    @extras.remove(category, id, 0, numbering)
+    @move(id, @filings.value_at(id).categories[at], place_at(at), :nowhere, numbering)
   }
 
-  filing.categories.clear()
+  @filings.value_at(id).categories.clear()
+  proof if is_sound { reshelving_is_valid(old self, self, id, numbering) }
+}
+
+// Finds an entry's place in a category without a search of its list, which may be long.
+fn Entries.place_in(self, id: Id, category: Mark) -> Place {
+  if @filings.value_at(id).categories.first() == category { return :home }
+  if @extras.has(category, id) { :extra } else { :nowhere }
+}
+
+// Moves an entry between a category's shelves. Its home carries its amount, and an extra carries 0.
+// Most callers name a place outright, so inlining this leaves them just the one step.
+inline fn Entries.move(
+  edit self,
+  id: Id,
+  category: Mark,
+  from: Place,
+  to: Place,
+  numbering: Numbering,
+) {
+  spec is_sound = (old self).has_valid_shelves(numbering)
+    and (old self).is_at(id, category, from)
+    and (to == :nowhere or numbering.has(category))
+  claim identical(@filings, old @filings)
+  claim if is_sound {
+    @is_reshelving(old self, id, numbering) and @is_at(id, category, to)
+  }
+
+  claim every other: Mark { other == category or @has_place_of(old self, id, other) }
+
+  amount = @filings.value_at(id).amount
+  match from {
+    :home => @homes.remove(category, id, amount, numbering)
+    :extra => @extras.remove(category, id, 0, numbering)
+    :nowhere => {}
+  }
+
+  match to {
+    :home => @homes.add(category, id, amount, numbering)
+    :extra => @extras.add(category, id, 0, numbering)
+    :nowhere => {}
+  }
 }
 
 // The claims above are written in terms of these.

@@ -67,41 +67,6 @@ pub fn Shelves.remove(edit self, category: Mark, id: Id, amount: Int, numbering:
   @subtotals.add(category, Tally { count: -1, amount: -i128(amount) }, numbering.numbers)
 }
 
-// Adds an entry to a category's shelf or removes it, unless it's that way already.
-pub fn Shelves.set(
-  edit self,
-  category: Mark,
-  id: Id,
-  amount: Int,
-  is_there: Bool,
-  numbering: Numbering,
-) {
-  spec is_sound = (old self).is_valid(numbering)
-    and numbering.is_valid()
-    and (numbering.has(category) or not is_there)
-  claim if is_sound { @is_valid(numbering) }
-  claim if is_there == (old self).has(category, id) {
-    identical(self, old self)
-  } else if is_there {
-    @adds_tally(old self, category, 1, amount)
-  } else {
-    @adds_tally(old self, category, -1, -amount)
-  }
-
-  claim every a: Mark {
-    every b: Id {
-      @has(a, b) == if a == category and b == id { is_there } else { (old self).has(a, b) }
-    }
-  }
-
-  if is_there == @has(category, id) { return }
-  if is_there {
-    @add(category, id, amount, numbering)
-  } else {
-    @remove(category, id, amount, numbering)
-  }
-}
-
 // Changes the subtotal of a category that has entries, when one's amount has changed.
 pub fn Shelves.adjust(edit self, category: Mark, change: i128, numbering: Numbering) {
   spec is_sound =

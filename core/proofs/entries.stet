@@ -51,6 +51,98 @@ proof fn drops_just_one(categories: [Mark], at: Int) {
   }
 }
 
+// Moving an entry between shelves.
+
+spec fn Entries.has_valid_shelves(self, numbering: Numbering) -> Bool {
+  numbering.is_valid() and @homes.is_valid(numbering) and @extras.is_valid(numbering)
+}
+
+spec fn Entries.is_at(self, id: Id, category: Mark, place: Place) -> Bool {
+  @homes.has(category, id) == (place == :home) and @extras.has(category, id) == (place == :extra)
+}
+
+spec fn Entries.has_place_of(self, earlier: Entries<K>, id: Id, category: Mark) -> Bool {
+  @homes.has(category, id) == earlier.homes.has(category, id)
+    and @extras.has(category, id) == earlier.extras.has(category, id)
+}
+
+// One entry has moved between shelves, and its tally has gone with it.
+spec fn Entries.is_reshelving(self, earlier: Entries<K>, id: Id, numbering: Numbering) -> Bool {
+  amount = earlier.filing(id).amount
+  @homes.is_valid(numbering) and @extras.is_valid(numbering) and every category: Mark {
+    (was, now) = (earlier.homes.has(category, id), @homes.has(category, id))
+    @homes.subtotals.count_at(category)
+        == earlier.homes.subtotals.count_at(category) + Int(now) - Int(was)
+      and @homes.subtotals.amount_at(category)
+        == earlier.homes.subtotals.amount_at(category)
+          + (if now { amount } else { 0 })
+          - (if was { amount } else { 0 })
+      and @extras.subtotals.amount_at(category) == earlier.extras.subtotals.amount_at(category)
+      and every other: Id {
+        other == id
+          or (@homes.has(category, other) == earlier.homes.has(category, other)
+            and @extras.has(category, other) == earlier.extras.has(category, other))
+      }
+  }
+}
+
+// An entry is on the shelves that it was on, except for those of these categories.
+spec fn Entries.shelves_but(self, earlier: Entries<K>, id: Id, lost: [Mark]) -> Bool {
+  every category: Mark {
+    @homes.has(category, id) == (earlier.homes.has(category, id) and not lost.has(category))
+      and @extras.has(category, id) == (earlier.extras.has(category, id) and not lost.has(category))
+  }
+}
+
+// An entry is on the shelves that it was on, except that it's at home in this category.
+spec fn Entries.shelves_home(self, earlier: Entries<K>, id: Id, home: Mark?) -> Bool {
+  every category: Mark {
+    if home == category {
+      @is_at(id, category, :home)
+    } else {
+      @has_place_of(earlier, id, category)
+    }
+  }
+}
+
+// An entry is on the shelves that it was on, and is an extra in each of these but its home.
+spec fn Entries.shelves_also(self, earlier: Entries<K>, id: Id, categories: [Mark]) -> Bool {
+  every category: Mark {
+    @homes.has(category, id) == earlier.homes.has(category, id)
+      and @extras.has(category, id)
+        == (earlier.extras.has(category, id)
+          or (categories.has(category) and not earlier.homes.has(category, id)))
+  }
+}
+
+// An edit of one entry is done once its shelves match its list again.
+proof fn reshelving_is_valid<K: Key + Copy + Owned>(
+  earlier: Entries<K>,
+  after: Entries<K>,
+  id: Id,
+  numbering: Numbering,
+) {
+  now = after.filing(id)
+
+  require earlier.is_valid(numbering), after.is_reshelving(earlier, id, numbering)
+  require after.refiles(earlier, id, now.categories),
+    now.categories.all_distinct(category => category)
+  require every category: Mark {
+    after.homes.has(category, id) == now.has_home(category)
+      and after.extras.has(category, id)
+        == (now.categories.has(category) and not now.has_home(category))
+  }
+
+  claim after.is_valid(numbering)
+
+  prove every other: Id {
+    other == id or after.filing(other).categories == earlier.filing(other).categories
+  }
+
+  prove after.is_shelved()
+  moves_home(earlier, after, id)
+}
+
 // The subtotals are still right if an entry's tally has gone from its old home to its new one.
 proof fn moves_home<K: Key + Copy + Owned>(earlier: Entries<K>, after: Entries<K>, id: Id) {
   (was, now) = (earlier.filing(id), after.filing(id))
@@ -66,6 +158,21 @@ proof fn moves_home<K: Key + Copy + Owned>(earlier: Entries<K>, after: Entries<K
 
   claim after.is_added_up()
 }
+
+proof fn files_under_marks<K: Key + Copy + Owned>(
+  entries: Entries<K>,
+  id: Id,
+  numbering: Numbering,
+) {
+  require entries.is_valid(numbering), numbering.is_valid()
+  claim every category in entries.filing(id).categories { numbering.has(category) } by {
+    // An entry is on one of the category's two shelves, and only a mark in use has a shelf.
+    shelves = if entries.homes.has(category, id) { entries.homes } else { entries.extras }
+    has_place(shelves, category, numbering)
+  }
+}
+
+// Removing an entry.
 
 // The last entry has taken another id on the shelves of the first `done` of its categories.
 spec fn Entries.is_relabeling(
@@ -159,60 +266,48 @@ spec fn Entries.is_passing_on(
     }
 }
 
-// One entry has moved between shelves, and its tally has gone with it.
-spec fn Entries.is_reshelving(self, earlier: Entries<K>, id: Id, numbering: Numbering) -> Bool {
-  amount = earlier.filing(id).amount
-  @homes.is_valid(numbering) and @extras.is_valid(numbering) and every category: Mark {
-    (was, now) = (earlier.homes.has(category, id), @homes.has(category, id))
-    @homes.subtotals.count_at(category)
-        == earlier.homes.subtotals.count_at(category) + Int(now) - Int(was)
-      and @homes.subtotals.amount_at(category)
-        == earlier.homes.subtotals.amount_at(category)
-          + (if now { amount } else { 0 })
-          - (if was { amount } else { 0 })
-      and @extras.subtotals.amount_at(category) == 0
-      and every other: Id {
-        other == id
-          or (@homes.has(category, other) == earlier.homes.has(category, other)
-            and @extras.has(category, other) == earlier.extras.has(category, other))
-      }
+// Only the categories that an entry had make a difference to its new list.
+proof fn replaces_alike(now: [Mark], was: [Mark], lost: [Mark], gone: Set<Mark>, heirs: [Mark]) {
+  require is_replaced(now, was, lost, heirs)
+  require every category: Mark {
+    lost.has(category) == (gone.has(category) and was.has(category))
   }
+
+  claim is_replaced(now, was, gone.keys(), heirs)
 }
 
-// An entry is on the shelves that it was on, except for those of these categories.
-spec fn Entries.shelves_but(self, earlier: Entries<K>, id: Id, lost: [Mark]) -> Bool {
-  every category: Mark {
-    @homes.has(category, id) == (earlier.homes.has(category, id) and not lost.has(category))
-      and @extras.has(category, id) == (earlier.extras.has(category, id) and not lost.has(category))
-  }
-}
-
-// An entry is on the shelves that it was on, and on the right one of each heir's.
-spec fn Entries.shelves_also(
-  self,
-  earlier: Entries<K>,
-  id: Id,
-  heirs: [Mark],
-  home: Mark?,
-) -> Bool {
-  every category: Mark {
-    if heirs.has(category) {
-      @homes.has(category, id) == (home == category)
-        and @extras.has(category, id) == (home != category)
-    } else {
-      @homes.has(category, id) == earlier.homes.has(category, id)
-        and @extras.has(category, id) == earlier.extras.has(category, id)
-    }
-  }
-}
-
-proof fn reshelving_is_valid<K: Key + Copy + Owned>(
+// The entry has a home only if it kept its own, and its first category can take one.
+proof fn is_ready_for_heirs<K: Key + Copy + Owned>(
   earlier: Entries<K>,
   cleared: Entries<K>,
-  passed: Entries<K>,
+  id: Id,
+  lost: [Mark],
+  heirs: [Mark],
+  numbering: Numbering,
+) {
+  (was, now) = (earlier.filing(id).categories, cleared.filing(id).categories)
+
+  require earlier.is_valid(numbering),
+    numbering.is_valid(),
+    every heir in heirs { numbering.has(heir) }
+  require was.size > 0, is_replaced(now, was, lost, heirs), cleared.shelves_but(earlier, id, lost)
+
+  claim every category: Mark {
+    cleared.homes.has(category, id) == (category == was[0] and not lost.has(category))
+  }
+
+  claim if now.first() is some(home) { numbering.has(home) }
+
+  files_under_marks(earlier, id, numbering)
+  prove now.size == 0 or now.has(now[0])
+}
+
+proof fn passing_on_is_valid<K: Key + Copy + Owned>(
+  earlier: Entries<K>,
+  cleared: Entries<K>,
+  housed: Entries<K>,
   after: Entries<K>,
   id: Id,
-  gone: Set<Mark>,
   lost: [Mark],
   heirs: [Mark],
   numbering: Numbering,
@@ -222,31 +317,14 @@ proof fn reshelving_is_valid<K: Key + Copy + Owned>(
   require earlier.is_valid(numbering), after.is_reshelving(earlier, id, numbering)
   require after.refiles(earlier, id, now), now.all_distinct(category => category)
   require was.size > 0,
-    is_replaced(now, was, gone.keys(), heirs),
-    any category in was { gone.has(category) }
-  require gone.has(was[0]) or now.first() == was[0]
-  require every category: Mark {
-    if lost.has(category) {
-      gone.has(category)
-    } else {
-      not (gone.has(category) and was.has(category))
-    }
-  }
-
+    is_replaced(now, was, lost, heirs),
+    any category in was { lost.has(category) }
+  require lost.has(was[0]) or now.first() == was[0]
   require cleared.shelves_but(earlier, id, lost),
-    passed.shelves_also(cleared, id, heirs, now.first())
-  require after.shelves_also(
-    passed,
-    id,
-    if now.size > 0 and now[0] != was[0] { [now[0]] } else { [] },
-    now.first(),
-  )
+    housed.shelves_home(cleared, id, if lost.has(was[0]) { now.first() } else { none }),
+    after.shelves_also(housed, id, heirs)
 
   claim after.is_valid(numbering)
-
-  prove every other: Id {
-    other == id or after.filing(other).categories == earlier.filing(other).categories
-  }
 
   prove every category: Mark {
     after.homes.has(category, id) == after.filing(id).has_home(category)
@@ -258,21 +336,7 @@ proof fn reshelving_is_valid<K: Key + Copy + Owned>(
     prove was.has(was[0]) and (now.size == 0 or now.has(now[0]))
   }
 
-  prove after.is_shelved()
-  moves_home(earlier, after, id)
-}
-
-proof fn files_under_marks<K: Key + Copy + Owned>(
-  entries: Entries<K>,
-  id: Id,
-  numbering: Numbering,
-) {
-  require entries.is_valid(numbering), numbering.is_valid()
-  claim every category in entries.filing(id).categories { numbering.has(category) } by {
-    // An entry is on one of the category's two shelves, and only a mark in use has a shelf.
-    shelves = if entries.homes.has(category, id) { entries.homes } else { entries.extras }
-    has_place(shelves, category, numbering)
-  }
+  reshelving_is_valid(earlier, after, id, numbering)
 }
 
 proof fn passes_one_more<K: Key + Copy + Owned>(
