@@ -139,7 +139,7 @@ pub fn Catalog.rebuilt(self) -> Catalog<Name, K> {
   if take fresh is some(catalog) { return catalog }
 
   var same = self
-  same.hierarchy.restart_count()
+  same.hierarchy.reset_renumberings()
   same
 }
 
@@ -421,7 +421,7 @@ pub fn Catalog.link(edit self, child: Name, parent: Name) -> ignorable Bool fail
 
   proof ranges_are_exact(@hierarchy)
   match @hierarchy.link(@mark_of(child), @mark_of(parent)) {
-    :linked => true
+    :linked(_) => true
     :already_linked => false
     :would_loop => fail Problem<Name>.would_loop(child, parent)
   }

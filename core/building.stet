@@ -29,9 +29,9 @@ fn Catalog.fresh_categories(self, most_ranges: Int) -> Catalog<Name, K>? {
   var fresh = Catalog<Name, K>.new(), next_count = most_ranges
   for (name, parents) in by_level(@categories(), links) {
     fresh.add_category(name, parents)
-    if fresh.hierarchy.widenings > next_count {
+    if fresh.hierarchy.most_ranges_added > next_count {
       if fresh.count_all_ranges() > most_ranges { return none }
-      next_count = fresh.hierarchy.widenings + most_ranges
+      next_count = fresh.hierarchy.most_ranges_added + most_ranges
     }
   }
 

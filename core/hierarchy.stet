@@ -28,11 +28,13 @@ pub type Hierarchy {
   // There's a node for each mark. The first two, `bottom` and `top`, aren't categories.
   nodes: List<Node>,
   size: Size = 0,
-  // How many times a link has added to the ranges of an ancestor.
-  pub readonly widenings: Int = 0,
+  // New categories have added no more than this many ranges to their ancestors' lists. It only
+  // tells a rebuild when the ranges are worth counting again.
+  pub readonly most_ranges_added: Int = 0,
 }
 
-pub type LinkOutcome = linked | already_linked | would_loop
+// A new link says how many ancestors the child has gained by it.
+pub type LinkOutcome = linked(Int) | already_linked | would_loop
 
 pub fn Hierarchy.new(bits: Bits = 62) -> Hierarchy {
   claim result.is_valid() and every mark: Mark { not result.has(mark) }
@@ -88,10 +90,10 @@ pub fn Hierarchy.all_under(self, category: Mark) -> List<Mark> {
 }
 
 // Counts renumberings from zero again, for a copy that's to stand as a new hierarchy.
-pub fn Hierarchy.restart_count(edit self) {
+pub fn Hierarchy.reset_renumberings(edit self) {
   claim if (old self).is_valid() { @is_valid() }
 
-  @numbering.restart_count()
+  @numbering.reset_renumberings()
 }
 
 pub fn Hierarchy.add(edit self, parents: [Mark]) -> Mark {
@@ -135,7 +137,7 @@ pub fn Hierarchy.add(edit self, parents: [Mark]) -> Mark {
   prove if is_sound { @keeps_parents_of(old self) }
 
   // A new category has no descendants, so it can't be on a loop.
-  widenings = @widenings
+  var beyond_host = 0
   for done, parent in parents {
     invariant if is_sound { @is_placing(old self, category, host, parents[..done]) }
     invariant if is_sound { @keeps_parents_of(old self) }
@@ -146,14 +148,15 @@ pub fn Hierarchy.add(edit self, parents: [Mark]) -> Mark {
     }
 
     spec before = self
-    _ = @link(category, parent)
+    if @link(category, parent) is :linked(gained) { beyond_host += gained }
     proof if is_sound {
       links_one_more(old self, before, self, category, host, parents[..done], parent)
     }
   }
 
-  // The links have widened each ancestor that isn't the host's, once.
-  @nodes[category].ancestors = @nodes[host].ancestors + 1 + @widenings - widenings
+  // The host and its ancestors covered the category from the start, so the links gained the others.
+  @nodes[category].ancestors = @nodes[host].ancestors + 1 + beyond_host
+  @most_ranges_added += beyond_host
   proof if is_sound { placing_is_exact(old self, self, category, host, parents) }
   category
 }
@@ -221,7 +224,7 @@ pub fn Hierarchy.remove(edit self, category: Mark) {
 
 pub fn Hierarchy.link(edit self, child: Mark, parent: Mark) -> LinkOutcome {
   claim (result == :would_loop) == (old self).is_under(parent, child)
-  claim result == :linked or identical(self, old self)
+  claim result is :linked(_) or identical(self, old self)
   claim @keeps_parents_of(old self)
   claim identical(@numbering, old @numbering)
   claim if (old self).is_valid() and (old self).has(child) and (old self).has(parent) {
@@ -236,7 +239,7 @@ pub fn Hierarchy.link(edit self, child: Mark, parent: Mark) -> LinkOutcome {
       == ((old self).has_link(child, parent) and not (old self).is_covered(parent, child))
   }
 
-  claim if is_sound and result == :linked {
+  claim if is_sound and result is :linked(_) {
     @is_valid_but_for(child)
       and @adds_links(old self, child, [parent])
       and @adds_cover(old self, child, parent)
@@ -253,9 +256,9 @@ pub fn Hierarchy.link(edit self, child: Mark, parent: Mark) -> LinkOutcome {
   }
 
   proof if is_sound { changes_own_links(old self, self, child) }
-  @cover(child, parent)
+  gained = @cover(child, parent)
   proof if is_sound { linking_is_exact(old self, self, child, parent) }
-  :linked
+  :linked(gained)
 }
 
 // Returns false if there was no such link.
@@ -280,8 +283,9 @@ pub fn Hierarchy.unlink(edit self, child: Mark, parent: Mark) -> Bool {
 }
 
 // Adds a child's ranges to a parent and its ancestors. It passes over one that covers the child,
-// since that covers all of those ranges already, as its own ancestors then do.
-fn Hierarchy.cover(edit self, child: Mark, parent: Mark) {
+// since that covers all of those ranges already, as its own ancestors then do. Returns how many
+// it added them to.
+fn Hierarchy.cover(edit self, child: Mark, parent: Mark) -> Int {
   claim @keeps_parents_of(old self)
 
   spec is_sound = (old self).is_valid_but_for(child)
@@ -293,7 +297,7 @@ fn Hierarchy.cover(edit self, child: Mark, parent: Mark) {
   }
 
   added = copy @ranges(child)
-  var waiting: List<Mark> = [parent]
+  var waiting: List<Mark> = [parent], gained = 0
   while waiting.pop() is some(ancestor) {
     invariant if is_sound { @is_well_formed() and @has_links_of(old self) }
     invariant if is_sound { @is_covering(old self, child, parent, waiting) }
@@ -301,7 +305,7 @@ fn Hierarchy.cover(edit self, child: Mark, parent: Mark) {
     if @is_under(child, ancestor) { continue }
     spec (before, rest) = (self, waiting)
     @overwrite_ranges(ancestor, added, true)
-    @widenings += 1
+    gained += 1
     waiting.extend(@parents(ancestor))
     prove if is_sound {
       every mark: Mark {
@@ -319,6 +323,7 @@ fn Hierarchy.cover(edit self, child: Mark, parent: Mark) {
   }
 
   proof if is_sound { covers_all_above(old self, self, child, parent, waiting) }
+  gained
 }
 
 // Mends the ranges above a category's former parents. Each ancestor that no longer reaches the

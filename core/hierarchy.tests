@@ -52,9 +52,9 @@ test "of two parents with as many ancestors, the one with the higher number is c
 test "a link that would form a loop is refused" {
   var hierarchy = Hierarchy.new()
   (a, b, c) = (hierarchy.add([]), hierarchy.add([]), hierarchy.add([]))
-  expect hierarchy.link(a, b) == :linked and hierarchy.link(b, c) == :linked
+  expect hierarchy.link(a, b) == :linked(1) and hierarchy.link(b, c) == :linked(1)
   expect hierarchy.link(c, a) == :would_loop and hierarchy.link(a, a) == :would_loop
-  expect hierarchy.link(a, c) == :linked and hierarchy.link(a, c) == :already_linked
+  expect hierarchy.link(a, c) == :linked(0) and hierarchy.link(a, c) == :already_linked
 }
 
 test "a gap lasts for thousands of children" {

@@ -115,7 +115,7 @@ pub fn Numbering.remove(edit self, mark: Mark) {
   @vacant.push(mark)
 }
 
-pub fn Numbering.restart_count(edit self) { @renumberings = 0 }
+pub fn Numbering.reset_renumberings(edit self) { @renumberings = 0 }
 
 // Renumbers the marks around a gap. Claims about when that happens name this function.
 fn Numbering.make_room(edit self, next: Mark) { @spread(@window_around(@previous(next))) }
