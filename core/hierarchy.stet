@@ -269,16 +269,28 @@ pub fn Hierarchy.unlink(edit self, child: Mark, parent: Mark) -> Bool {
   claim if is_sound { @is_valid() and result == (old self).has_link(child, parent) }
   claim if is_sound { @drops_links(old self, child, [parent]) }
 
+  if not @cut_link(child, parent) { return false }
+  proof if is_sound { leaves_stale_cover(old self, self, child, [parent]) }
+  @uncover(child, [parent])
+  true
+}
+
+// Removes a link at both of its ends, and leaves the ranges for the caller to mend. Returns false
+// if there was no such link.
+fn Hierarchy.cut_link(edit self, child: Mark, parent: Mark) -> Bool {
+  claim identical(@numbering, old @numbering)
+
+  spec is_sound = (old self).is_well_formed()
+  claim if is_sound { result == (old self).has_link(child, parent) }
+  claim result or identical(self, old self)
+  claim if is_sound {
+    @drops_links(old self, child, [parent]) and @has_ranges_of(old self) and @is_well_formed()
+  }
+
   if not @nodes[parent].children.swap_remove(child) { return false }
   proof if is_sound { parents_are_distinct(old self, child) }
   replace_one(edit @nodes[child].parents, parent, [])
   proof if is_sound { keeps_no_repeats(old self, self, child) }
-  prove if is_sound {
-    @drops_links(old self, child, [parent]) and @has_ranges_of(old self) and @is_well_formed()
-  }
-
-  proof if is_sound { leaves_stale_cover(old self, self, child, [parent]) }
-  @uncover(child, [parent])
   true
 }
 

@@ -1,5 +1,7 @@
-// The edits that remove categories which are in use. Each changes the ranges of an ancestor once
-// for all of a category's children, where a loop of links and unlinks would copy them for each.
+// Dissolving and merging, which remove a category that's in use.
+//
+// Its children all pass to heirs that cover them already, so no ancestor's ranges change as they
+// move. A link and an unlink for each child would visit all of that child's descendants.
 part of hierarchy
 
 // Removes a category, and passes its children to all of its parents.
@@ -117,15 +119,7 @@ fn Hierarchy.drop_child(edit self, category: Mark, child: Mark) {
   spec is_sound = (old self).is_valid() and (old self).has_parents_of(child, category)
   claim if is_sound { @is_valid() and @drops_links(old self, child, [category]) }
 
-  if not @children(category).has(child) { return }
-  @nodes[category].children.swap_remove(child)
-  proof if is_sound { parents_are_distinct(old self, child) }
-  replace_one(edit @nodes[child].parents, category, [])
-  proof if is_sound { keeps_no_repeats(old self, self, child) }
-  prove if is_sound {
-    @drops_links(old self, child, [category]) and @has_ranges_of(old self) and @is_well_formed()
-  }
-
+  if not @cut_link(child, category) { return }
   children = @children(category).keys()
   prove every other: Mark { children.has(other) == @nodes[category].children.has(other) }
 
