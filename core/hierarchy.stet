@@ -361,7 +361,7 @@ fn Hierarchy.uncover(edit self, category: Mark, take former_parents: List<Mark>)
     }
 
     is_mended = not @is_under(category, ancestor)
-    if is_mended or @has_parent_under(category, ancestor, Ranges.empty()) { continue }
+    if is_mended or @has_parent_under(category, ancestor) { continue }
 
     proof if is_sound {
       leaves_what_stays(old self, self, category, ancestor, entrances)
@@ -426,41 +426,54 @@ fn Hierarchy.ranges_kept(self, ancestor: Mark, category: Mark, entrances: [Mark]
     }
 
     if kept.last() is some(last) and @is_under(entrance, last) { continue }
-    if @has_parent_under(entrance, ancestor, @ranges(category)) { kept.push(entrance) }
+    if @has_parent_under(entrance, ancestor, :outside(category)) { kept.push(entrance) }
   }
 
   @ranges_of_all(kept)
 }
 
-// Whether a child has a parent that's under an ancestor, and outside some ranges. If it has many,
-// this goes through the ancestor's descendants at the same time, and stops at the end of the
-// shorter list.
-fn Hierarchy.has_parent_under(self, child: Mark, ancestor: Mark, left_out: Ranges) -> Bool {
-  spec is_sound = @is_well_formed() and @can_hold(left_out)
+// Which of a child's parents a search is for.
+type Wanted = whichever | other_than(Mark) | outside(Mark)
+
+// Whether a child has a wanted parent that's under an ancestor. If it has many parents, this goes
+// through the ancestor's descendants at the same time, and stops at the end of the shorter list.
+fn Hierarchy.has_parent_under(
+  self,
+  child: Mark,
+  ancestor: Mark,
+  wanted: Wanted = :whichever,
+) -> Bool {
+  spec is_sound = @is_well_formed()
   claim if is_sound {
-    result == any parent: Mark { @is_parent_under(parent, child, ancestor, left_out) }
+    result == any parent: Mark { @is_parent_under(parent, child, ancestor, wanted) }
   }
 
-  (parents, numbers) = (@parents(child), @numbering.numbers[..])
+  parents = @parents(child)
   var descendant = bottom
   for done, parent in parents {
     invariant if is_sound {
       @numbering.has(descendant) and every mark: Mark {
-        if @is_parent_under(mark, child, ancestor, left_out) {
+        if @is_parent_under(mark, child, ancestor, wanted) {
           not parents[..done].has(mark) and @numbering.number(descendant) < @numbering.number(mark)
         }
       }
     }
 
-    if @is_under(parent, ancestor) and not left_out.has(numbers, numbers[parent]) { return true }
+    if @is_under(parent, ancestor) and @is_wanted(parent, wanted) { return true }
     if parents.size <= few_parents { continue }
     descendant = @next_under(ancestor, descendant) else return false
-    if @children(descendant).has(child) and not left_out.has(numbers, numbers[descendant]) {
-      return true
-    }
+    if @children(descendant).has(child) and @is_wanted(descendant, wanted) { return true }
   }
 
   false
+}
+
+fn Hierarchy.is_wanted(self, parent: Mark, wanted: Wanted) -> Bool {
+  match wanted {
+    :whichever => true
+    :other_than(mark) => parent != mark
+    :outside(category) => not @is_under(parent, category)
+  }
 }
 
 // Returns the first mark after this one that's under a category.

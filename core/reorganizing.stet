@@ -29,10 +29,9 @@ pub fn Hierarchy.between(self, a: Mark, b: Mark) -> Mark? {
 
   (lower, upper) = if @is_under(a, b) { (a, b) } else { (b, a) }
   proof if is_sound { finds_one_between(self, lower, upper) }
-  proof if is_sound { block_covers_one(self, upper) }
 
   // If there's none, this finds that out without going through a long list of parents.
-  if not @has_parent_under(lower, upper, @block(upper)) { return none }
+  if not @has_parent_under(lower, upper, :other_than(upper)) { return none }
   proof if is_sound { each_link_is_covered(self) }
   try @parents(lower).first_where(parent => parent != upper and @is_under(parent, upper))
 }

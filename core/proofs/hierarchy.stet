@@ -311,11 +311,13 @@ spec fn Hierarchy.is_parent_under(
   parent: Mark,
   child: Mark,
   ancestor: Mark,
-  left_out: Ranges,
+  wanted: Wanted,
 ) -> Bool {
-  @has_link(child, parent)
-    and @is_covered(parent, ancestor)
-    and not left_out.covers_mark(@numbering.numbers, parent)
+  @has_link(child, parent) and @is_covered(parent, ancestor) and match wanted {
+    :whichever => true
+    :other_than(mark) => parent != mark
+    :outside(category) => not @is_covered(parent, category)
+  }
 }
 
 // Adding a link.
