@@ -112,61 +112,10 @@ fn Hierarchy.remove_at_once(edit self, branch: Branch) {
 
   proof if is_sound { branch_is_closed(self, branch) }
   stand_ins = @stand_ins(branch.gone)
-  mended = @mended_ranges(branch, stand_ins)
-  for category, ranges in mended {
-    invariant @nodes.size == (old self).nodes.size and every mark: Mark {
-      if mark < @nodes.size {
-        (node, was) = (@nodes[mark], (old self).nodes[mark])
-        node.parents == was.parents
-          and identical(node.children, was.children)
-          and identical(
-            node.ranges,
-            if mended.has(mark) and not _rest.has(mark) { mended[mark] } else { was.ranges },
-          )
-      }
-    }
-
-    @nodes[category].ranges = ranges
-  }
-
-  spec with_ranges = self
-  parents = copy @parents(branch.root)
-  for done, parent in parents {
-    invariant @nodes.size == with_ranges.nodes.size and every mark: Mark {
-      if mark < @nodes.size {
-        (node, was) = (@nodes[mark], with_ranges.nodes[mark])
-        node.parents == was.parents and identical(node.ranges, was.ranges) and every child: Mark {
-          node.children.has(child)
-            == (was.children.has(child)
-              and not (child == branch.root and parents[..done].has(mark)))
-        }
-      }
-    }
-
-    @nodes[parent].children.swap_remove(branch.root)
-  }
-
+  @write_ranges(@mended_ranges(branch, stand_ins))
+  _ = @detach(branch.root)
   spec detached = self
-  for done, child in branch.kept {
-    invariant @nodes.size == detached.nodes.size and every mark: Mark {
-      if mark < @nodes.size {
-        (node, was) = (@nodes[mark], detached.nodes[mark])
-        identical(node.children, was.children)
-          and identical(node.ranges, was.ranges)
-          and (if was.parents.all_distinct(parent => parent) {
-            node.parents.all_distinct(parent => parent)
-          })
-          and every parent: Mark {
-            node.parents.has(parent)
-              == (was.parents.has(parent)
-                and not (stand_ins.has(parent) and branch.kept[..done].has(mark)))
-          }
-      }
-    }
-
-    @nodes[child].parents.retain(parent => not stand_ins.has(parent))
-  }
-
+  @drop_parents(branch.kept, stand_ins)
   prove every mark: Mark {
     if is_sound and mark < @nodes.size and not branch.gone.has(mark) {
       (old self).is_node_after(branch, mark, @nodes[mark])
@@ -177,25 +126,44 @@ fn Hierarchy.remove_at_once(edit self, branch: Branch) {
     prove @nodes[mark].parents.all_distinct(parent => parent)
   }
 
-  spec unlinked = self
-  for done, mark in branch.gone {
-    invariant @drops_marks(old self, branch.gone[..done])
-    invariant if is_sound { @numbering.is_valid() }
-    invariant @nodes.size == unlinked.nodes.size and every each: Mark {
-      if each < @nodes.size {
-        identical(
-          @nodes[each],
-          if branch.gone[..done].has(each) { Node {} } else { unlinked.nodes[each] },
-        )
-      }
-    }
-
-    @numbering.remove(mark)
-    @nodes[mark] = Node {}
-  }
-
-  @size -= branch.gone.size
+  @free_all(branch.gone)
   proof if is_sound { removing_branch_is_exact(old self, self, branch) }
+}
+
+fn Hierarchy.write_ranges(edit self, mended: Map<Mark, Ranges>) {
+  claim identical(@numbering, old @numbering) and @writes_ranges(old self, mended, [])
+
+  for category, ranges in mended {
+    invariant @writes_ranges(old self, mended, _rest.keys())
+
+    @nodes[category].ranges = ranges
+  }
+}
+
+// Has some children forget those of their parents that are going, which are those with a stand-in.
+fn Hierarchy.drop_parents(edit self, children: [Mark], stand_ins: Map<Mark, Mark>) {
+  claim identical(@numbering, old @numbering) and @drops_parents(old self, children, stand_ins)
+
+  for done, child in children {
+    invariant @drops_parents(old self, children[..done], stand_ins)
+
+    @nodes[child].parents.retain(parent => not stand_ins.has(parent))
+  }
+}
+
+fn Hierarchy.free_all(edit self, gone: [Mark]) {
+  spec is_sound = (old @numbering).is_valid()
+    and gone.all_distinct(mark => mark)
+    and every mark in gone { (old @numbering).has(mark) }
+  claim @drops_marks(old self, gone) and @clears_nodes(old self, gone)
+  claim if is_sound { @numbering.is_valid() }
+
+  for done, mark in gone {
+    invariant @drops_marks(old self, gone[..done]) and @clears_nodes(old self, gone[..done])
+    invariant if is_sound { @numbering.is_valid() }
+
+    @free(mark)
+  }
 }
 
 // Gives each mark that goes the nearest one below it that stays, which replaces it as a bound.

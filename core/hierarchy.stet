@@ -187,13 +187,7 @@ pub fn Hierarchy.remove(edit self, category: Mark) {
     @numbering.has(mark) == ((old @numbering).has(mark) and mark != category)
   }
 
-  parents = @nodes[category].parents.take()
-  for done, parent in parents {
-    invariant if is_sound { @is_detaching(old self, category, parents[..done]) }
-
-    @nodes[parent].children.swap_remove(category)
-  }
-
+  parents = @detach(category)
   proof if is_sound {
     detaching_leaves_stale_cover(old self, self, category, parents)
   }
@@ -216,10 +210,30 @@ pub fn Hierarchy.remove(edit self, category: Mark) {
   // Now no range ends between the category and its heir, so none names the mark, and it can go.
   spec inherited = self
   @nodes[heir].children.swap_remove(category)
+  @free(category)
+  proof if is_sound { removing_is_exact(inherited, self, category, heir) }
+}
+
+// Removes all of a category's links to its parents, and returns those. It mends no ranges.
+fn Hierarchy.detach(edit self, category: Mark) -> List<Mark> {
+  claim identical(@numbering, old @numbering) and result == (old self).parents(category)
+  claim @is_detaching(old self, category, result)
+
+  parents = @nodes[category].parents.take()
+  for done, parent in parents {
+    invariant @is_detaching(old self, category, parents[..done])
+
+    @nodes[parent].children.swap_remove(category)
+  }
+
+  parents
+}
+
+// Gives up the mark of a category that no remaining link or range names.
+fn Hierarchy.free(edit self, category: Mark) {
   @numbering.remove(category)
   @nodes[category] = Node {}
   @size -= 1
-  proof if is_sound { removing_is_exact(inherited, self, category, heir) }
 }
 
 pub fn Hierarchy.link(edit self, child: Mark, parent: Mark) -> LinkOutcome {

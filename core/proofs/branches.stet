@@ -415,6 +415,57 @@ proof fn finds_what_ends_at(
 
 // Removing it.
 
+// The nodes are as they were, but have their mended ranges unless they're still waiting for them.
+spec fn Hierarchy.writes_ranges(
+  self,
+  earlier: Hierarchy,
+  mended: Map<Mark, Ranges>,
+  waiting: [Mark],
+) -> Bool {
+  @nodes.size == earlier.nodes.size and every mark: Mark {
+    if mark < @nodes.size {
+      (node, was) = (@nodes[mark], earlier.nodes[mark])
+      node.parents == was.parents
+        and identical(node.children, was.children)
+        and identical(
+          node.ranges,
+          if mended.has(mark) and not waiting.has(mark) { mended[mark] } else { was.ranges },
+        )
+    }
+  }
+}
+
+// The nodes are as they were, except that these children have no parent with a stand-in.
+spec fn Hierarchy.drops_parents(
+  self,
+  earlier: Hierarchy,
+  children: [Mark],
+  stand_ins: Map<Mark, Mark>,
+) -> Bool {
+  @nodes.size == earlier.nodes.size and every mark: Mark {
+    if mark < @nodes.size {
+      (node, was) = (@nodes[mark], earlier.nodes[mark])
+      identical(node.children, was.children)
+        and identical(node.ranges, was.ranges)
+        and (if was.parents.all_distinct(parent => parent) {
+          node.parents.all_distinct(parent => parent)
+        })
+        and every parent: Mark {
+          node.parents.has(parent)
+            == (was.parents.has(parent) and not (stand_ins.has(parent) and children.has(mark)))
+        }
+    }
+  }
+}
+
+spec fn Hierarchy.clears_nodes(self, earlier: Hierarchy, gone: [Mark]) -> Bool {
+  @nodes.size == earlier.nodes.size and every mark: Mark {
+    if mark < @nodes.size {
+      identical(@nodes[mark], if gone.has(mark) { Node {} } else { earlier.nodes[mark] })
+    }
+  }
+}
+
 spec fn Hierarchy.is_node_after(self, branch: Branch, mark: Mark, node: Node) -> Bool {
   (if @numbering.has(mark) {
     @are_ranges_after(branch, mark, node.ranges)
