@@ -502,12 +502,14 @@ fn Hierarchy.next_under(self, category: Mark, mark: Mark) -> Mark? {
     }
   }
 
-  (ranges, next) = (@ranges(category), @numbering.next(mark))
-  below = ranges.count_below(0, 2 * ranges.count(), @numbering.numbers, @numbering.numbers[next])
+  following = @numbering.next(mark)
+  location = @ranges(category).locate(@numbering.numbers, @numbering.numbers[following])
   proof if is_sound { finds_next_covered(self, category, mark) }
-  if below % 2 == 1 { return next }
-  if below == 2 * ranges.count() { return none }
-  @numbering.next(ranges.pair(below / 2).0)
+  match location {
+    :inside => following
+    :below_range(after) => @numbering.next(after)
+    :above_all => none
+  }
 }
 
 // Puts some ranges in a category's own, or leaves them out, without copying its list.

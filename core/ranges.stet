@@ -17,6 +17,23 @@ pub data Range { first: Int, last: Int }
 // next. So a number is in the set if an odd count of the bounds are below it.
 pub type Ranges { rope: Rope }
 
+// Where a number is, among a set's ranges. If it's below one, this has the mark that the nearest
+// starts just above.
+pub type Location = inside | below_range(Mark) | above_all
+
+// The part of a set that a stretch of numbers can fall in, for a search that narrows as it goes.
+// The bounds before `low` are below all of those numbers, and those from `high` on are below none.
+pub type Stretch { low: Size, high: Size }
+
+// A stretch that's been cut at one of its numbers, and whether that number is in the set.
+pub data Cut { below: Stretch, is_inside: Bool, above: Stretch }
+
+pub fn Stretch.is_all_inside(self) -> Bool { @low == @high and is_inside(@low) }
+
+pub fn Stretch.is_all_outside(self) -> Bool { @low == @high and not is_inside(@low) }
+
+fn is_inside(bounds_below: Size) -> Bool { bounds_below % 2 == 1 }
+
 pub fn Ranges.empty() -> Ranges {
   claim result.bounds().size == 0
 
@@ -47,17 +64,43 @@ pub fn Ranges.pair(self, at: Size) -> (Mark, Mark) {
 pub fn Ranges.has(self, numbers: [Int], number: Int) -> Bool {
   claim if @is_valid(numbers) { result == @covers(numbers, number) }
 
-  // Nearly all lists are in one piece, and this is the commonest call.
-  if @rope.only_piece() is some(bounds) { return count_below(bounds, numbers, number) % 2 == 1 }
-  @count_below(0, @rope.size(), numbers, number) % 2 == 1
+  is_inside(@bounds_below(numbers, number))
 }
 
-// How many bounds have a number below this one, given that it's from `low` to `high`.
-pub fn Ranges.count_below(self, low: Size, high: Size, numbers: [Int], number: Int) -> Size {
+pub fn Ranges.locate(self, numbers: [Int], number: Int) -> Location {
   spec below = rank(@bounds(), numbers, number)
-  claim if @is_valid(numbers) and low <= below <= high { result == below }
+  claim if @is_valid(numbers) {
+    match result {
+      :inside => @covers(numbers, number)
+      :below_range(after) => not @covers(numbers, number) and @bounds().get(below) == after
+      :above_all => below == @bounds().size
+    }
+  }
 
-  @rope.count_below(low, high, numbers, number)
+  at = @bounds_below(numbers, number)
+  if is_inside(at) { return :inside }
+  if at < @rope.size() { :below_range(@rope.get(at)) } else { :above_all }
+}
+
+// The stretch of all numbers.
+pub fn Ranges.whole(self) -> Stretch {
+  claim result.low == 0 and result.high == @bounds().size
+
+  Stretch { low: 0, high: @rope.size() }
+}
+
+pub fn Ranges.cut(self, stretch: Stretch, numbers: [Int], number: Int) -> Cut {
+  claim if @is_valid(numbers) and @spans(stretch, numbers, number) {
+    @is_cut(result, stretch, numbers, number)
+  }
+
+  Stretch { low, high } = stretch
+  middle = @rope.count_below(low, high, numbers, number)
+  Cut {
+    below: Stretch { low, high: middle },
+    is_inside: is_inside(middle),
+    above: Stretch { low: middle, high },
+  }
 }
 
 // Two ropes with the same marks may be cut in different places, so `==` can't tell this.
@@ -118,6 +161,14 @@ pub fn Ranges.overwrite(edit self, other: Ranges, numbers: [Int], is_included: B
   }
 }
 
+fn Ranges.bounds_below(self, numbers: [Int], number: Int) -> Size {
+  claim if @is_valid(numbers) { result == rank(@bounds(), numbers, number) }
+
+  // Nearly all lists are in one piece, and nearly every call of a catalog comes here.
+  if @rope.only_piece() is some(bounds) { return count_below(bounds, numbers, number) }
+  @rope.count_below(0, @rope.size(), numbers, number)
+}
+
 fn Ranges.overwrite_one(edit self, after: Mark, last: Mark, numbers: [Int], is_included: Bool) {
   spec is_sound = (old self).is_valid(numbers) and is_rising([after, last], numbers)
   claim if is_sound { @has_written(old self, after, last, numbers, is_included) }
@@ -125,8 +176,8 @@ fn Ranges.overwrite_one(edit self, after: Mark, last: Mark, numbers: [Int], is_i
     (old self).bounds().has(bound) or bound == after or bound == last
   }
 
-  start = @count_below(0, @rope.size(), numbers, numbers[after])
-  end = @count_below(0, @rope.size(), numbers, numbers[last] + 1)
+  start = @bounds_below(numbers, numbers[after])
+  end = @bounds_below(numbers, numbers[last] + 1)
 
   // An end of the range is only a bound if the numbers just outside it are on the other side.
   (needs_after, needs_last) = ((start % 2 == 1) != is_included, (end % 2 == 1) != is_included)
@@ -241,6 +292,20 @@ pub spec fn are_apart(ranges: [Range]) -> Bool {
 
 pub spec fn Ranges.covers(self, numbers: [Int], number: Int) -> Bool {
   rank(@bounds(), numbers, number) % 2 == 1
+}
+
+// A number can be one of a stretch's.
+pub spec fn Ranges.spans(self, stretch: Stretch, numbers: [Int], number: Int) -> Bool {
+  stretch.low <= rank(@bounds(), numbers, number) <= stretch.high
+}
+
+// Each of the stretch's numbers is in the part on its own side of the cut.
+pub spec fn Ranges.is_cut(self, cut: Cut, stretch: Stretch, numbers: [Int], number: Int) -> Bool {
+  cut.is_inside == @covers(numbers, number) and every other: Int {
+    if @spans(stretch, numbers, other) {
+      @spans(if other <= number { cut.below } else { cut.above }, numbers, other)
+    }
+  }
 }
 
 // The first `count` marks are below the number, and the rest aren't.

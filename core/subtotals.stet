@@ -3,8 +3,7 @@
 // It's an AVL tree in the order of the marks' numbers, where each node also keeps the sum of its
 // subtree. A renumbering keeps that order, so it doesn't have to touch the tree.
 import ./numbering { Mark, Numbering }
-import ./ranges { Ranges, rank_splits }
-import ./rope { rank }
+import ./ranges { Cut, Ranges, Stretch }
 
 part proofs/subtotals
 
@@ -85,32 +84,28 @@ pub fn Subtotals.sum_in(self, ranges: Ranges, numbers: [Int]) -> Tally {
     result.amount == @amount_in(ranges, numbers) and result.count == @count_in(ranges, numbers)
   }
 
-  @sum_within(ranges, 0, 2 * ranges.count(), numbers)
+  @sum_within(ranges, ranges.whole(), numbers)
 }
 
-// The bounds before `low` are below all of this subtree, and those from `high` on are below none of
-// it. If that leaves no bounds, the subtree is wholly inside the ranges or wholly outside.
-fn Subtotals.sum_within(self, ranges: Ranges, low: Size, high: Size, numbers: [Int]) -> Tally {
+// All of this subtree's numbers are in the stretch, so it may need no closer look.
+fn Subtotals.sum_within(self, ranges: Ranges, stretch: Stretch, numbers: [Int]) -> Tally {
   spec is_sound =
-    @is_valid(numbers) and ranges.is_valid(numbers) and @lies_within(ranges, low, high, numbers)
+    @is_valid(numbers) and ranges.is_valid(numbers) and @lies_within(ranges, stretch, numbers)
   claim if is_sound {
     result.amount == @amount_in(ranges, numbers) and result.count == @count_in(ranges, numbers)
   }
 
-  if low == high {
-    proof if is_sound { all_or_nothing(self, ranges, low, numbers) }
-    return if low % 2 == 1 { @sum() } else { Tally {} }
-  }
+  proof if is_sound { all_or_nothing(self, ranges, stretch, numbers) }
+  if stretch.is_all_inside() { return @sum() }
+  if stretch.is_all_outside() { return Tally {} }
 
   node = @root else return Tally {}
-  middle = ranges.count_below(low, high, numbers, numbers[node.mark])
-  proof if is_sound {
-    sides_lie_within(self, node, ranges, low, middle, high, numbers)
-  }
+  cut = ranges.cut(stretch, numbers, numbers[node.mark])
+  proof if is_sound { sides_lie_within(self, node, ranges, stretch, cut, numbers) }
 
-  left = node.left.sum_within(ranges, low, middle, numbers)
-  right = node.right.sum_within(ranges, middle, high, numbers)
-  left.plus(right).plus(if middle % 2 == 1 { node.own } else { Tally {} })
+  left = node.left.sum_within(ranges, cut.below, numbers)
+  right = node.right.sum_within(ranges, cut.above, numbers)
+  left.plus(right).plus(if cut.is_inside { node.own } else { Tally {} })
 }
 
 // Returns the marks in these ranges that have a tally, in order.
@@ -120,33 +115,30 @@ pub fn Subtotals.marks_in(self, ranges: Ranges, numbers: [Int]) -> List<Mark> {
   }
 
   var found = List<Mark>()
-  @find_within(ranges, 0, 2 * ranges.count(), numbers, edit found)
+  @find_within(ranges, ranges.whole(), numbers, edit found)
   found
 }
 
-// `low` and `high` are as in `sum_within`.
+// The stretch is as in `sum_within`.
 fn Subtotals.find_within(
   self,
   ranges: Ranges,
-  low: Size,
-  high: Size,
+  stretch: Stretch,
   numbers: [Int],
   edit found: List<Mark>,
 ) {
   spec is_sound =
-    @is_valid(numbers) and ranges.is_valid(numbers) and @lies_within(ranges, low, high, numbers)
+    @is_valid(numbers) and ranges.is_valid(numbers) and @lies_within(ranges, stretch, numbers)
   claim if is_sound { found == old found + @marks_covered(ranges, numbers) }
 
-  if low == high and low % 2 == 0 { return }
+  if stretch.is_all_outside() { return }
   node = @root else return
-  middle = ranges.count_below(low, high, numbers, numbers[node.mark])
-  proof if is_sound {
-    sides_lie_within(self, node, ranges, low, middle, high, numbers)
-  }
+  cut = ranges.cut(stretch, numbers, numbers[node.mark])
+  proof if is_sound { sides_lie_within(self, node, ranges, stretch, cut, numbers) }
 
-  node.left.find_within(ranges, low, middle, numbers, edit found)
-  if middle % 2 == 1 { found.push(node.mark) }
-  node.right.find_within(ranges, middle, high, numbers, edit found)
+  node.left.find_within(ranges, cut.below, numbers, edit found)
+  if cut.is_inside { found.push(node.mark) }
+  node.right.find_within(ranges, cut.above, numbers, edit found)
 }
 
 fn Subtotals.sum(self) -> Tally { @root?.sum else Tally {} }

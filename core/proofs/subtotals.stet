@@ -22,10 +22,9 @@ spec fn is_in_order(items: [Item], numbers: [Int]) -> Bool {
   }
 }
 
-// Each of the tree's marks has from `low` to `high` of the bounds below it.
-spec fn Subtotals.lies_within(self, ranges: Ranges, low: Int, high: Int, numbers: [Int]) -> Bool {
-  0 <= low <= high <= ranges.bounds().size and every item in @items() {
-    item.mark < numbers.size and low <= rank(ranges.bounds(), numbers, numbers[item.mark]) <= high
+spec fn Subtotals.lies_within(self, ranges: Ranges, stretch: Stretch, numbers: [Int]) -> Bool {
+  every item in @items() {
+    item.mark < numbers.size and ranges.spans(stretch, numbers, numbers[item.mark])
   }
 }
 
@@ -33,29 +32,38 @@ proof fn sides_lie_within(
   tree: Subtotals,
   node: Node,
   ranges: Ranges,
-  low: Int,
-  middle: Int,
-  high: Int,
+  stretch: Stretch,
+  cut: Cut,
   numbers: [Int],
 ) {
   require tree.root is some(root) and identical(root.value, node)
   require tree.is_valid(numbers),
     ranges.is_valid(numbers),
-    tree.lies_within(ranges, low, high, numbers)
+    tree.lies_within(ranges, stretch, numbers)
   require node.mark < numbers.size
-  require middle == rank(ranges.bounds(), numbers, numbers[node.mark])
+  require ranges.is_cut(cut, stretch, numbers, numbers[node.mark])
   claim node.left.is_valid(numbers) and node.right.is_valid(numbers)
-  claim node.left.lies_within(ranges, low, middle, numbers)
-  claim node.right.lies_within(ranges, middle, high, numbers)
+  claim node.left.lies_within(ranges, cut.below, numbers)
+  claim node.right.lies_within(ranges, cut.above, numbers)
 }
 
-proof fn all_or_nothing(tree: Subtotals, ranges: Ranges, below: Int, numbers: [Int]) {
-  require tree.is_summed(), tree.lies_within(ranges, below, below, numbers)
-  claim tree.sum().amount == tree.sum_of_amounts() and tree.sum().count == tree.sum_of_counts()
-  claim tree.amount_in(ranges, numbers) == if below % 2 == 1 { tree.sum_of_amounts() } else { 0 }
-  claim tree.count_in(ranges, numbers) == if below % 2 == 1 { tree.sum_of_counts() } else { 0 }
+proof fn all_or_nothing(tree: Subtotals, ranges: Ranges, stretch: Stretch, numbers: [Int]) {
+  (amount, count) = (tree.amount_in(ranges, numbers), tree.count_in(ranges, numbers))
 
-  prove every item in tree.items() { ranges.covers_mark(numbers, item.mark) == (below % 2 == 1) }
+  require tree.is_summed(), tree.lies_within(ranges, stretch, numbers)
+
+  claim tree.sum().amount == tree.sum_of_amounts() and tree.sum().count == tree.sum_of_counts()
+  claim if stretch.is_all_inside() {
+    amount == tree.sum_of_amounts() and count == tree.sum_of_counts()
+  }
+
+  claim if stretch.is_all_outside() { amount == 0 and count == 0 }
+
+  if stretch.is_all_inside() {
+    prove every item in tree.items() { ranges.covers_mark(numbers, item.mark) }
+  } else if stretch.is_all_outside() {
+    prove every item in tree.items() { not ranges.covers_mark(numbers, item.mark) }
+  }
 }
 
 // The tree has just the marks whose tallies don't come to nothing, and has each of them once.
