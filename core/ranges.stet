@@ -179,10 +179,7 @@ fn Ranges.overwrite_one(edit self, after: Mark, last: Mark, numbers: [Int], is_i
   start = @bounds_below(numbers, numbers[after])
   end = @bounds_below(numbers, numbers[last] + 1)
 
-  // An end of the range is only a bound if the numbers just outside it are on the other side.
-  (needs_after, needs_last) = ((start % 2 == 1) != is_included, (end % 2 == 1) != is_included)
-  ends = [after, last]
-  @rope.splice(start, end, ends[Int(not needs_after)..1 + Int(needs_last)])
+  @rope.splice(start, end, ends_needed([after, last], start, end, is_included))
   proof if is_sound {
     splicing_writes(old self, self, after, last, numbers, is_included, start, end)
   }
@@ -223,10 +220,7 @@ fn Ranges.overwritten(self, other: Ranges, numbers: [Int], is_included: Bool) ->
     end = start + count_below(own[start..], numbers, numbers[last] + 1)
     spec earlier = bounds
     bounds.extend(own[done..start])
-
-    // An end of the range is only a bound if the numbers just outside it are on the other side.
-    if (start % 2 == 1) != is_included { bounds.push(after) }
-    if (end % 2 == 1) != is_included { bounds.push(last) }
+    bounds.extend(ends_needed([after, last], start, end, is_included))
     prove if are_valid {
       is_written(self, other, numbers, is_included, bounds, end, pair + 1)
     } by {
@@ -239,6 +233,20 @@ fn Ranges.overwritten(self, other: Ranges, numbers: [Int], is_included: Bool) ->
   proof if are_valid { write_rest(self, other, numbers, is_included, bounds, done) }
   bounds.extend(own[done..])
   Ranges { rope: Rope.of(bounds) }
+}
+
+// Which of a range's two ends become bounds, when it's written over the bounds from `start` up to
+// `end`. An end is left out if the numbers just beyond it are on the range's own side.
+fn ends_needed(ends: [Mark], start: Size, end: Size, is_included: Bool) -> [Mark] {
+  require ends.size == 2
+  claim result
+    == (if (start % 2 == 1) != is_included { [ends[0]] } else { [] })
+      + (if (end % 2 == 1) != is_included { [ends[1]] } else { [] })
+
+  var needed = ends
+  if is_inside(end) == is_included { needed = needed[..1] }
+  if is_inside(start) == is_included { needed = needed[1..] }
+  needed
 }
 
 // How many of some sorted marks have a number below this one.
