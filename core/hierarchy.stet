@@ -6,8 +6,8 @@
 // make, and the host's ancestors cover the new category already. Only other links add ranges.
 import ./marks { is_replaced, replace_gone, replace_one }
 import ./numbering { Bits, Mark, Numbering, bottom, count_grows, keeps_others, numbers_differ, top }
-import ./ranges { Ranges, covers_alike, rank_splits, stood_in }
-import ./rope { is_rising, rank }
+import ./ranges { Ranges, covers_alike, stood_in }
+import ./rising { is_rising, rank, rank_splits }
 
 part reorganizing, branches, proofs/hierarchy, proofs/reorganizing, proofs/branches, proofs/hosts
 

@@ -3,7 +3,8 @@
 // A range's ends are marks, whose numbers are looked up in the `numbers` that each call is given.
 // A renumbering keeps the marks in order, so it doesn't have to touch any ranges.
 import ./numbering { Mark }
-import ./rope { Rope, is_rising, rank }
+import ./rising { count_below, is_rising, rank, rank_splits, splits }
+import ./rope { Rope }
 
 part proofs/ranges
 
@@ -95,7 +96,7 @@ pub fn Ranges.cut(self, stretch: Stretch, numbers: [Int], number: Int) -> Cut {
   }
 
   Stretch { low, high } = stretch
-  middle = @rope.count_below(low, high, numbers, number)
+  middle = @rope.search(low, high, numbers, number)
   Cut {
     below: Stretch { low, high: middle },
     is_inside: is_inside(middle),
@@ -164,9 +165,9 @@ pub fn Ranges.overwrite(edit self, other: Ranges, numbers: [Int], is_included: B
 fn Ranges.bounds_below(self, numbers: [Int], number: Int) -> Size {
   claim if @is_valid(numbers) { result == rank(@bounds(), numbers, number) }
 
-  // Nearly all lists are in one piece, and nearly every call of a catalog comes here.
+  // Nearly all lists are in one piece, and this is the commonest call.
   if @rope.only_piece() is some(bounds) { return count_below(bounds, numbers, number) }
-  @rope.count_below(0, @rope.size(), numbers, number)
+  @rope.search(0, @rope.size(), numbers, number)
 }
 
 fn Ranges.overwrite_one(edit self, after: Mark, last: Mark, numbers: [Int], is_included: Bool) {
@@ -249,16 +250,6 @@ fn ends_needed(ends: [Mark], start: Size, end: Size, is_included: Bool) -> [Mark
   needed
 }
 
-// How many of some sorted marks have a number below this one.
-fn count_below(marks: [Mark], numbers: [Int], number: Int) -> Size {
-  claim result <= marks.size
-  claim if is_rising(marks, numbers) {
-    splits(marks, numbers, number, result) and result == rank(marks, numbers, number)
-  }
-
-  marks.partition_point(mark => numbers[mark] < number)
-}
-
 // The claims above are written in terms of these.
 
 pub spec fn Ranges.bounds(self) -> [Mark] {
@@ -313,13 +304,6 @@ pub spec fn Ranges.is_cut(self, cut: Cut, stretch: Stretch, numbers: [Int], numb
     if @spans(stretch, numbers, other) {
       @spans(if other <= number { cut.below } else { cut.above }, numbers, other)
     }
-  }
-}
-
-// The first `count` marks are below the number, and the rest aren't.
-pub spec fn splits(marks: [Mark], numbers: [Int], number: Int, count: Int) -> Bool {
-  0 <= count <= marks.size and every i in 0..marks.size {
-    marks[i] < numbers.size and (i < count) == (numbers[marks[i]] < number)
   }
 }
 

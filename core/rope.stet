@@ -3,6 +3,7 @@
 // A short one is a plain list, and a long one is cut in two, again and again. A part whose sides
 // have become uneven is cut afresh, which costs O(log n) for each mark that's changed, amortized.
 import ./numbering { Mark }
+import ./rising { is_rising, rank }
 
 // A longer list is cut in two. Moving this many marks along takes about as long as finding a place.
 const longest_piece = 1024
@@ -89,9 +90,9 @@ pub fn Rope.splice(edit self, start: Size, end: Size, others: [Mark]) {
   }
 }
 
-// How many marks have a number below this one. They have to be in the order of their numbers, and
-// the answer has to be from `low` to `high`.
-pub fn Rope.count_below(self, low: Size, high: Size, numbers: [Int], number: Int) -> Size {
+// Returns the position at which a number belongs. The marks have to be in the order of their
+// numbers, and the answer has to be from `low` to `high`.
+pub fn Rope.search(self, low: Size, high: Size, numbers: [Int], number: Int) -> Size {
   spec below = rank(@marks(), numbers, number)
   spec is_sound = is_rising(@marks(), numbers) and low <= below <= high
   claim if is_sound { result == below }
@@ -165,14 +166,4 @@ pub spec fn Rope.marks(self) -> [Mark] {
     :piece(marks) => marks
     :fork(fork) => fork.left.marks() + fork.right.marks()
   }
-}
-
-pub spec fn is_rising(marks: [Mark], numbers: [Int]) -> Bool {
-  (every mark in marks { mark < numbers.size }) and every j in 0..marks.size {
-    every i in 0..j { numbers[marks[i]] < numbers[marks[j]] }
-  }
-}
-
-pub spec fn rank(marks: [Mark], numbers: [Int], number: Int) -> Int {
-  marks.count(mark => mark < numbers.size and numbers[mark] < number)
 }

@@ -33,7 +33,7 @@ test "a search finds each place, with any hint that includes it" {
   for number in 0..=2 * numbers.size {
     below = (number + 1) / 2
     (low, high) = (max(below - slack, 0), min(below + slack, numbers.size))
-    expect rope.count_below(low, high, numbers, number) == below
+    expect rope.search(low, high, numbers, number) == below
   }
 }
 

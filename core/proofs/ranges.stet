@@ -38,14 +38,6 @@ spec fn is_right_at(
     == if other.covers(numbers, number) { is_included } else { base.covers(numbers, number) }
 }
 
-pub proof fn rank_splits(marks: [Mark], numbers: [Int], number: Int) {
-  require is_rising(marks, numbers)
-  claim splits(marks, numbers, number, rank(marks, numbers, number))
-  decreases marks.size
-
-  if marks.size > 0 { rank_splits(marks[..marks.size - 1], numbers, number) }
-}
-
 // Only which bounds are below a number matters, so a renumbering doesn't change what's covered.
 pub proof fn covers_alike(set: Ranges, numbers: [Int], number: Int, renumbered: [Int], other: Int) {
   require every bound in set.bounds() {
