@@ -337,8 +337,8 @@ fn Entries.file_by_id(edit self, id: Id, category: Mark, numbering: Numbering) -
 
   count = @filings.value_at(id).categories.size
   if count > 0 and @place_in(id, category) != :nowhere { return false }
-  @move(id, category, :nowhere, place_at(count), numbering)
   @filings.value_at(id).categories.push(category)
+  @move(id, category, :nowhere, place_at(count), numbering)
   proof if is_sound { reshelving_is_valid(old self, self, id, numbering) }
   true
 }
@@ -359,8 +359,7 @@ fn Entries.pass_on_one(edit self, id: Id, gone: Set<Mark>, heirs: [Mark], number
   }
 
   lost = @categories_among(id, gone)
-  loses_home = gone.has(@filings.value_at(id).categories[0])
-  prove if is_sound { lost.has(filed[0]) == loses_home }
+  loses_home = lost.has(@filings.value_at(id).categories[0])
   @unshelve(id, lost, numbering)
 
   replace_gone(edit @filings.value_at(id).categories, lost, heirs)

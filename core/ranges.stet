@@ -162,7 +162,7 @@ pub fn Ranges.overwrite(edit self, other: Ranges, numbers: [Int], is_included: B
   }
 }
 
-fn Ranges.bounds_below(self, numbers: [Int], number: Int) -> Size {
+inline fn Ranges.bounds_below(self, numbers: [Int], number: Int) -> Size {
   claim if @is_valid(numbers) { result == rank(@bounds(), numbers, number) }
 
   // Nearly all lists are in one piece, and this is the commonest call.
