@@ -235,6 +235,8 @@ pub fn Catalog.add_path(edit self, path: [Name]) -> ignorable List<Name> fails P
     invariant if (old self).has_all(path) { Numbering.make_room.calls.size == 0 }
 
     if not @marks.has(name) {
+      // This step only shortens the search.
+      prove not (old self).has_category(name) and not (old self).has_all(path)
       @add_category(name, path[..at].last_items(1))
       created.push(name)
     } else if at > 0 {

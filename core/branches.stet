@@ -255,7 +255,9 @@ fn Hierarchy.ranges_after(
 
   var left = copy @ranges(category)
   left.overwrite(@ranges(branch.root), @numbering.numbers, false)
-  left.overwrite(@ranges_kept(category, branch.root, branch.entrances), @numbering.numbers, true)
+  kept = @ranges_kept(category, branch.root, branch.entrances)
+  prove if is_sound { @can_hold(left) and @can_hold(kept) }
+  left.overwrite(kept, @numbering.numbers, true)
   prove if is_sound { @can_hold(left) }
   prove if is_sound {
     every mark: Mark {

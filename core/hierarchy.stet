@@ -209,6 +209,7 @@ pub fn Hierarchy.remove(edit self, category: Mark) {
 
   // Now no range ends between the category and its heir, so none names the mark, and it can go.
   spec inherited = self
+  prove if is_sound { @numbering.is_valid() and @numbering.has(category) }
   @nodes[heir].children.swap_remove(category)
   @free(category)
   proof if is_sound { removing_is_exact(inherited, self, category, heir) }
@@ -231,6 +232,8 @@ fn Hierarchy.detach(edit self, category: Mark) -> List<Mark> {
 
 // Gives up the mark of a category that no remaining link or range names.
 fn Hierarchy.free(edit self, category: Mark) {
+  claim if (old @numbering).is_valid() and (old @numbering).has(category) { @numbering.is_valid() }
+
   @numbering.remove(category)
   @nodes[category] = Node {}
   @size -= 1
@@ -381,7 +384,8 @@ fn Hierarchy.uncover(edit self, category: Mark, take former_parents: List<Mark>)
       leaves_what_stays(old self, self, category, ancestor, entrances)
     }
 
-    prove if is_sound { @are_nested(category, entrances) and @can_hold(lost) }
+    proof if is_sound { entrances_stay_nested(old self, self, category, entrances) }
+    prove if is_sound { @can_hold(lost) }
     prove if is_sound {
       every mark: Mark {
         before.is_covered(mark, category)

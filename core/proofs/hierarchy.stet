@@ -743,6 +743,30 @@ spec fn Hierarchy.is_left(
   }
 }
 
+proof fn entrances_stay_nested(
+  earlier: Hierarchy,
+  now: Hierarchy,
+  category: Mark,
+  entrances: [Mark],
+) {
+  require earlier.is_ordered(), identical(now.numbering, earlier.numbering)
+  require every child: Mark { entrances.has(child) == earlier.is_entrance(category, child) }
+  require earlier.is_covered(category, category),
+    every mark: Mark {
+      every other: Mark {
+        if earlier.is_covered(other, category) {
+          now.is_covered(mark, other) == earlier.is_covered(mark, other)
+        }
+      }
+    }
+
+  claim now.are_nested(category, entrances)
+
+  prove every entrance in entrances {
+    entrances.has(entrance) and earlier.is_covered(entrance, category)
+  }
+}
+
 proof fn leaves_what_stays(
   earlier: Hierarchy,
   now: Hierarchy,
