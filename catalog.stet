@@ -227,12 +227,14 @@ pub fn Catalog.add_path(edit self, path: [Name]) -> ignorable List<Name> fails P
     invariant @adds_path(old self, path, at)
       and @has_entries_of(old self)
       and @has_amounts_of(old self)
+
+    // Nothing has been taken away, and just the new names so far have been reported.
     invariant @keeps_orders_of(old self)
-    invariant created == path[..at].filter(each => not (old self).has_category(each))
+      and created == path[..at].filter(each => not (old self).has_category(each))
     invariant if (old self).has_path(path) { identical(self, old self) }
     invariant @renumberings() == (old self).renumberings() + Numbering.make_room.calls.size
     invariant if @renumberings() == (old self).renumberings() { @keeps_numbers_of(old self) }
-    invariant if (old self).has_all(path) { Numbering.make_room.calls.size == 0 }
+    invariant @renumberings() == (old self).renumberings() or not (old self).has_all(path)
 
     if not @marks.has(name) {
       // This step only shortens the search.

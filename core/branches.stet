@@ -144,9 +144,7 @@ fn Hierarchy.write_ranges(edit self, mended: Map<Mark, Ranges>) {
 fn Hierarchy.drop_parents(edit self, children: [Mark], stand_ins: Map<Mark, Mark>) {
   claim identical(@numbering, old @numbering) and @drops_parents(old self, children, stand_ins)
 
-  for done, child in children {
-    invariant @drops_parents(old self, children[..done], stand_ins)
-
+  for child in children {
     @nodes[child].parents.retain(parent => not stand_ins.has(parent))
   }
 }
@@ -158,12 +156,7 @@ fn Hierarchy.free_all(edit self, gone: [Mark]) {
   claim @drops_marks(old self, gone) and @clears_nodes(old self, gone)
   claim if is_sound { @numbering.is_valid() }
 
-  for done, mark in gone {
-    invariant @drops_marks(old self, gone[..done]) and @clears_nodes(old self, gone[..done])
-    invariant if is_sound { @numbering.is_valid() }
-
-    @free(mark)
-  }
+  for mark in gone { @free(mark) }
 }
 
 // Gives each mark that goes the nearest one below it that stays, which replaces it as a bound.
@@ -247,10 +240,6 @@ fn Hierarchy.ranges_after(
     prove every entrance in branch.entrances {
       branch.entrances.has(entrance) and @is_entrance(branch.root, entrance)
     }
-  }
-
-  prove if is_sound {
-    @can_hold(@ranges(category)) and @can_hold(@ranges(branch.root))
   }
 
   var left = copy @ranges(category)

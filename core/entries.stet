@@ -421,7 +421,6 @@ fn Entries.unshelve(edit self, id: Id, categories: [Mark], numbering: Numbering)
       @is_reshelving(old self, id, numbering) and @shelves_but(old self, id, categories[..done])
     }
 
-    prove if is_sound { not categories[..done].has(category) }
     @move(id, category, @place_in(id, category), :nowhere, numbering)
   }
 }

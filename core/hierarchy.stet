@@ -212,6 +212,7 @@ pub fn Hierarchy.remove(edit self, category: Mark) {
   prove if is_sound { @numbering.is_valid() and @numbering.has(category) }
   @nodes[heir].children.swap_remove(category)
   @free(category)
+  prove category < @nodes.size and identical(@nodes[category], Node {})
   proof if is_sound { removing_is_exact(inherited, self, category, heir) }
 }
 
@@ -233,6 +234,7 @@ fn Hierarchy.detach(edit self, category: Mark) -> List<Mark> {
 // Gives up the mark of a category that no remaining link or range names.
 fn Hierarchy.free(edit self, category: Mark) {
   claim if (old @numbering).is_valid() and (old @numbering).has(category) { @numbering.is_valid() }
+  claim @drops_marks(old self, [category]) and @clears_nodes(old self, [category])
 
   @numbering.remove(category)
   @nodes[category] = Node {}
@@ -265,7 +267,6 @@ pub fn Hierarchy.link(edit self, child: Mark, parent: Mark) -> LinkOutcome {
   if @is_under(parent, child) { return :would_loop }
   if not @nodes[parent].children.add(child) { return :already_linked }
   proof if is_sound { parents_are_distinct(old self, child) }
-  prove if is_sound { not (old self).has_link(child, parent) }
   @nodes[child].parents.push(parent)
   proof if is_sound { keeps_no_repeats(old self, self, child) }
   prove if is_sound {
@@ -386,12 +387,6 @@ fn Hierarchy.uncover(edit self, category: Mark, take former_parents: List<Mark>)
 
     proof if is_sound { entrances_stay_nested(old self, self, category, entrances) }
     prove if is_sound { @can_hold(lost) }
-    prove if is_sound {
-      every mark: Mark {
-        before.is_covered(mark, category)
-          == (@numbering.has(mark) and lost.covers_mark(@numbering.numbers, mark))
-      }
-    }
 
     kept = @ranges_kept(ancestor, category, entrances)
     @overwrite_ranges(ancestor, lost, false)

@@ -21,17 +21,7 @@ pub fn replace_gone(edit marks: List<Mark>, gone: [Mark], heirs: [Mark]) {
     return
   }
 
-  for done, mark in gone {
-    invariant if is_sound {
-      is_replaced(marks, old marks, gone[..done], heirs) and marks.all_distinct(each => each)
-    }
-
-    invariant if is_sound and (old marks).size > 0 and not gone.has((old marks)[0]) {
-      marks.get(0) == (old marks)[0]
-    }
-
-    replace_one(edit marks, mark, heirs)
-  }
+  for mark in gone { replace_one(edit marks, mark, heirs) }
 }
 
 pub fn replace_one(edit marks: List<Mark>, gone: Mark, heirs: [Mark]) {
@@ -49,7 +39,6 @@ pub fn replace_one(edit marks: List<Mark>, gone: Mark, heirs: [Mark]) {
   var at = marks.find(gone) else return
   for done, heir in heirs {
     invariant at <= marks.size and marks[..at].has(gone) == heirs[..done].has(gone)
-    invariant if (old marks)[0] != gone { at > 0 and marks[0] == (old marks)[0] }
     invariant if is_sound {
       marks.all_distinct(mark => mark)
         and every later in at + 1..marks.size { marks[later] != gone }

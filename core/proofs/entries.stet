@@ -326,6 +326,7 @@ proof fn passing_on_is_valid<K: Key + Copy + Owned>(
 
   claim after.is_valid(numbering)
 
+  // The lost categories are cleared, the first is the home, and every other heir is an extra.
   prove every category: Mark {
     after.homes.has(category, id) == after.filing(id).has_home(category)
       and after.extras.has(category, id)

@@ -124,6 +124,4 @@ proof fn has_no_higher_bound(numbering: Numbering, a: [Mark], b: [Mark]) {
   require rank(a, numbers, last) % 2 == rank(b, numbers, last) % 2
 
   claim b.size > 0 and last <= numbers[b[b.size - 1]]
-
-  prove rank(a, numbers, last) == a.size - 1
 }
